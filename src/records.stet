@@ -48,6 +48,11 @@ pub table Record | title: Str           | singer: Str        | riddim: Riddim | 
 // Players know a record by this number.
 pub fn Record.number(self) -> Int { Int(self) + 1 }
 
+// Whether this is a stronger version of the other's riddim.
+pub fn Record.tops(self, other: Record) -> Bool {
+  @riddim == other.riddim and @strength > other.strength
+}
+
 // Each style is in two crates, so a rival may wear out a record before you play it.
 pub table Crate | styles: [Style; 2] {
   foundation    | [:ska, :rocksteady]

@@ -1,0 +1,88 @@
+// How exciting a record is to one dancer, given their tastes and what they remember.
+import ./records { Record, Riddim, Style }
+import ./sound { Play }
+
+const style_points = 4
+const riddim_points = 2
+const answer_points = 6
+const repeat_points = 4
+
+pub data Tastes { loves: Style, dislikes: Style, riddim: Riddim } where loves != dislikes
+
+// The parts are kept apart so that the street report can say which of them moved a dancer.
+// `dislike` and `staleness` count against the record.
+pub data Excitement {
+  strength: Int,
+  love: Int = 0,
+  dislike: Int = 0,
+  riddim: Int = 0,
+  answer: Int = 0,
+  staleness: Int = 0,
+}
+
+pub fn Excitement.total(self) -> Int {
+  @strength + @love - @dislike + @riddim + @answer - @staleness
+}
+
+pub fn times_heard(memory: [Play], record: Record) -> Int {
+  memory.count(heard => heard.record == record)
+}
+
+// The remembered play that `play` answers, if there is one.
+pub fn original_of(memory: [Play], play: Play) -> Play? {
+  memory.first_where(heard => play.answers(heard))
+}
+
+pub fn excitement(tastes: Tastes, memory: [Play], play: Play) -> Excitement {
+  // An answer impresses those who heard the original, and nobody else.
+  claim (result.answer > 0) == any heard in memory {
+    heard.crew != play.crew
+      and heard.round == play.round - 1
+      and heard.record.riddim == play.record.riddim
+      and heard.record.strength < play.record.strength
+  }
+
+  // A record is stale to those who remember it, and to nobody else.
+  claim (result.staleness > 0) == any heard in memory { heard.record == play.record }
+  claim result.answer >= 0 and result.staleness >= 0
+
+  record = play.record
+  Excitement {
+    strength: record.strength,
+    love: if record.style == tastes.loves { style_points } else { 0 },
+    dislike: if record.style == tastes.dislikes { style_points } else { 0 },
+    riddim: if record.riddim == tastes.riddim { riddim_points } else { 0 },
+    answer: if original_of(memory, play) is not none { answer_points } else { 0 },
+    staleness: repeat_points * times_heard(memory, record),
+  }
+}
+
+// Having heard a record once more always makes it less exciting, whoever played it and when.
+pub proof fn a_repeat_is_less_exciting(
+  tastes: Tastes,
+  memory: [Play],
+  longer: [Play],
+  earlier: Play,
+  play: Play,
+) {
+  require longer == memory + [earlier] and earlier.record == play.record
+
+  claim excitement(tastes, longer, play).total() < excitement(tastes, memory, play).total()
+}
+
+// Hearing some other record changes nothing, unless `play` answers it.
+pub proof fn other_records_spoil_nothing(
+  tastes: Tastes,
+  memory: [Play],
+  longer: [Play],
+  earlier: Play,
+  play: Play,
+) {
+  require longer == memory + [earlier] and earlier.record != play.record
+
+  claim if play.answers(earlier) {
+    excitement(tastes, longer, play).total() >= excitement(tastes, memory, play).total()
+  } else {
+    excitement(tastes, longer, play).total() == excitement(tastes, memory, play).total()
+  }
+}
