@@ -1,0 +1,97 @@
+// One crew: its stack, its records and what it has earned.
+import ./records { Crate, Record }
+import ./sound { Aim, Door, Stack }
+
+pub const max_name_size = 12
+pub const max_queue_size = sound.last_round
+
+// Everyone sees a name, so it can't hold anything that would disturb a terminal or a table.
+pub type Name = Text
+  where 2 <= it.size <= max_name_size and it.bytes.all(byte => byte.is_letter() or byte.is_digit())
+
+// Why a player can't have what they asked for.
+pub type Refusal =
+  | street_full
+  | name_taken
+  | too_close(neighbour: Name)
+  | crate_is_open
+  | not_yours(Record)
+  | queue_full
+
+pub type Crew {
+  pub readonly name: Name,
+  pub readonly stack: Stack,
+  pub readonly crate: Crate,
+  pub readonly queue: List<Record> = [],
+  pub readonly has_played: Bool = false,  // Until it has, it can change its stack and crate freely.
+  pub readonly is_carrying: Bool = false,  // Whether it loses this round to moving its stack.
+  pub readonly takings: Size = 0,  // All the dollars that it has taken tonight.
+  pub readonly points: Size = 0,
+}
+  claim every record in @queue { @crate.holds(record) }
+
+pub fn Crew.new(name: Name, door: Door, crate: Crate) -> Crew {
+  Crew { name, stack: Stack { door, aim: :wide }, crate }
+}
+
+pub fn Crew.owns(self, record: Record) -> Bool { @crate.holds(record) }
+
+pub fn Crew.records(self) -> List<Record> { Record.all.filter(record => @owns(record)) }
+
+pub fn Crew.aim(edit self, aim: Aim) { @stack.aim = aim }
+
+pub fn Crew.move_stack(edit self, door: Door) {
+  if @has_played and door != @stack.door { @is_carrying = true }
+  @stack.door = door
+}
+
+pub fn Crew.choose_crate(edit self, crate: Crate) fails Refusal {
+  if @has_played { fail Refusal.crate_is_open }
+  @queue.retain(record => crate.holds(record))
+  @crate = crate
+}
+
+// Adds all of `records` to the end of the queue, or none of them.
+pub fn Crew.enqueue(edit self, records: [Record]) fails Refusal {
+  @check_can_queue(records)
+  @queue.extend(records)
+}
+
+// Puts `record` at the front of the queue, moving it up if it's already there.
+pub fn Crew.play_next(edit self, record: Record) fails Refusal {
+  if @queue.find(record) is some(at) { @queue.remove(at) } else { @check_can_queue([record]) }
+  @queue.insert(0, record)
+}
+
+fn Crew.check_can_queue(self, records: [Record]) fails Refusal {
+  if records.first_where(record => not @owns(record)) is some(record) {
+    fail Refusal.not_yours(record)
+  }
+
+  if @queue.size + records.size > max_queue_size { fail Refusal.queue_full }
+}
+
+pub fn Crew.clear_queue(edit self) { @queue.clear() }
+
+// The record that the crew will play in this round, or none if it will be silent.
+pub fn Crew.next_record(self) -> Record? {
+  claim if result is some(record) { @owns(record) }
+
+  if @is_carrying { none } else { @queue.first() }
+}
+
+// Takes the record that was just played off the queue.
+pub fn Crew.finish_round(edit self) {
+  if @next_record() is not none {
+    @queue.remove(0)
+    @has_played = true
+  }
+
+  @is_carrying = false
+}
+
+// Counts one dancer for one round. Each pays a dollar.
+pub fn Crew.admit_dancer(edit self, points: Size) {
+  @takings += 1
+  @points += points
+}

@@ -1,0 +1,64 @@
+fn crew_with(queue: [Record]) -> Crew {
+  var crew = Crew.new("Lion", 10, :heavy)
+  crew.enqueue(queue)
+  crew
+}
+
+test "records play in the order queued, and then the stack is silent" {
+  var crew = crew_with([:rent_day, :moth_echo, :rent_day]), heard = List<Record?>()
+  for _ in 0..4 {
+    heard.push(crew.next_record())
+    crew.finish_round()
+  }
+
+  expect heard == [:rent_day, :moth_echo, :rent_day, none]
+}
+
+test "a record played next jumps the queue, and isn't queued twice" {
+  var crew = crew_with([:rent_day, :moth_echo])
+  crew.play_next(:moth_echo)
+  crew.play_next(:old_root)
+  expect crew.queue == [:old_root, :moth_echo, :rent_day]
+}
+
+test "one record from another crate spoils the whole request" {
+  var crew = crew_with([])
+  expect crew.enqueue([:rent_day, :last_boat]) fails :not_yours(:last_boat)
+  expect crew.play_next(:last_boat) fails :not_yours(:last_boat)
+  expect crew.queue.is_empty()
+}
+
+test "the queue holds a whole night and no more, and can still be reordered" {
+  var crew = crew_with(List.filled(15, Record.rent_day) + [Record.old_root])
+  expect crew.enqueue([:moth_echo]) fails :queue_full
+  expect crew.play_next(:moth_echo) fails :queue_full
+  crew.play_next(:old_root)
+  expect crew.next_record() == :old_root and crew.queue.size == 16
+}
+
+test "a crate can be changed until its first record plays" {
+  var crew = crew_with([:rent_day, :moth_echo])
+  crew.choose_crate(:rough)
+  expect crew.queue == [:moth_echo]
+  crew.finish_round()
+  expect crew.choose_crate(:heavy) fails :crate_is_open
+}
+
+test "once a crew has played, moving its stack costs it one round and no records" {
+  var crew = crew_with([:rent_day, :moth_echo])
+  crew.move_stack(20)
+  expect crew.next_record() == :rent_day
+  crew.finish_round()
+
+  crew.move_stack(20)
+  expect crew.next_record() == :moth_echo
+  crew.move_stack(30)
+  expect crew.next_record() is none
+  crew.finish_round()
+  expect crew.next_record() == :moth_echo
+}
+
+test "a name is two to twelve letters or digits" {
+  expect Name.of(each("Jo", "Channel9", "TwelveLetter")) is not none
+  for name in ["J", "ThirteenLettr", "a b", "a\u{1b}[2J", "Zoë"] { expect Name.of(name) is none }
+}
