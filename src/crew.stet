@@ -80,18 +80,14 @@ pub fn Crew.next_record(self) -> Record? {
   if @is_carrying { none } else { @queue.first() }
 }
 
-// Takes the record that was just played off the queue.
-pub fn Crew.finish_round(edit self) {
+// Takes the record that was just played off the queue, and a dollar from each dancer.
+pub fn Crew.finish_round(edit self, crowd: Size, points_per_dancer: Size) {
   if @next_record() is not none {
     @queue.remove(0)
     @has_played = true
   }
 
   @is_carrying = false
-}
-
-// Counts one dancer for one round. Each pays a dollar.
-pub fn Crew.admit_dancer(edit self, points: Size) {
-  @takings += 1
-  @points += points
+  @takings += crowd
+  @points += crowd * points_per_dancer
 }

@@ -8,7 +8,7 @@ test "records play in the order queued, and then the stack is silent" {
   var crew = crew_with([:rent_day, :moth_echo, :rent_day]), heard = List<Record?>()
   for _ in 0..4 {
     heard.push(crew.next_record())
-    crew.finish_round()
+    crew.finish_round(0, 1)
   }
 
   expect heard == [:rent_day, :moth_echo, :rent_day, none]
@@ -40,7 +40,7 @@ test "a crate can be changed until its first record plays" {
   var crew = crew_with([:rent_day, :moth_echo])
   crew.choose_crate(:rough)
   expect crew.queue == [:moth_echo]
-  crew.finish_round()
+  crew.finish_round(0, 1)
   expect crew.choose_crate(:heavy) fails :crate_is_open
 }
 
@@ -48,13 +48,13 @@ test "once a crew has played, moving its stack costs it one round and no records
   var crew = crew_with([:rent_day, :moth_echo])
   crew.move_stack(20)
   expect crew.next_record() == :rent_day
-  crew.finish_round()
+  crew.finish_round(0, 1)
 
   crew.move_stack(20)
   expect crew.next_record() == :moth_echo
   crew.move_stack(30)
   expect crew.next_record() is none
-  crew.finish_round()
+  crew.finish_round(0, 1)
   expect crew.next_record() == :moth_echo
 }
 

@@ -1,0 +1,163 @@
+// One night on the street: the crews, the crowd and the rounds that have been played.
+import ./crew { Crew, Name, Refusal }
+import ./dancer { Dancer }
+import ./moves { Move }
+import ./records { Crate, Record }
+import ./sound { Aim, Door, Letter, Play, Round, last_door, last_round }
+
+pub const least_gap = 3            // Stacks stand at least this many doors apart.
+pub const first_double_round = 13  // From here on, a dancer is worth two points.
+
+const roomy_gap = 8
+
+// What a crew can do between rounds.
+pub type Order = stack(Door) | aim(Aim) | crate(Crate) | queue(List<Record>) | next(Record) | clear
+
+// What happened in one round. `crowds` has the crew that each dancer counted for.
+pub data Report { round: Round, plays: List<Play>, moves: List<Move>, crowds: List<Letter?> }
+
+pub type Night {
+  pub readonly dancers: List<Dancer>,
+  pub readonly crews: Map<Letter, Crew> = Map(),
+  pub readonly reports: List<Report> = [],
+}
+
+pub fn Night.new(take dancers: List<Dancer>) -> Night { Night { dancers } }
+
+pub fn Night.has_begun(self) -> Bool { not @reports.is_empty() }
+
+// The round that the crews are preparing for, or none at dawn.
+pub fn Night.next_round(self) -> Round? { Round.of(@reports.size + 1) }
+
+pub fn Night.crowd_of(self, crew: Letter?) -> Int { @dancers.count(person => person.crew == crew) }
+
+// ## Crews
+
+// Adds a crew, with its stack in an open spot and a crate that no other crew has.
+pub fn Night.join(edit self, name: Name) -> Letter fails Refusal {
+  if @crews.any((_, other) => other.name.equals_no_case_ascii(name)) { fail Refusal.name_taken }
+  letter = Letter.all.first_where(each => not @crews.has(each)) else fail Refusal.street_full
+  crate = Crate.all.first_where(each => @crews.all((_, other) => other.crate != each))
+    else panic("there are as many crates as letters")
+  @crews[letter] = Crew.new(name, @open_spot(), crate)
+  letter
+}
+
+// The door nearest the middle that has room around it, or else the one with the most room. Five
+// stacks can't cover the street, so that's always at least `least_gap`.
+fn Night.open_spot(self) -> Door {
+  doors = List.filled_by(last_door, at => at + 1)
+  doors.max_by(door => (@room_at(door), -(door - last_door / 2).abs()))
+    else panic("the street has doors")
+}
+
+fn Night.room_at(self, door: Door) -> Int {
+  var room = roomy_gap
+  for _, other in @crews { room = min(room, other.stack.distance_to(door)) }
+  room
+}
+
+// Once the night has begun a crew stays until dawn, since dancers and reports refer to it.
+pub fn Night.withdraw(edit self, letter: Letter) {
+  require not @has_begun()
+
+  @crews.retain((each, _) => each != letter)
+}
+
+pub fn Night.obey(edit self, letter: Letter, order: Order) fails Refusal {
+  require @crews.has(letter)
+
+  // An order touches no other crew and no dancer.
+  claim every other: Letter {
+    other == letter or @crews.get(other) == (old @crews).get(other)
+  }
+
+  claim @dancers == old @dancers
+
+  if order is :stack(door) { @check_room_for(letter, door) }
+  edit own = @crews[letter]
+  match order {
+    :stack(door) => own.move_stack(door)
+    :aim(aim) => own.aim(aim)
+    :crate(crate) => own.choose_crate(crate)
+    :queue(records) => own.enqueue(records)
+    :next(record) => own.play_next(record)
+    :clear => own.clear_queue()
+  }
+}
+
+fn Night.check_room_for(self, letter: Letter, door: Door) fails Refusal {
+  for each, other in @crews {
+    if each != letter and other.stack.distance_to(door) < least_gap {
+      fail Refusal.too_close(other.name)
+    }
+  }
+}
+
+// ## Rounds
+
+pub fn points_per_dancer(round: Round) -> Size {
+  if round >= first_double_round { 2 } else { 1 }
+}
+
+// What each stack sounds like in this round. A silent stack has no play.
+fn Night.plays(self, round: Round) -> List<Play> {
+  claim every play in result {
+    @crews.get(play.crew) is some(own) and play.stack == own.stack and own.owns(play.record)
+  }
+
+  var plays = List<Play>()
+  for letter in Letter.all {
+    own = @crews.get(letter) else continue
+    record = own.next_record() else continue
+    plays.push(Play { round, crew: letter, stack: own.stack, record })
+  }
+
+  plays
+}
+
+// Every crew plays at once, every dancer reacts, and each crew is paid for its dancers.
+pub fn Night.play_round(edit self) {
+  require @reports.size < last_round
+
+  // A dancer counts for a crew only if its speakers reached the place where they stood.
+  claim @dancers.size == (old @dancers).size
+  claim every at, person in @dancers {
+    if person.crew is some(letter) {
+      (old @crews).get(letter) is some(own) and own.stack.reaches((old @dancers)[at].door)
+    }
+  }
+
+  // A crew is paid for its own dancers and no others, so nobody is counted twice.
+  claim every letter, own in @crews {
+    (old @crews).get(letter) is some(before)
+      and own.takings == before.takings + @crowd_of(letter)
+      and own.points == before.points + @crowd_of(letter) * points_per_dancer(@reports.size)
+  }
+
+  round: Round = @reports.size + 1
+  plays = @plays(round)
+  moved = @dancers.filter_map(person => moves.move_of(person, plays))
+  @dancers = @dancers.map(person => person.after(plays))
+  settle_up(edit @crews, @dancers, points_per_dancer(round))
+  @reports.push(Report { round, plays, moves: moved, crowds: @dancers.map(person => person.crew) })
+}
+
+fn settle_up(edit crews: Map<Letter, Crew>, dancers: [Dancer], points: Size) {
+  claim every letter, own in crews {
+    (old crews).get(letter) is some(before)
+      and own.takings == before.takings + dancers.count(person => person.crew == letter)
+      and own.points == before.points + dancers.count(person => person.crew == letter) * points
+  }
+
+  for letter, edit own in crews {
+    own.finish_round(dancers.count(person => person.crew == letter), points)
+  }
+}
+
+// The crews' crowds and the wanderers add up to the people on the street.
+pub proof fn nobody_counts_twice(dancers: [Dancer]) {
+  claim dancers.size
+    == dancers.count(person => person.crew is none)
+      + Letter.all.sum(letter => dancers.count(person => person.crew == letter))
+}

@@ -1,0 +1,52 @@
+import ./helpers { pearl_at }
+
+test "six crews fit on the street, each with its own name and crate" {
+  var night = Night.new([])
+  for number in 0..6 { _ = night.join("Crew{number}") }
+  expect night.crews.map((_, own) => Int(own.stack.door)) == [18, 10, 26, 2, 34, 14]
+  expect Set.of(night.crews.map((_, own) => own.crate)).size == 6
+  expect night.join("CREW1") fails :name_taken
+  expect night.join("Seventh") fails :street_full
+
+  night.withdraw(:c)
+  expect night.join("Seventh") == :c
+}
+
+test "stacks keep their distance, wherever the earlier crews stand" (doors: [Door; 6]) {
+  var night = Night.new([])
+  for number, door in doors {
+    letter = night.join("Crew{number}")
+    night.obey(letter, :stack(door)) catch :too_close(_) {}
+  }
+
+  placed = night.crews.map((_, own) => Int(own.stack.door)).sorted()
+  for at in 1..6 { expect placed[at] - placed[at - 1] >= 3 }
+}
+
+test "an answer wins the dancers who heard the original, and their dollars" {
+  var night = Night.new([pearl_at(18), pearl_at(19), pearl_at(36)])
+  (first, second) = (night.join("Lion"), night.join("Thunder"))
+  night.obey(first, :queue([:last_boat, :slip_away]))
+  night.play_round()
+  expect night.crowd_of(first) == 2 and night.crowd_of(none) == 1
+
+  night.obey(second, :aim(:east))
+  night.obey(second, :next(:wave_to_me))
+  night.play_round()
+  expect night.crowd_of(second) == 2
+  expect night.reports[1].moves.map(move => move.reason)
+    == List.filled(2, moves.Reason.answered(night.reports[0].plays[0]))
+  expect night.crews[first].takings == 2 and night.crews[second].takings == 2
+}
+
+test "the last four rounds count double, and dawn comes after the sixteenth" {
+  var night = Night.new([pearl_at(18)])
+  letter = night.join("Lion")
+  night.obey(letter, :crate(:heavy))
+  for _ in 0..11 { night.play_round() }
+  night.obey(letter, :stack(night.dancers[0].door))
+  night.obey(letter, :queue([:rent_day, :deep_crossing]))
+  for _ in 11..16 { night.play_round() }
+  expect night.crews[letter].takings == 2 and night.crews[letter].points == 3
+  expect night.next_round() is none
+}
