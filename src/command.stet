@@ -1,21 +1,56 @@
 // Turns a player's line into a command.
-import ./records { Crate }
+import ./crew { Name }
+import ./night { Order }
+import ./records { Crate, Record }
+import ./sound { Aim, Door }
 
-pub type Command = crates | crate(Crate) | quit
+pub type Command = help | crates | crate(Crate) | join(Name) | records | order(Order)
 
 // A line that isn't a command. `advice` is what to tell the player.
 pub data BadCommand { advice: Text }
 
+// Quitting is the connection's business, and never reaches the game.
+pub fn is_quit(line: Str) -> Bool { line.trim().equals_no_case_ascii("quit") }
+
 pub fn parse(line: Str) -> Command fails BadCommand {
   lower = line.lower_ascii()
-  match lower.words().list() {
+  words = lower.words().list()
+  match words {
+    ["help"] => :help
     ["crates"] => :crates
     ["crates", name] => :crate(parse_crate(name))
-    ["quit"] => :quit
-    else => fail BadCommand { advice: "That isn't a command." }
+    ["join", ..] => :join(parse_name(line.trim()["join".size..].trim()))
+    ["records"] => :records
+    ["crate", name] => :order(:crate(parse_crate(name)))
+    ["stack", door] => :order(:stack(parse_door(door)))
+    ["aim", way] => :order(:aim(parse_aim(way)))
+    ["queue", _, ..] => :order(:queue(words[1..].map(parse_record)))
+    ["next", number] => :order(:next(parse_record(number)))
+    ["clear"] => :order(:clear)
+    else => fail BadCommand { advice: "That isn't a command. `help` shows how each one goes." }
   }
+}
+
+fn parse_name(word: Str) -> Name {
+  Name.of(word)
+    else fail BadCommand { advice: "A name is 2 to {crew.max_name_size} letters or digits." }
 }
 
 fn parse_crate(name: Str) -> Crate {
   Crate.from_name(name) else fail BadCommand { advice: "There's no such crate. Try `crates`." }
+}
+
+fn parse_aim(way: Str) -> Aim {
+  Aim.from_name(way) else fail BadCommand { advice: "Aim `west`, `east` or `wide`." }
+}
+
+fn parse_door(word: Str) -> Door { parse_number(word, "Doors", sound.last_door) }
+
+fn parse_record(word: Str) -> Record {
+  Record.all[parse_number(word, "Records", Record.all.size) - 1]
+}
+
+fn parse_number(word: Str, things: Str, last: Int) -> Int {
+  if word.to_int() is some(number) and 1 <= number <= last { return number }
+  fail BadCommand { advice: "{things} go by number, from 1 to {last}." }
 }

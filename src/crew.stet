@@ -11,6 +11,8 @@ pub type Name = Text
 
 // Why a player can't have what they asked for.
 pub type Refusal =
+  | no_crew
+  | already_joined
   | street_full
   | name_taken
   | too_close(neighbour: Name)

@@ -13,6 +13,8 @@ pub type Round = Int where 1 <= it <= last_round
 // A crew's mark on the map. There's one for each crew that the street has room for.
 pub type Letter = a | b | c | d | e | f
 
+pub fn Letter.mark(self) -> Text { @name.upper_ascii() }
+
 // The columns say how many doors the sound carries each way. Every aim covers fifteen doors.
 pub table Aim | west_reach: u8 | east_reach: u8 {
   wide        | 7              | 7

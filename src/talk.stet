@@ -1,8 +1,9 @@
-// Handles one connection: it reads each line, and sends the reply.
+// Handles one connection: it passes each line to the game, and sends what's in the outbox.
 import net
 import tasks
 import server/listener
 import ./command
+import ./street
 import ./views
 
 const max_line_size = 256
@@ -15,23 +16,24 @@ pub const options: listener.Options = listener.Options {
 }
 
 pub fn handle_connection(edit connection: listener.Connection) {
-  connection.send("Welcome to Sound System Street.\n")
+  visit = street.arrive()
+  connection.send(views.welcome)
   loop {
+    outbox = street.take_output(visit.id)
+    connection.send(outbox.text)
+    if outbox.is_last { return }
+
     connection.mark_idle()
-    line = connection.read_line(max_line_size).utf8_lossy()
-    if line.is_blank() { continue }
+    bytes = connection.read_line_or(
+      max_line_size,
+      street.output_key(visit.id),
+      () => street.has_output(visit.id),
+    ) else continue
 
-    // People make typing mistakes, so a bad line doesn't close the connection.
-    parsed = command.parse(line) catch e {
-      connection.send("{e.advice}\n")
-      continue
-    }
-
-    match parsed {
-      :crates => connection.send(views.crates())
-      :crate(crate) => connection.send(views.crate(crate))
-      :quit => return connection.send("Walk good.\n")
-    }
+    // People make typing mistakes, so a line that isn't a command doesn't close the connection.
+    line = bytes.utf8_lossy()
+    if command.is_quit(line) { return connection.send("Walk good.\n") }
+    if not line.is_blank() { street.play(game => game.handle(visit.id, line)) }
   }
 }
 

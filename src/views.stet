@@ -1,6 +1,65 @@
 // The text that players get when they ask about something. Each view ends with a newline.
 import unicode
+import ./crew { Refusal }
+import ./night { Night }
 import ./records { Crate, Record }
+import ./sound { Letter }
+
+pub const welcome = """
+  Welcome to Sound System Street, where crews play till dawn for one wandering crowd.
+  Type `join NAME` to bring a crew, or `help` for the commands. Or just stay and watch.
+
+  """
+
+pub const help = """
+  Setting up
+    join NAME       bring a crew onto the street
+    crates [NAME]   list the crates, or the records in one
+    crate NAME      choose your crate, until your first record plays
+    stack DOOR      place your speakers (once you've played, this costs a round)
+  Playing
+    aim WAY         west or east (12 doors ahead, 2 behind), or wide (7 each way)
+    queue N ...     add records to your queue, by number
+    next N          put a record at the front of your queue
+    clear           empty your queue
+  Looking around
+    records         your records, your queue and your money
+    help, quit
+
+  """
+
+pub fn refusal(reason: Refusal) -> Text {
+  match reason {
+    :no_crew => "You need a crew for that. Try `join NAME`."
+    :already_joined => "You already have a crew."
+    :street_full => "There's no room for another crew, but you're welcome to watch."
+    :name_taken => "Another crew has that name."
+    :too_close(neighbour) => "That's too close to {neighbour}. Stay {night.least_gap} doors away."
+    :crate_is_open => "You've played from your crate, so it's yours till dawn."
+    :not_yours(record) => "You don't have {numbered(record)}. Try `records`."
+    :queue_full => "A queue holds {crew.max_queue_size} records at most."
+  }
+}
+
+fn numbered(record: Record) -> Text { "{record.number()} \"{record.title}\"" }
+
+// Only for the crew's own player, since it shows the queue.
+pub fn status(tonight: Night, letter: Letter) -> Text {
+  own = tonight.crews[letter]
+  next = match own.next_record() {
+    some(record) => numbered(record)
+    none => if own.is_carrying { "silence, while you carry the stack" } else { "silence" }
+  }
+
+  queue = own.queue.map(record => "{record.number()}").join(" ")
+  "{own.name}: door {own.stack.door}, aimed {own.stack.aim.name}, {own.crate.name} crate, "
+    + "${own.takings}.\nUp next: {next}. Queue: {if queue.is_empty() { "empty" } else { queue }}.\n"
+}
+
+pub fn own_records(tonight: Night, letter: Letter) -> Text {
+  rows = tonight.crews[letter].records().map(record_cells)
+  unicode.format_table([record_headings()] + rows, [:right]) + status(tonight, letter)
+}
 
 pub fn crates() -> Text {
   var text = "Each crate has twelve records. `crates NAME` lists them.\n"
