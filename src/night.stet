@@ -13,8 +13,7 @@ const roomy_gap = 8
 // What a crew can do between rounds.
 pub type Order = stack(Door) | aim(Aim) | crate(Crate) | queue(List<Record>) | next(Record) | clear
 
-// What happened in one round. `crowds` has the crew that each dancer counted for.
-pub data Report { round: Round, plays: List<Play>, moves: List<Move>, crowds: List<Letter?> }
+pub data Report { round: Round, plays: List<Play>, moves: List<Move> }
 
 pub type Night {
   pub readonly dancers: List<Dancer>,
@@ -30,6 +29,14 @@ pub fn Night.has_begun(self) -> Bool { not @reports.is_empty() }
 pub fn Night.next_round(self) -> Round? { Round.of(@reports.size + 1) }
 
 pub fn Night.crowd_of(self, crew: Letter?) -> Int { @dancers.count(person => person.crew == crew) }
+
+// The crews with the most points, if anyone has scored.
+pub fn Night.leaders(self) -> List<Letter> {
+  @crews.keys().filter(letter => {
+    points = @crews[letter].points
+    points > 0 and @crews.all((_, other) => other.points <= points)
+  })
+}
 
 // ## Crews
 
@@ -140,7 +147,7 @@ pub fn Night.play_round(edit self) {
   moved = @dancers.filter_map(person => moves.move_of(person, plays))
   @dancers = @dancers.map(person => person.after(plays))
   settle_up(edit @crews, @dancers, points_per_dancer(round))
-  @reports.push(Report { round, plays, moves: moved, crowds: @dancers.map(person => person.crew) })
+  @reports.push(Report { round, plays, moves: moved })
 }
 
 fn settle_up(edit crews: Map<Letter, Crew>, dancers: [Dancer], points: Size) {
