@@ -2,9 +2,19 @@
 import ./crew { Name }
 import ./night { Order }
 import ./records { Crate, Record }
-import ./sound { Aim, Door }
+import ./sound { Aim, Door, Round }
 
-pub type Command = help | crates | crate(Crate) | join(Name) | records | order(Order)
+pub type Command =
+  | help
+  | crates
+  | crate(Crate)
+  | join(Name)
+  | records
+  | order(Order)
+  | ready
+  | again
+  | scores
+  | report(Round?)
 
 // A line that isn't a command. `advice` is what to tell the player.
 pub data BadCommand { advice: Text }
@@ -27,6 +37,11 @@ pub fn parse(line: Str) -> Command fails BadCommand {
     ["queue", _, ..] => :order(:queue(words[1..].map(parse_record)))
     ["next", number] => :order(:next(parse_record(number)))
     ["clear"] => :order(:clear)
+    ["ready"] => :ready
+    ["again"] => :again
+    ["scores"] => :scores
+    ["report"] => :report(none)
+    ["report", round] => :report(parse_round(round))
     else => fail BadCommand { advice: "That isn't a command. `help` shows how each one goes." }
   }
 }
@@ -45,6 +60,8 @@ fn parse_aim(way: Str) -> Aim {
 }
 
 fn parse_door(word: Str) -> Door { parse_number(word, "Doors", sound.last_door) }
+
+fn parse_round(word: Str) -> Round { parse_number(word, "Rounds", sound.last_round) }
 
 fn parse_record(word: Str) -> Record {
   Record.all[parse_number(word, "Records", Record.all.size) - 1]

@@ -19,6 +19,9 @@ pub type Refusal =
   | crate_is_open
   | not_yours(Record)
   | queue_full
+  | not_played_yet
+  | night_is_over
+  | night_is_not_over
 
 pub type Crew {
   pub readonly name: Name,

@@ -1,9 +1,11 @@
 // Who runs which crew, and what each visitor is told.
+import random
 import ./command { Command }
 import ./crew { Name, Refusal }
 import ./crowd
 import ./night { Night, Order }
-import ./sound { Letter }
+import ./report
+import ./sound { Letter, Round }
 import ./views
 
 // One connection. A visitor only watches until they join.
@@ -13,11 +15,22 @@ pub type Audience = everyone | only(VisitorId)
 pub data Message { to: Audience, text: Text }
 
 // A player's hold on a crew. `visitor` is none while the player is away.
-data Seat { visitor: VisitorId? }
+data Seat { visitor: VisitorId?, is_ready: Bool = false }
 
-pub type Game { night: Night, seats: Map<Letter, Seat> = Map(), messages: List<Message> = [] }
+pub type Game {
+  rng: random.Rng,
+  night: Night,
+  seats: Map<Letter, Seat> = Map(),
+  messages: List<Message> = [],
+}
 
-pub fn Game.new(seed: Int) -> Game { Game { night: Night.new(crowd.gather(seed)) } }
+pub fn Game.new(seed: Int) -> Game {
+  var rng = random.new(seed)
+  night = new_night(edit rng)
+  Game { rng, night }
+}
+
+fn new_night(edit rng: random.Rng) -> Night { Night.new(crowd.gather(rng.below(1 << 48))) }
 
 pub fn Game.take_messages(edit self) -> List<Message> { replace(edit @messages, []) }
 
@@ -43,6 +56,18 @@ fn Game.run(edit self, visitor: VisitorId, parsed: Command) fails Refusal {
       letter = @give_order(visitor, order)
       @tell(visitor, views.status(@night, letter))
     }
+    :ready => @get_ready(visitor)
+    :again => {
+      _ = @own_letter(visitor)
+      if not @night.is_over() { fail Refusal.night_is_not_over }
+      @start_another_night()
+    }
+    :scores => @tell(visitor, report.scores(@night))
+    :report(round) => {
+      at = (round else @night.reports.size) - 1
+      chosen = @night.reports.get(at) else fail Refusal.not_played_yet
+      @tell(visitor, report.full(@night, chosen))
+    }
   }
 }
 
@@ -58,6 +83,7 @@ fn Game.own_letter(self, visitor: VisitorId) -> Letter fails Refusal {
 
 fn Game.join(edit self, visitor: VisitorId, name: Name) fails Refusal {
   if @letter_of(visitor) is not none { fail Refusal.already_joined }
+  if @night.is_over() { @start_another_night() }
   letter = @night.join(name)
   @seats[letter] = Seat { visitor }
   @announce("{name} rolls up as crew {letter.mark()}.\n")
@@ -89,4 +115,65 @@ pub fn Game.depart(edit self, visitor: VisitorId) {
     @night.withdraw(letter)
     @announce("{name} packs up and leaves.\n")
   }
+
+  @play_if_all_are_ready()
+}
+
+// ## Rounds
+
+fn Game.get_ready(edit self, visitor: VisitorId) fails Refusal {
+  letter = @own_letter(visitor)
+  if @night.is_over() { fail Refusal.night_is_over }
+  if @seats[letter].is_ready { return @tell(visitor, views.waiting_for(@night, @unready())) }
+
+  @seats[letter].is_ready = true
+  if @night.crews[letter].next_record() is none { @tell(visitor, "Your stack will be silent.\n") }
+  if not @unready().is_empty() {
+    @announce("{@night.crews[letter].name} is ready. {views.waiting_for(@night, @unready())}")
+  }
+
+  @play_if_all_are_ready()
+}
+
+// Nobody waits for a player who's away.
+fn Game.unready(self) -> List<Letter> {
+  @seats.keys().filter(letter => @seats[letter].visitor is not none and not @seats[letter].is_ready)
+}
+
+fn Game.play_if_all_are_ready(edit self) {
+  is_wanted = @seats.any((_, seat) => seat.visitor is not none and seat.is_ready)
+  if is_wanted and @unready().is_empty() { @play_round() }
+}
+
+fn Game.play_round(edit self) {
+  @night.play_round()
+  for _, edit seat in @seats { seat.is_ready = false }
+  @announce(report.brief(@night, @night.reports[@night.reports.size - 1]) + report.scores(@night))
+  match @night.next_round() {
+    some(round) => @call_round(round)
+    none => @announce(report.dawn(@night))
+  }
+}
+
+fn Game.call_round(edit self, round: Round) {
+  @announce(views.round_call(round))
+  for letter, seat in copy @seats {
+    if seat.visitor is some(visitor) { @tell(visitor, views.status(@night, letter)) }
+  }
+}
+
+// The players who are still here keep their crews' names, and start afresh with a new crowd.
+fn Game.start_another_night(edit self) {
+  last_night = replace(edit @night, new_night(edit @rng))
+  for letter, seat in replace(edit @seats, Map()) {
+    if seat.visitor is none { continue }
+    new_letter = @night.join(last_night.crews[letter].name) catch _ {
+      panic("crews that shared one night can share the next")
+    }
+
+    @seats[new_letter] = seat
+  }
+
+  @announce("\n=== A new night, and a new crowd. ===\n")
+  @call_round(1)
 }

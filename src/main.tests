@@ -61,6 +61,55 @@ test "of players who ask at once for one name, just one gets it" with scenarios 
   })
 }
 
+test "a round plays when every player is ready, and a visitor sees it too" with scenarios {
+  with_server(() => {
+    _ = send("a", "join Lion\n") + send("b", "join Thunder\n") + receive("visitor")
+    expect send("a", "report\n").ends_with("That round hasn't been played yet.\n")
+    expect send("a", "ready\n").contains("Lion is ready. Waiting for Thunder.\n")
+    expect send("a", "ready\n") == "Waiting for Thunder.\n"
+    expect send("b", "crate heavy\nnext 10\nready\n")
+      .contains("Thunder plays \"Rent Day Reckoning\"")
+    expect receive("visitor").contains("=== 10:00pm, round 1 of 16 ===")
+    expect send("visitor", "report 1\n").contains("street -> Thunder: love roots")
+  })
+}
+
+test "players who are ready at once play just one round" with scenarios {
+  with_server(() => {
+    for i in 0..3 { _ = send("player-{i}", "join Crew{i}\n") }
+    replies = simulate(only: [], () => tasks.map_index(3, i => send("player-{i}", "ready\n")))
+    for i, reply in replies {
+      seen = reply + receive("player-{i}")
+      expect seen.count("round 1 of 16") == 1 and not seen.contains("round 2 of 16")
+    }
+  })
+}
+
+test "nobody waits for a player who has gone, and their queue plays on" with scenarios {
+  with_server(() => {
+    _ = send("a", "join Lion\n") + send("b", "join Thunder\ncrate heavy\nqueue 4 10\nready\n")
+    _ = send("a", "ready\nready\n")
+    close("b")
+    expect receive("a").contains("Thunder plays \"Rent Day Reckoning\"")
+  })
+}
+
+test "dawn ends the night, and the next one has only the players who stayed" with scenarios {
+  with_server(() => {
+    _ = send("a", "join Lion\n") + send("b", "join Thunder\nready\n") + send("a", "ready\n")
+    close("b")
+    expect send("a", "again\n").ends_with("This night isn't over yet.\n")
+    expect send("a", "ready\n".repeat(15)).contains("6:00am. The sun is up.")
+    expect send("a", "ready\naim west\n").count("The night is over.") == 2
+    expect send("a", "report 16\n").contains("5:30am")
+    expect send("visitor", "again\n").ends_with("You need a crew for that. Try `join NAME`.\n")
+
+    expect send("a", "again\n").contains("A new night")
+    scores = send("a", "scores\n")
+    expect scores.contains("Lion") and not scores.contains("Thunder")
+  })
+}
+
 test "a line that's too long ends the connection" with scenarios {
   with_server(() => {
     _ = receive("a")

@@ -28,6 +28,8 @@ pub fn Night.has_begun(self) -> Bool { not @reports.is_empty() }
 // The round that the crews are preparing for, or none at dawn.
 pub fn Night.next_round(self) -> Round? { Round.of(@reports.size + 1) }
 
+pub fn Night.is_over(self) -> Bool { @next_round() is none }
+
 pub fn Night.crowd_of(self, crew: Letter?) -> Int { @dancers.count(person => person.crew == crew) }
 
 // The crews with the most points, if anyone has scored.
@@ -81,6 +83,7 @@ pub fn Night.obey(edit self, letter: Letter, order: Order) fails Refusal {
 
   claim @dancers == old @dancers
 
+  if @is_over() { fail Refusal.night_is_over }
   if order is :stack(door) { @check_room_for(letter, door) }
   edit own = @crews[letter]
   match order {

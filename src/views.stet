@@ -3,7 +3,8 @@ import unicode
 import ./crew { Refusal }
 import ./night { Night }
 import ./records { Crate, Record }
-import ./sound { Letter }
+import ./report
+import ./sound { Letter, Round }
 
 pub const welcome = """
   Welcome to Sound System Street, where crews play till dawn for one wandering crowd.
@@ -22,7 +23,11 @@ pub const help = """
     queue N ...     add records to your queue, by number
     next N          put a record at the front of your queue
     clear           empty your queue
+    ready           the round plays when every player is ready
+    again           after dawn, start another night
   Looking around
+    report [ROUND]  everyone who moved, and why
+    scores          each crew's dancers, points and cash
     records         your records, your queue and your money
     help, quit
 
@@ -38,6 +43,9 @@ pub fn refusal(reason: Refusal) -> Text {
     :crate_is_open => "You've played from your crate, so it's yours till dawn."
     :not_yours(record) => "You don't have {numbered(record)}. Try `records`."
     :queue_full => "A queue holds {crew.max_queue_size} records at most."
+    :not_played_yet => "That round hasn't been played yet."
+    :night_is_over => "The night is over. Type `again` for another."
+    :night_is_not_over => "This night isn't over yet."
   }
 }
 
@@ -85,4 +93,13 @@ fn record_cells(record: Record) -> List<Text> {
     record.style.name,
     "{record.strength}",
   ]
+}
+
+pub fn waiting_for(tonight: Night, letters: [Letter]) -> Text {
+  "Waiting for {letters.map(letter => report.name_of(tonight, letter)).join(", ")}.\n"
+}
+
+pub fn round_call(round: Round) -> Text {
+  stakes = if night.points_per_dancer(round) > 1 { ", for DOUBLE POINTS" } else { "" }
+  "Next: round {round} at {report.time_of(round)}{stakes}. It plays when all say `ready`.\n"
 }
