@@ -18,16 +18,18 @@ pub data Message { to: Audience, text: Text }
 data Seat { visitor: VisitorId?, is_ready: Bool = false }
 
 pub type Game {
+  round_time: Duration,
   rng: random.Rng,
   night: Night,
   seats: Map<Letter, Seat> = Map(),
+  pub readonly deadline: MonotonicTime? = none,  // When the round plays, ready or not.
   messages: List<Message> = [],
 }
 
-pub fn Game.new(seed: Int) -> Game {
+pub fn Game.new(seed: Int, round_time: Duration) -> Game {
   var rng = random.new(seed)
   night = new_night(edit rng)
-  Game { rng, night }
+  Game { round_time, rng, night }
 }
 
 fn new_night(edit rng: random.Rng) -> Night { Night.new(crowd.gather(rng.below(1 << 48))) }
@@ -113,6 +115,7 @@ pub fn Game.depart(edit self, visitor: VisitorId) {
   } else {
     @seats.retain((each, _) => each != letter)
     @night.withdraw(letter)
+    if not @seats.any((_, seat) => seat.is_ready) { @deadline = none }
     @announce("{name} packs up and leaves.\n")
   }
 
@@ -124,15 +127,26 @@ pub fn Game.depart(edit self, visitor: VisitorId) {
 fn Game.get_ready(edit self, visitor: VisitorId) fails Refusal {
   letter = @own_letter(visitor)
   if @night.is_over() { fail Refusal.night_is_over }
-  if @seats[letter].is_ready { return @tell(visitor, views.waiting_for(@night, @unready())) }
+  if @seats[letter].is_ready { return @tell(visitor, @waiting_text()) }
 
   @seats[letter].is_ready = true
+  if @deadline is none { @start_clock() }
   if @night.crews[letter].next_record() is none { @tell(visitor, "Your stack will be silent.\n") }
   if not @unready().is_empty() {
-    @announce("{@night.crews[letter].name} is ready. {views.waiting_for(@night, @unready())}")
+    @announce("{@night.crews[letter].name} is ready. {@waiting_text()}")
   }
 
   @play_if_all_are_ready()
+}
+
+fn Game.start_clock(edit self) { @deadline = Clock.monotonic() + @round_time }
+
+fn Game.time_left(self) -> Duration? { @deadline.map(deadline => deadline - Clock.monotonic()) }
+
+fn Game.waiting_text(self) -> Text { views.waiting_for(@night, @unready(), @time_left()) }
+
+pub fn Game.play_if_time_is_up(edit self) {
+  if @time_left() is some(left) and left <= 0s { @play_round() }
 }
 
 // Nobody waits for a player who's away.
@@ -150,13 +164,19 @@ fn Game.play_round(edit self) {
   for _, edit seat in @seats { seat.is_ready = false }
   @announce(report.brief(@night, @night.reports[@night.reports.size - 1]) + report.scores(@night))
   match @night.next_round() {
-    some(round) => @call_round(round)
-    none => @announce(report.dawn(@night))
+    some(round) => {
+      @start_clock()
+      @call_round(round)
+    }
+    none => {
+      @deadline = none
+      @announce(report.dawn(@night))
+    }
   }
 }
 
 fn Game.call_round(edit self, round: Round) {
-  @announce(views.round_call(round))
+  @announce(views.round_call(round, @time_left()))
   for letter, seat in copy @seats {
     if seat.visitor is some(visitor) { @tell(visitor, views.status(@night, letter)) }
   }

@@ -8,15 +8,18 @@ import ./game { Game }
 import ./street { Shared }
 import ./talk
 
+type RoundTime = Duration where it >= 1s, "has to be a second or more"
+
 data Options is cli.Cli {
-  listen: net.Address,  // where players connect
-  seed: Int?,           // makes the crowds the same on every run
+  listen: net.Address,     // where players connect
+  round: RoundTime = 60s,  // how long players have to prepare each round
+  seed: Int?,              // makes the crowds the same on every run
 }
 
 // The exit code is 2 for a bad option, and 1 for any other failure.
 fn main() {
-  Options { listen: address, seed } = cli.read<Options>("sound-system-street")
-  with Shared = street.new(Game.new(seed else Random.below(1 << 48))) {
+  Options { listen: address, round, seed } = cli.read<Options>("sound-system-street")
+  with Shared = street.new(Game.new(seed else Random.below(1 << 48), round)) {
     has_listened = listener.serve(
       address.host,
       address.port,
@@ -24,6 +27,7 @@ fn main() {
       port => Console.line("listening on {address.line_with_port(port)}"),
       connection => talk.handle_connection(edit connection),
       talk.send_goodbye,
+      background: street.keep_time,
     )
     if not has_listened { tasks.quit(1) }
   }

@@ -1,6 +1,6 @@
 // These tests run the real main on a simulated network and clock.
 import tasks
-import server/scenarios { checkpoint, close, send_sigterm, write_bytes }
+import server/scenarios { checkpoint, close, send_sigterm, wait, write_bytes }
 
 fn with_server(scenario: fn()) {
   scenarios.run(main, settings: ["--listen", "127.0.0.1:8090", "--seed", "1"], scenario)
@@ -65,8 +65,9 @@ test "a round plays when every player is ready, and a visitor sees it too" with 
   with_server(() => {
     _ = send("a", "join Lion\n") + send("b", "join Thunder\n") + receive("visitor")
     expect send("a", "report\n").ends_with("That round hasn't been played yet.\n")
-    expect send("a", "ready\n").contains("Lion is ready. Waiting for Thunder.\n")
-    expect send("a", "ready\n") == "Waiting for Thunder.\n"
+    expect send("a", "ready\n").contains("Lion is ready. Waiting for Thunder. It plays in 60s")
+    expect send("a", "ready\n")
+      == "Waiting for Thunder. It plays in 60s, or when all are `ready`.\n"
     expect send("b", "crate heavy\nnext 10\nready\n")
       .contains("Thunder plays \"Rent Day Reckoning\"")
     expect receive("visitor").contains("=== 10:00pm, round 1 of 16 ===")
@@ -107,6 +108,41 @@ test "dawn ends the night, and the next one has only the players who stayed" wit
     expect send("a", "again\n").contains("A new night")
     scores = send("a", "scores\n")
     expect scores.contains("Lion") and not scores.contains("Thunder")
+  })
+}
+
+test "the clock starts at the first ready, and then nobody can hold the night up" with scenarios {
+  with_server(() => {
+    _ = send("a", "join Lion\n") + send("b", "join Thunder\n")
+    wait(10m)
+    expect not send("a", "ready\n").contains("round 1 of 16")
+    wait(58s)
+    expect receive("a") == ""
+    wait(2s)
+    expect receive("a").contains("round 1 of 16")
+    wait(20m)
+    expect receive("b").count("The sun is up.") == 1
+  })
+}
+
+test "the clock stops if the only ready player leaves before the night begins" with scenarios {
+  with_server(() => {
+    _ = send("a", "join Lion\n") + send("b", "join Thunder\nready\n")
+    close("b")
+    wait(10m)
+    expect receive("a").ends_with("Thunder packs up and leaves.\n")
+  })
+}
+
+test "a round that's played early leaves the whole time for the next" with scenarios {
+  with_server(() => {
+    _ = send("a", "join Lion\nready\n")
+    wait(50s)
+    expect send("a", "ready\n").contains("round 2 of 16")
+    wait(58s)
+    expect receive("a") == ""
+    wait(2s)
+    expect receive("a").contains("round 3 of 16")
   })
 }
 

@@ -7,6 +7,7 @@ import ./game { Game, VisitorId }
 
 const max_outbox_size = 256 << 10  // Several nights' reports.
 const output_added = tasks.Notify.new()
+const deadline_changed = tasks.Notify.new()
 
 // What a visitor has yet to be sent. If `is_last` is set, their connection ends after that.
 pub data Outbox { text: Text = "", is_last: Bool = false }
@@ -24,7 +25,9 @@ pub fn new(take game: Game) -> SharedState<Street> {
 // Makes one change to the game, and delivers what the game has to say about it.
 pub fn play(change: pure fn(edit Game) allowing clock.Rerunnable) {
   shared_state.change(Shared, (street, tx) => {
+    deadline = street.game.deadline
     change(edit street.game)
+    if street.game.deadline != deadline { tx.wake_all(deadline_changed) }
     for message in street.game.take_messages() {
       match message.to {
         :everyone => for id in street.outboxes.keys() { street.deliver(edit tx, id, message.text) }
@@ -40,6 +43,20 @@ fn Street.deliver(edit self, edit tx: Tx, id: VisitorId, text: Str) {
   outbox.is_last = outbox.text.size + text.size > max_outbox_size
   outbox.text.add(if outbox.is_last { "You fell too far behind.\n" } else { text })
   tx.wake_all(output_key(id))
+}
+
+// Plays each round whose time is up, until the server stops.
+pub fn keep_time() {
+  while not tasks.is_canceled() {
+    deadline = current_deadline()
+    time_left = deadline.map(at => at - Clock.monotonic()) else forever
+    _ = deadline_changed.wait_until(time_left, () => current_deadline() != deadline)
+    play(game => game.play_if_time_is_up())
+  }
+}
+
+fn current_deadline() -> MonotonicTime? {
+  shared_state.read(Shared, street => street.game.deadline)
 }
 
 // However a connection ends, even in a panic, its Visit is dropped and the visitor departs.

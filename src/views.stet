@@ -23,7 +23,7 @@ pub const help = """
     queue N ...     add records to your queue, by number
     next N          put a record at the front of your queue
     clear           empty your queue
-    ready           the round plays when every player is ready
+    ready           the round plays when every player is ready, or time is up
     again           after dawn, start another night
   Looking around
     report [ROUND]  everyone who moved, and why
@@ -95,11 +95,17 @@ fn record_cells(record: Record) -> List<Text> {
   ]
 }
 
-pub fn waiting_for(tonight: Night, letters: [Letter]) -> Text {
-  "Waiting for {letters.map(letter => report.name_of(tonight, letter)).join(", ")}.\n"
+pub fn waiting_for(tonight: Night, letters: [Letter], time_left: Duration?) -> Text {
+  names = letters.map(letter => report.name_of(tonight, letter)).join(", ")
+  "Waiting for {names}. {when_it_plays(time_left)}\n"
 }
 
-pub fn round_call(round: Round) -> Text {
+pub fn round_call(round: Round, time_left: Duration?) -> Text {
   stakes = if night.points_per_dancer(round) > 1 { ", for DOUBLE POINTS" } else { "" }
-  "Next: round {round} at {report.time_of(round)}{stakes}. It plays when all say `ready`.\n"
+  "Next: round {round} at {report.time_of(round)}{stakes}. {when_it_plays(time_left)}\n"
+}
+
+fn when_it_plays(time_left: Duration?) -> Text {
+  left = time_left else return "The clock starts when a player says `ready`."
+  "It plays in {max(left.ms(), 0).ceil_div(1000)}s, or when all are `ready`."
 }
