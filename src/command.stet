@@ -13,7 +13,10 @@ pub type Command =
   | order(Order)
   | ready
   | again
-  | scores
+  | look
+  | crowd
+  | dancers
+  | dancer(name: Text)
   | report(Round?)
 
 // A line that isn't a command. `advice` is what to tell the player.
@@ -39,7 +42,10 @@ pub fn parse(line: Str) -> Command fails BadCommand {
     ["clear"] => :order(:clear)
     ["ready"] => :ready
     ["again"] => :again
-    ["scores"] => :scores
+    ["look"] => :look
+    ["crowd"] => :crowd
+    ["dancers"] => :dancers
+    ["dancer", name] => :dancer(name)
     ["report"] => :report(none)
     ["report", round] => :report(parse_round(round))
     else => fail BadCommand { advice: "That isn't a command. `help` shows how each one goes." }

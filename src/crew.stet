@@ -19,6 +19,7 @@ pub type Refusal =
   | crate_is_open
   | not_yours(Record)
   | queue_full
+  | no_such_dancer
   | not_played_yet
   | night_is_over
   | night_is_not_over

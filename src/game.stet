@@ -5,7 +5,8 @@ import ./crew { Name, Refusal }
 import ./crowd
 import ./night { Night, Order }
 import ./report
-import ./sound { Letter, Round }
+import ./scene
+import ./sound { Letter }
 import ./views
 
 // One connection. A visitor only watches until they join.
@@ -64,12 +65,28 @@ fn Game.run(edit self, visitor: VisitorId, parsed: Command) fails Refusal {
       if not @night.is_over() { fail Refusal.night_is_not_over }
       @start_another_night()
     }
-    :scores => @tell(visitor, report.scores(@night))
+    :look => @tell(visitor, scene.map_key + @overview() + @what_comes_next())
+    :crowd => @tell(visitor, scene.tastes(@night))
+    :dancers => @tell(visitor, scene.dancers(@night))
+    :dancer(name) => {
+      person = @night.dancers.first_where(each => each.name.equals_no_case_ascii(name))
+        else fail Refusal.no_such_dancer
+      @tell(visitor, scene.story(@night, person))
+    }
     :report(round) => {
       at = (round else @night.reports.size) - 1
       chosen = @night.reports.get(at) else fail Refusal.not_played_yet
       @tell(visitor, report.full(@night, chosen))
     }
+  }
+}
+
+fn Game.overview(self) -> Text { scene.map(@night) + report.scores(@night) }
+
+fn Game.what_comes_next(self) -> Text {
+  match @night.next_round() {
+    some(round) => views.round_call(round, @time_left())
+    none => report.dawn(@night)
   }
 }
 
@@ -89,6 +106,7 @@ fn Game.join(edit self, visitor: VisitorId, name: Name) fails Refusal {
   letter = @night.join(name)
   @seats[letter] = Seat { visitor }
   @announce("{name} rolls up as crew {letter.mark()}.\n")
+  @tell(visitor, scene.map_key + @overview() + @what_comes_next())
   @tell(visitor, views.status(@night, letter))
 }
 
@@ -162,21 +180,14 @@ fn Game.play_if_all_are_ready(edit self) {
 fn Game.play_round(edit self) {
   @night.play_round()
   for _, edit seat in @seats { seat.is_ready = false }
-  @announce(report.brief(@night, @night.reports[@night.reports.size - 1]) + report.scores(@night))
-  match @night.next_round() {
-    some(round) => {
-      @start_clock()
-      @call_round(round)
-    }
-    none => {
-      @deadline = none
-      @announce(report.dawn(@night))
-    }
-  }
+  if @night.is_over() { @deadline = none } else { @start_clock() }
+  @announce(report.brief(@night, @night.reports[@night.reports.size - 1]))
+  @show_street()
 }
 
-fn Game.call_round(edit self, round: Round) {
-  @announce(views.round_call(round, @time_left()))
+fn Game.show_street(edit self) {
+  @announce(@overview() + @what_comes_next())
+  if @night.is_over() { return }
   for letter, seat in copy @seats {
     if seat.visitor is some(visitor) { @tell(visitor, views.status(@night, letter)) }
   }
@@ -195,5 +206,5 @@ fn Game.start_another_night(edit self) {
   }
 
   @announce("\n=== A new night, and a new crowd. ===\n")
-  @call_round(1)
+  @show_street()
 }

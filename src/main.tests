@@ -31,7 +31,7 @@ test "a player sets up a crew, and orders need one" with scenarios {
     expect send("a", "join Lion\n").starts_with("Lion rolls up as crew ")
     expect send("a", "join Tiger\n") == "You already have a crew.\n"
     expect send("a", "crate heavy\nstack 30\naim west\nqueue 10 11\nnext 4\n").ends_with("""
-      Lion: door 30, aimed west, heavy crate, $0.
+      Lion (A): door 30, aimed west, heavy crate, $0.
       Up next: 4 "Bitter Season". Queue: 4 10 11.
 
       """)
@@ -56,7 +56,7 @@ test "a crew that leaves before the night begins frees its name" with scenarios 
 test "of players who ask at once for one name, just one gets it" with scenarios {
   with_server(() => {
     replies = simulate(only: [], () => tasks.map_index(3, i => send("player-{i}", "join Lion\n")))
-    expect replies.count(reply => reply.contains("Lion: door")) == 1
+    expect replies.count(reply => reply.contains("Lion (A): door")) == 1
     expect replies.count(reply => reply.contains("Another crew has that name.")) == 2
   })
 }
@@ -106,7 +106,7 @@ test "dawn ends the night, and the next one has only the players who stayed" wit
     expect send("visitor", "again\n").ends_with("You need a crew for that. Try `join NAME`.\n")
 
     expect send("a", "again\n").contains("A new night")
-    scores = send("a", "scores\n")
+    scores = send("a", "look\n")
     expect scores.contains("Lion") and not scores.contains("Thunder")
   })
 }
@@ -143,6 +143,15 @@ test "a round that's played early leaves the whole time for the next" with scena
     expect receive("a") == ""
     wait(2s)
     expect receive("a").contains("round 3 of 16")
+  })
+}
+
+test "anyone can look at the crowd, and ask after a dancer" with scenarios {
+  with_server(() => {
+    expect send("a", "crowd\n").contains("style       love it  dislike it\n")
+    expect send("a", "dancers\n").lines().size == 61
+    expect send("a", "dancer PEARL\n").starts_with("Pearl is at door ")
+    expect send("a", "dancer nobody\n") == "Nobody here has that name. Try `dancers`.\n"
   })
 }
 

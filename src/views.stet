@@ -27,7 +27,10 @@ pub const help = """
     again           after dawn, start another night
   Looking around
     report [ROUND]  everyone who moved, and why
-    scores          each crew's dancers, points and cash
+    look            the map and the scores
+    crowd           what tonight's crowd likes
+    dancers         where everyone is, and their tastes
+    dancer NAME     one dancer's tastes, and their memory of the night
     records         your records, your queue and your money
     help, quit
 
@@ -43,6 +46,7 @@ pub fn refusal(reason: Refusal) -> Text {
     :crate_is_open => "You've played from your crate, so it's yours till dawn."
     :not_yours(record) => "You don't have {numbered(record)}. Try `records`."
     :queue_full => "A queue holds {crew.max_queue_size} records at most."
+    :no_such_dancer => "Nobody here has that name. Try `dancers`."
     :not_played_yet => "That round hasn't been played yet."
     :night_is_over => "The night is over. Type `again` for another."
     :night_is_not_over => "This night isn't over yet."
@@ -60,7 +64,7 @@ pub fn status(tonight: Night, letter: Letter) -> Text {
   }
 
   queue = own.queue.map(record => "{record.number()}").join(" ")
-  "{own.name}: door {own.stack.door}, aimed {own.stack.aim.name}, {own.crate.name} crate, "
+  "{own.name} ({letter.mark()}): door {own.stack.door}, aimed {own.stack.aim.name}, {own.crate.name} crate, "
     + "${own.takings}.\nUp next: {next}. Queue: {if queue.is_empty() { "empty" } else { queue }}.\n"
 }
 
