@@ -10,6 +10,7 @@ pub type Command =
   | crate(Crate)
   | join(Name)
   | records
+  | studio
   | order(Order)
   | ready
   | again
@@ -40,6 +41,8 @@ pub fn parse(line: Str) -> Command fails BadCommand {
     ["queue", _, ..] => :order(:queue(words[1..].map(parse_record)))
     ["next", number] => :order(:next(parse_record(number)))
     ["clear"] => :order(:clear)
+    ["studio"] => :studio
+    ["buy", number] => :order(:buy(parse_record(number)))
     ["ready"] => :ready
     ["again"] => :again
     ["look"] => :look

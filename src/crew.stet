@@ -19,6 +19,9 @@ pub type Refusal =
   | crate_is_open
   | not_yours(Record)
   | queue_full
+  | not_for_sale(Record)
+  | sold(Record, owner: Name)
+  | too_dear(Record)
   | no_such_dancer
   | not_played_yet
   | night_is_over
@@ -28,19 +31,24 @@ pub type Crew {
   pub readonly name: Name,
   pub readonly stack: Stack,
   pub readonly crate: Crate,
+  pub readonly exclusives: List<Record> = [],
   pub readonly queue: List<Record> = [],
   pub readonly has_played: Bool = false,  // Until it has, it can change its stack and crate freely.
   pub readonly is_carrying: Bool = false,  // Whether it loses this round to moving its stack.
   pub readonly takings: Size = 0,  // All the dollars that it has taken tonight.
+  pub readonly cash: Size = 0,
   pub readonly points: Size = 0,
 }
-  claim every record in @queue { @crate.holds(record) }
+  claim every record in @queue { @crate.holds(record) or @exclusives.has(record) }
+
+  // Every dollar that it has taken is either in hand, or was the price of one of its exclusives.
+  claim @takings == @cash + @exclusives.sum(record => record.price)
 
 pub fn Crew.new(name: Name, door: Door, crate: Crate) -> Crew {
   Crew { name, stack: Stack { door, aim: :wide }, crate }
 }
 
-pub fn Crew.owns(self, record: Record) -> Bool { @crate.holds(record) }
+pub fn Crew.owns(self, record: Record) -> Bool { @crate.holds(record) or @exclusives.has(record) }
 
 pub fn Crew.records(self) -> List<Record> { Record.all.filter(record => @owns(record)) }
 
@@ -53,8 +61,14 @@ pub fn Crew.move_stack(edit self, door: Door) {
 
 pub fn Crew.choose_crate(edit self, crate: Crate) fails Refusal {
   if @has_played { fail Refusal.crate_is_open }
-  @queue.retain(record => crate.holds(record))
+  @queue.retain(record => crate.holds(record) or @exclusives.has(record))
   @crate = crate
+}
+
+pub fn Crew.buy(edit self, record: Record) fails Refusal {
+  if record.price > @cash { fail Refusal.too_dear(record) }
+  @cash -= record.price
+  @exclusives.push(record)
 }
 
 // Adds all of `records` to the end of the queue, or none of them.
@@ -95,5 +109,6 @@ pub fn Crew.finish_round(edit self, crowd: Size, points_per_dancer: Size) {
 
   @is_carrying = false
   @takings += crowd
+  @cash += crowd
   @points += crowd * points_per_dancer
 }

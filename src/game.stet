@@ -55,8 +55,10 @@ fn Game.run(edit self, visitor: VisitorId, parsed: Command) fails Refusal {
     :crate(crate) => @tell(visitor, views.crate(crate))
     :join(name) => @join(visitor, name)
     :records => @tell(visitor, views.own_records(@night, @own_letter(visitor)))
+    :studio => @tell(visitor, views.studio(@night))
     :order(order) => {
       letter = @give_order(visitor, order)
+      if order is :buy(record) { @announce(views.purchase(@night, letter, record)) }
       @tell(visitor, views.status(@night, letter))
     }
     :ready => @get_ready(visitor)

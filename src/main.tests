@@ -155,6 +155,30 @@ test "anyone can look at the crowd, and ask after a dancer" with scenarios {
   })
 }
 
+test "of two crews that race for an exclusive, one gets it and the other keeps its money"
+    with scenarios {
+  with_server(() => {
+    _ = send("player-0", "join Lion\ncrate heavy\nqueue 10 16 11 5 4 35 34 29\n")
+    _ = send("player-1", "join Thunder\ncrate sweetheart\nstack 28\nqueue 26 21 20 15 14 9 8 3\n")
+    for _ in 0..8 {
+      _ = send("player-0", "ready\n") + send("player-1", "ready\n")
+    }
+
+    before = cash_of("player-0") + cash_of("player-1")
+
+    replies = simulate(only: [], () => tasks.map_index(2, i => send("player-{i}", "buy 37\n")))
+    expect replies.count(reply => reply.contains("has the only copy")) == 1
+    expect cash_of("player-0") + cash_of("player-1") == before - 40
+    expect send("visitor", "studio\n").count("sold to") == 1
+  })
+}
+
+fn cash_of(player: Str) -> Int {
+  status = send(player, "records\n")
+  (_, rest) = status.cut_last('$')
+  (rest else panic("no cash")).cut('.').0.to_int() else panic("no cash")
+}
+
 test "a line that's too long ends the connection" with scenarios {
   with_server(() => {
     _ = receive("a")

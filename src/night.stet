@@ -11,7 +11,14 @@ pub const first_double_round = 13  // From here on, a dancer is worth two points
 const roomy_gap = 8
 
 // What a crew can do between rounds.
-pub type Order = stack(Door) | aim(Aim) | crate(Crate) | queue(List<Record>) | next(Record) | clear
+pub type Order =
+  | stack(Door)
+  | aim(Aim)
+  | crate(Crate)
+  | queue(List<Record>)
+  | next(Record)
+  | clear
+  | buy(Record)
 
 pub data Report { round: Round, plays: List<Play>, moves: List<Move> }
 
@@ -20,6 +27,12 @@ pub type Night {
   pub readonly crews: Map<Letter, Crew> = Map(),
   pub readonly reports: List<Report> = [],
 }
+  // No exclusive belongs to two crews.
+  claim every letter, own in @crews {
+    every other, rival in @crews {
+      other == letter or every record in own.exclusives { not rival.exclusives.has(record) }
+    }
+  }
 
 pub fn Night.new(take dancers: List<Dancer>) -> Night { Night { dancers } }
 
@@ -38,6 +51,10 @@ pub fn Night.leaders(self) -> List<Letter> {
     points = @crews[letter].points
     points > 0 and @crews.all((_, other) => other.points <= points)
   })
+}
+
+pub fn Night.buyer_of(self, record: Record) -> Letter? {
+  Letter.all.first_where(letter => @crews.get(letter) is some(own) and own.exclusives.has(record))
 }
 
 // ## Crews
@@ -83,8 +100,24 @@ pub fn Night.obey(edit self, letter: Letter, order: Order) fails Refusal {
 
   claim @dancers == old @dancers
 
+  // A crew gets an exclusive just when it's unsold and they can afford it, and pays its price.
+  claim if order is :buy(record) {
+    succeeds
+      == (not (old self).is_over()
+        and 0 < record.price <= (old @crews)[letter].cash
+        and every _, each in old @crews { not each.exclusives.has(record) })
+  }
+
+  claim if succeeds and order is :buy(record) {
+    @crews[letter].exclusives.has(record)
+      and @crews[letter].cash == (old @crews)[letter].cash - record.price
+  } else {
+    @crews[letter].cash == (old @crews)[letter].cash
+  }
+
   if @is_over() { fail Refusal.night_is_over }
   if order is :stack(door) { @check_room_for(letter, door) }
+  if order is :buy(record) { @check_for_sale(record) }
   edit own = @crews[letter]
   match order {
     :stack(door) => own.move_stack(door)
@@ -93,6 +126,7 @@ pub fn Night.obey(edit self, letter: Letter, order: Order) fails Refusal {
     :queue(records) => own.enqueue(records)
     :next(record) => own.play_next(record)
     :clear => own.clear_queue()
+    :buy(record) => own.buy(record)
   }
 }
 
@@ -102,6 +136,11 @@ fn Night.check_room_for(self, letter: Letter, door: Door) fails Refusal {
       fail Refusal.too_close(other.name)
     }
   }
+}
+
+fn Night.check_for_sale(self, record: Record) fails Refusal {
+  if not record.is_exclusive() { fail Refusal.not_for_sale(record) }
+  if @buyer_of(record) is some(buyer) { fail Refusal.sold(record, @crews[buyer].name) }
 }
 
 // ## Rounds

@@ -50,3 +50,37 @@ test "the last four rounds count double, and dawn comes after the sixteenth" {
   expect night.crews[letter].takings == 2 and night.crews[letter].points == 3
   expect night.next_round() is none
 }
+
+// Lion and Thunder have each taken $40 in the first round.
+fn night_with_takings() -> Night {
+  var night = Night.new(List.filled(40, pearl_at(18)) + List.filled(40, pearl_at(10)))
+  for name in ["Lion", "Thunder"] {
+    letter = night.join("{name}")
+    night.obey(letter, :crate(:heavy))
+    night.obey(letter, :next(:rent_day))
+  }
+
+  night.play_round()
+  night
+}
+
+test "an exclusive is sold once, and only its buyer can play it" {
+  var night = night_with_takings()
+  expect night.obey(:a, :next(:oil_run_out)) fails :not_yours(:oil_run_out)
+  night.obey(:a, :buy(:oil_run_out))
+  expect night.crews[:a].cash == 0 and night.crews[:a].points == 40
+  expect night.obey(:a, :buy(:oil_run_out)) fails :sold(:oil_run_out, "Lion")
+  expect night.obey(:b, :buy(:oil_run_out)) fails :sold(:oil_run_out, "Lion")
+  expect night.obey(:b, :next(:oil_run_out)) fails :not_yours(:oil_run_out)
+
+  night.obey(:a, :next(:oil_run_out))
+  night.play_round()
+  expect night.reports[1].plays.map(play => play.record) == [:oil_run_out]
+}
+
+test "the studio gives no credit, and sells only exclusives" {
+  var night = night_with_takings()
+  expect night.obey(:a, :buy(:overboard)) fails :too_dear(:overboard)
+  expect night.obey(:a, :buy(:last_boat)) fails :not_for_sale(:last_boat)
+  expect night.crews[:a].cash == 40
+}

@@ -44,7 +44,8 @@ fn opening(tonight: Night, report: Report) -> Text {
 
 fn play_text(tonight: Night, play: Play) -> Text {
   record = play.record
-  var text = "{name_of(tonight, play.crew)} plays {quoted(record)} "
+  verb = if record.is_exclusive() { "drops its EXCLUSIVE" } else { "plays" }
+  var text = "{name_of(tonight, play.crew)} {verb} {quoted(record)} "
     + "({record.riddim.name} riddim, {record.style.name}, strength {record.strength})\n"
   if play.round == 1 { return text }
   for original in tonight.reports[play.round - 2].plays {
@@ -113,7 +114,7 @@ pub fn scores(tonight: Night) -> Text {
       own.name,
       "{tonight.crowd_of(letter)}",
       "{own.points}",
-      "${own.takings}",
+      "${own.cash}",
     ])
   }
 

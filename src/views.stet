@@ -23,6 +23,8 @@ pub const help = """
     queue N ...     add records to your queue, by number
     next N          put a record at the front of your queue
     clear           empty your queue
+    studio          the exclusives, each sold to just one crew
+    buy N           buy an exclusive
     ready           the round plays when every player is ready, or time is up
     again           after dawn, start another night
   Looking around
@@ -46,6 +48,9 @@ pub fn refusal(reason: Refusal) -> Text {
     :crate_is_open => "You've played from your crate, so it's yours till dawn."
     :not_yours(record) => "You don't have {numbered(record)}. Try `records`."
     :queue_full => "A queue holds {crew.max_queue_size} records at most."
+    :not_for_sale(record) => "{numbered(record)} isn't an exclusive. Try `studio`."
+    :sold(record, owner) => "{owner} has the only copy of {numbered(record)}."
+    :too_dear(record) => "{numbered(record)} costs ${record.price}, which is more than you have."
     :no_such_dancer => "Nobody here has that name. Try `dancers`."
     :not_played_yet => "That round hasn't been played yet."
     :night_is_over => "The night is over. Type `again` for another."
@@ -65,7 +70,7 @@ pub fn status(tonight: Night, letter: Letter) -> Text {
 
   queue = own.queue.map(record => "{record.number()}").join(" ")
   "{own.name} ({letter.mark()}): door {own.stack.door}, aimed {own.stack.aim.name}, {own.crate.name} crate, "
-    + "${own.takings}.\nUp next: {next}. Queue: {if queue.is_empty() { "empty" } else { queue }}.\n"
+    + "${own.cash}.\nUp next: {next}. Queue: {if queue.is_empty() { "empty" } else { queue }}.\n"
 }
 
 pub fn own_records(tonight: Night, letter: Letter) -> Text {
@@ -84,6 +89,20 @@ pub fn crates() -> Text {
 
 pub fn crate(chosen: Crate) -> Text {
   unicode.format_table([record_headings()] + chosen.records().map(record_cells), [:right])
+}
+
+pub fn studio(tonight: Night) -> Text {
+  var rows: List<List<Text>> = [record_headings() + ["price"]]
+  for record in Record.all.filter(each => each.is_exclusive()) {
+    price = match tonight.buyer_of(record) {
+      some(buyer) => "sold to {report.name_of(tonight, buyer)}"
+      none => "${record.price}"
+    }
+
+    rows.push(record_cells(record) + [price])
+  }
+
+  unicode.format_table(rows, [:right])
 }
 
 fn record_headings() -> List<Text> { ["no.", "title", "singer", "riddim", "style", "strength"] }
@@ -112,4 +131,8 @@ pub fn round_call(round: Round, time_left: Duration?) -> Text {
 fn when_it_plays(time_left: Duration?) -> Text {
   left = time_left else return "The clock starts when a player says `ready`."
   "It plays in {max(left.ms(), 0).ceil_div(1000)}s, or when all are `ready`."
+}
+
+pub fn purchase(tonight: Night, buyer: Letter, record: Record) -> Text {
+  "{report.name_of(tonight, buyer)} buys {report.quoted(record)} from the studio.\n"
 }
