@@ -191,7 +191,8 @@ fn Game.show_street(edit self) {
   @announce(@overview() + @what_comes_next())
   if @night.is_over() { return }
   for letter, seat in copy @seats {
-    if seat.visitor is some(visitor) { @tell(visitor, views.status(@night, letter)) }
+    visitor = seat.visitor else continue
+    @tell(visitor, views.status(@night, letter) + views.answers(@night, letter))
   }
 }
 

@@ -179,6 +179,17 @@ fn cash_of(player: Str) -> Int {
   (rest else panic("no cash")).cut('.').0.to_int() else panic("no cash")
 }
 
+test "a player is told of an answer, and playing it takes the rival's dancers" with scenarios {
+  with_server(() => {
+    _ = send("a", "join Lion\nqueue 14 26\n") + send("b", "join Thunder\naim east\nready\n")
+    expect not send("a", "ready\n").contains("You can answer")
+    expect receive("b").contains("You can answer with 15 \"Wave from the Pier\": ")
+    _ = send("b", "next 15\nready\n")
+    expect send("a", "ready\n")
+      .contains("Lion -> Thunder: heard Lion's \"Last Boat Home\", then the answer")
+  })
+}
+
 test "a line that's too long ends the connection" with scenarios {
   with_server(() => {
     _ = receive("a")

@@ -2,6 +2,7 @@
 import unicode
 import ./crew { Refusal }
 import ./night { Night }
+import ./prospects
 import ./records { Crate, Record }
 import ./report
 import ./sound { Letter, Round }
@@ -13,6 +14,11 @@ pub const welcome = """
   """
 
 pub const help = """
+  A crew earns a dollar and a point for each of its dancers in each of 16 rounds. The last four
+  count double points, and the most points wins. Dancers like strong records in their own style,
+  and tire of repeats. To win a rival's dancers, answer: in the very next round, play a stronger
+  record on the same riddim, aimed at those who heard the original.
+
   Setting up
     join NAME       bring a crew onto the street
     crates [NAME]   list the crates, or the records in one
@@ -33,7 +39,7 @@ pub const help = """
     crowd           what tonight's crowd likes
     dancers         where everyone is, and their tastes
     dancer NAME     one dancer's tastes, and their memory of the night
-    records         your records, your queue and your money
+    records         your records, and how each stands with those in earshot
     help, quit
 
   """
@@ -74,8 +80,28 @@ pub fn status(tonight: Night, letter: Letter) -> Text {
 }
 
 pub fn own_records(tonight: Night, letter: Letter) -> Text {
-  rows = tonight.crews[letter].records().map(record_cells)
-  unicode.format_table([record_headings()] + rows, [:right]) + status(tonight, letter)
+  var rows: List<List<Text>> = [record_headings() + ["fans", "heard", "answer"]]
+  for each in prospects.of(tonight, letter) {
+    counts = [each.fans, each.remember, each.impressed]
+    rows.push(record_cells(each.record) + counts.map(n => if n == 0 { "-" } else { "{n}" }))
+  }
+
+  unicode.format_table(rows, [:right])
+    + "Of the dancers in your earshot, `fans` love the style, `heard` remember the record,\n"
+    + "and `answer` heard a rival's weaker version in the last round.\n"
+    + status(tonight, letter)
+}
+
+// Points out the answers that are open to a crew, if there are any.
+pub fn answers(tonight: Night, letter: Letter) -> Text {
+  var text = ""
+  for each in prospects.of(tonight, letter).filter(prospect => prospect.impressed > 0) {
+    text.add("You can answer with {numbered(each.record)}: ")
+    text.add("{each.impressed} in earshot heard the original")
+    text.add(if each.remember > 0 { ", but {each.remember} know yours.\n" } else { ".\n" })
+  }
+
+  text
 }
 
 pub fn crates() -> Text {

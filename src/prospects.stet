@@ -1,0 +1,29 @@
+// How a crew's records stand with the dancers in its earshot. It uses only what anyone can look up.
+import ./appeal
+import ./night { Night }
+import ./records { Record }
+import ./sound { Letter, Play }
+
+// Each number counts dancers in earshot.
+pub data Prospect {
+  record: Record,
+  fans: Int,       // They love its style.
+  remember: Int,   // They've heard it tonight.
+  impressed: Int,  // They'd take it as an answer in the coming round.
+}
+
+pub fn of(tonight: Night, letter: Letter) -> List<Prospect> {
+  own = tonight.crews[letter]
+  listeners = tonight.dancers.filter(person => own.stack.reaches(person.door))
+  own.records().map(record => {
+    play = tonight.next_round().map(round => Play { round, crew: letter, stack: own.stack, record })
+    Prospect {
+      record,
+      fans: listeners.count(person => person.tastes.loves == record.style),
+      remember: listeners.count(person => appeal.times_heard(person.memory, record) > 0),
+      impressed: listeners.count(person => {
+        play is some(answer) and appeal.original_of(person.memory, answer) is not none
+      }),
+    }
+  })
+}
