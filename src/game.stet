@@ -4,7 +4,9 @@ import ./command { Command }
 import ./crew { Name, Refusal }
 import ./crowd
 import ./night { Night, Order }
+import ./records { Crate }
 import ./report
+import ./resident
 import ./scene
 import ./sound { Letter }
 import ./views
@@ -18,8 +20,14 @@ pub data Message { to: Audience, text: Text }
 // A player's hold on a crew. `visitor` is none while the player is away.
 data Seat { visitor: VisitorId?, is_ready: Bool = false }
 
+// There's always room for at least one player.
+pub type Residents = Int where 0 <= it <= 5
+
+pub data Settings { round_time: Duration, residents: Residents }
+
+// A crew that has no seat is a resident.
 pub type Game {
-  round_time: Duration,
+  settings: Settings,
   rng: random.Rng,
   night: Night,
   seats: Map<Letter, Seat> = Map(),
@@ -27,13 +35,23 @@ pub type Game {
   messages: List<Message> = [],
 }
 
-pub fn Game.new(seed: Int, round_time: Duration) -> Game {
+pub fn Game.new(seed: Int, settings: Settings) -> Game {
   var rng = random.new(seed)
-  night = new_night(edit rng)
-  Game { round_time, rng, night }
+  night = new_night(edit rng, settings.residents)
+  Game { settings, rng, night }
 }
 
-fn new_night(edit rng: random.Rng) -> Night { Night.new(crowd.gather(rng.below(1 << 48))) }
+fn new_night(edit rng: random.Rng, residents: Residents) -> Night {
+  var night = Night.new(crowd.gather(rng.below(1 << 48)))
+  for name in resident.names[..residents] {
+    letter = night.join(name) catch _ { panic("the residents fit on an empty street") }
+    night.obey(letter, :crate(Crate.all[rng.below(Crate.all.size)])) catch _ {
+      panic("a new crew may choose any crate")
+    }
+  }
+
+  night
+}
 
 pub fn Game.take_messages(edit self) -> List<Message> { replace(edit @messages, []) }
 
@@ -159,7 +177,7 @@ fn Game.get_ready(edit self, visitor: VisitorId) fails Refusal {
   @play_if_all_are_ready()
 }
 
-fn Game.start_clock(edit self) { @deadline = Clock.monotonic() + @round_time }
+fn Game.start_clock(edit self) { @deadline = Clock.monotonic() + @settings.round_time }
 
 fn Game.time_left(self) -> Duration? { @deadline.map(deadline => deadline - Clock.monotonic()) }
 
@@ -180,6 +198,10 @@ fn Game.play_if_all_are_ready(edit self) {
 }
 
 fn Game.play_round(edit self) {
+  for letter in @night.crews.keys() {
+    if not @seats.has(letter) { resident.prepare(edit @night, letter, edit @rng) }
+  }
+
   @night.play_round()
   for _, edit seat in @seats { seat.is_ready = false }
   if @night.is_over() { @deadline = none } else { @start_clock() }
@@ -198,7 +220,7 @@ fn Game.show_street(edit self) {
 
 // The players who are still here keep their crews' names, and start afresh with a new crowd.
 fn Game.start_another_night(edit self) {
-  last_night = replace(edit @night, new_night(edit @rng))
+  last_night = replace(edit @night, new_night(edit @rng, @settings.residents))
   for letter, seat in replace(edit @seats, Map()) {
     if seat.visitor is none { continue }
     new_letter = @night.join(last_night.crews[letter].name) catch _ {

@@ -4,22 +4,24 @@ import cli
 import net
 import tasks
 import server/listener
-import ./game { Game }
+import ./game { Game, Residents, Settings }
 import ./street { Shared }
 import ./talk
 
 type RoundTime = Duration where it >= 1s, "has to be a second or more"
 
 data Options is cli.Cli {
-  listen: net.Address,     // where players connect
-  round: RoundTime = 60s,  // how long players have to prepare each round
-  seed: Int?,              // makes the crowds the same on every run
+  listen: net.Address,       // where players connect
+  round: RoundTime = 60s,    // how long players have to prepare each round
+  residents: Residents = 2,  // how many crews the server runs itself
+  seed: Int?,                // makes the crowds the same on every run
 }
 
 // The exit code is 2 for a bad option, and 1 for any other failure.
 fn main() {
-  Options { listen: address, round, seed } = cli.read<Options>("sound-system-street")
-  with Shared = street.new(Game.new(seed else Random.below(1 << 48), round)) {
+  Options { listen: address, round, residents, seed } = cli.read<Options>("sound-system-street")
+  first = Game.new(seed else Random.below(1 << 48), Settings { round_time: round, residents })
+  with Shared = street.new(first) {
     has_listened = listener.serve(
       address.host,
       address.port,

@@ -2,9 +2,12 @@
 import tasks
 import server/scenarios { checkpoint, close, send_sigterm, wait, write_bytes }
 
-fn with_server(scenario: fn()) {
-  scenarios.run(main, settings: ["--listen", "127.0.0.1:8090", "--seed", "1"], scenario)
+fn with_residents(count: Str, scenario: fn()) {
+  settings: List<Text> = ["--listen", "127.0.0.1:8090", "--seed", "1", "--residents", count]
+  scenarios.run(main, settings: settings, scenario)
 }
+
+fn with_server(scenario: fn()) { with_residents("0", scenario) }
 
 // Sends text on the named connection, which stays open, and returns what arrives within a second.
 fn send(connection: Str, text: Str) -> Text {
@@ -187,6 +190,18 @@ test "a player is told of an answer, and playing it takes the rival's dancers" w
     _ = send("b", "next 15\nready\n")
     expect send("a", "ready\n")
       .contains("Lion -> Thunder: heard Lion's \"Last Boat Home\", then the answer")
+  })
+}
+
+test "residents give a lone player rivals, and keep their places from night to night"
+    with scenarios {
+  with_residents("5", () => {
+    _ = send("a", "join Lion\n")
+    expect send("b", "join Thunder\n").contains("There's no room for another crew")
+    expect send("a", "ready\n").contains("Ironwood plays ")
+    wait(20m)
+    expect receive("a").contains("The sun is up.")
+    expect send("a", "again\n").contains("Lion (F): door ")
   })
 }
 
