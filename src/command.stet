@@ -9,6 +9,7 @@ pub type Command =
   | crates
   | crate(Crate)
   | join(Name)
+  | resume(key: Text)
   | records
   | studio
   | order(Order)
@@ -34,6 +35,7 @@ pub fn parse(line: Str) -> Command fails BadCommand {
     ["crates"] => :crates
     ["crates", name] => :crate(parse_crate(name))
     ["join", ..] => :join(parse_name(line.trim()["join".size..].trim()))
+    ["resume", key] => :resume(key)
     ["records"] => :records
     ["crate", name] => :order(:crate(parse_crate(name)))
     ["stack", door] => :order(:stack(parse_door(door)))

@@ -1,5 +1,7 @@
 // Who runs which crew, and what each visitor is told.
+import codec
 import random
+import sha256
 import ./command { Command }
 import ./crew { Name, Refusal }
 import ./crowd
@@ -15,10 +17,13 @@ import ./views
 pub type VisitorId = distinct Int
 
 pub type Audience = everyone | only(VisitorId)
-pub data Message { to: Audience, text: Text }
 
-// A player's hold on a crew. `visitor` is none while the player is away.
-data Seat { visitor: VisitorId?, is_ready: Bool = false }
+// If `is_last` is set, the connection ends after the message.
+pub data Message { to: Audience, text: Text, is_last: Bool = false }
+
+// A player's hold on a crew. `visitor` is none while the player is away, and `key` lets them back
+// in.
+data Seat { key: Text, visitor: VisitorId?, is_ready: Bool = false }
 
 // There's always room for at least one player.
 pub type Residents = Int where 0 <= it <= 5
@@ -72,6 +77,7 @@ fn Game.run(edit self, visitor: VisitorId, parsed: Command) fails Refusal {
     :crates => @tell(visitor, views.crates())
     :crate(crate) => @tell(visitor, views.crate(crate))
     :join(name) => @join(visitor, name)
+    :resume(key) => @resume(visitor, key)
     :records => @tell(visitor, views.own_records(@night, @own_letter(visitor)))
     :studio => @tell(visitor, views.studio(@night))
     :order(order) => {
@@ -85,7 +91,7 @@ fn Game.run(edit self, visitor: VisitorId, parsed: Command) fails Refusal {
       if not @night.is_over() { fail Refusal.night_is_not_over }
       @start_another_night()
     }
-    :look => @tell(visitor, scene.map_key + @overview() + @what_comes_next())
+    :look => @tell(visitor, @look())
     :crowd => @tell(visitor, scene.tastes(@night))
     :dancers => @tell(visitor, scene.dancers(@night))
     :dancer(name) => {
@@ -100,6 +106,8 @@ fn Game.run(edit self, visitor: VisitorId, parsed: Command) fails Refusal {
     }
   }
 }
+
+fn Game.look(self) -> Text { scene.map_key + @overview() + @what_comes_next() }
 
 fn Game.overview(self) -> Text { scene.map(@night) + report.scores(@night) }
 
@@ -124,10 +132,38 @@ fn Game.join(edit self, visitor: VisitorId, name: Name) fails Refusal {
   if @letter_of(visitor) is not none { fail Refusal.already_joined }
   if @night.is_over() { @start_another_night() }
   letter = @night.join(name)
-  @seats[letter] = Seat { visitor }
+  key = codec.hex(Random.bytes(16))
+  @seats[letter] = Seat { key, visitor }
   @announce("{name} rolls up as crew {letter.mark()}.\n")
-  @tell(visitor, scene.map_key + @overview() + @what_comes_next())
-  @tell(visitor, views.status(@night, letter))
+  @show_seat(visitor, letter)
+  @tell(visitor, views.first_steps(key))
+}
+
+// A player may come back before the server has noticed that their old connection is dead, so the
+// key takes the seat from whoever has it.
+fn Game.resume(edit self, visitor: VisitorId, key: Str) fails Refusal {
+  // A seat changes hands only for its own key.
+  claim every letter, seat in old @seats { seat.key == key or @seats.get(letter) == seat }
+
+  if @letter_of(visitor) is not none { fail Refusal.already_joined }
+  letter = @seats.keys().first_where(each => sha256.constant_time_eq(@seats[each].key, key)) else {
+    // Hanging up makes each guess cost a connection.
+    @messages.push(Message { to: :only(visitor), text: "No crew has that key.\n", is_last: true })
+    return
+  }
+
+  if @seats[letter].visitor is some(former) {
+    @tell(former, "Your crew has been resumed from another connection. You're now watching.\n")
+  }
+
+  @seats[letter].visitor = visitor
+  @seats[letter].is_ready = false
+  @announce("{@night.crews[letter].name}'s selector is back.\n")
+  @show_seat(visitor, letter)
+}
+
+fn Game.show_seat(edit self, visitor: VisitorId, letter: Letter) {
+  @tell(visitor, @look() + views.status(@night, letter))
 }
 
 // Returns the crew that took the order.

@@ -205,6 +205,37 @@ test "residents give a lone player rivals, and keep their places from night to n
   })
 }
 
+// Joins as Lion, queues two records, plays the first, and returns the line that resumes the crew.
+fn begin_night_as_lion(connection: Str) -> Text {
+  reply = send(connection, "join Lion\nqueue 14 26\nready\n")
+  "{reply.split('`').first_where(part => part.starts_with("resume ")) else panic("no key")}\n"
+}
+
+test "a player who loses their connection gets their crew back with its key" with scenarios {
+  with_server(() => {
+    _ = receive("visitor")
+    resume = begin_night_as_lion("a")
+    close("a")
+    expect not receive("visitor").contains(resume.trim().last_bytes(32))
+
+    guess = write_bytes("visitor", "resume {"0".repeat(32)}\nclear\n", 1s)
+    expect guess.bytes() == "No crew has that key.\n" and guess.is_closed()
+    expect send("a", resume).ends_with("Queue: 26.\n")
+    expect send("a", "ready\n").contains("Lion plays \"Slip the Trap\"")
+  })
+}
+
+test "when several connections resume at once, just one ends up with the crew" with scenarios {
+  with_server(() => {
+    resume = begin_night_as_lion("player-0")
+    _ = simulate(only: [], () => tasks.map_index(2, i => send("player-{i + 1}", resume)))
+    replies = tasks.map_index(3, i => send("player-{i}", "aim west\n"))
+    expect replies.count(reply => reply.contains("aimed west")) == 1
+    expect replies.count(reply => reply.contains("You need a crew for that.")) == 2
+    expect replies[0].contains("resumed from another connection")
+  })
+}
+
 test "a line that's too long ends the connection" with scenarios {
   with_server(() => {
     _ = receive("a")

@@ -3,7 +3,7 @@
 import clock
 import shared_state { SharedState, Table, Tx, Visitor }
 import tasks
-import ./game { Game, VisitorId }
+import ./game { Game, Message, VisitorId }
 
 const max_outbox_size = 256 << 10  // Several nights' reports.
 const output_added = tasks.Notify.new()
@@ -30,18 +30,19 @@ pub fn play(change: pure fn(edit Game) allowing clock.Rerunnable) {
     if street.game.deadline != deadline { tx.wake_all(deadline_changed) }
     for message in street.game.take_messages() {
       match message.to {
-        :everyone => for id in street.outboxes.keys() { street.deliver(edit tx, id, message.text) }
-        :only(id) => street.deliver(edit tx, id, message.text)
+        :everyone => for id in street.outboxes.keys() { street.deliver(edit tx, id, message) }
+        :only(id) => street.deliver(edit tx, id, message)
       }
     }
   })
 }
 
-fn Street.deliver(edit self, edit tx: Tx, id: VisitorId, text: Str) {
+fn Street.deliver(edit self, edit tx: Tx, id: VisitorId, message: Message) {
   edit outbox = @outboxes.at_to_edit(id)
   if outbox.is_last { return }
-  outbox.is_last = outbox.text.size + text.size > max_outbox_size
-  outbox.text.add(if outbox.is_last { "You fell too far behind.\n" } else { text })
+  is_behind = outbox.text.size + message.text.size > max_outbox_size
+  outbox.text.add(if is_behind { "You fell too far behind.\n" } else { message.text })
+  outbox.is_last = is_behind or message.is_last
   tx.wake_all(output_key(id))
 }
 

@@ -21,6 +21,7 @@ pub const help = """
 
   Setting up
     join NAME       bring a crew onto the street
+    resume KEY      take your crew back after losing your connection
     crates [NAME]   list the crates, or the records in one
     crate NAME      choose your crate, until your first record plays
     stack DOOR      place your speakers (once you've played, this costs a round)
@@ -43,6 +44,14 @@ pub const help = """
     help, quit
 
   """
+
+pub fn first_steps(key: Str) -> Text {
+  """
+    If you lose your connection during the night, come back with `resume {key}`.
+    Now see the `crowd` and your `records`, `queue` a few by number, and say `ready`.
+
+    """
+}
 
 pub fn refusal(reason: Refusal) -> Text {
   match reason {
