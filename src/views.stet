@@ -8,16 +8,17 @@ import ./report
 import ./sound { Letter, Round }
 
 pub const welcome = """
-  Welcome to Sound System Street, where crews play till dawn for one wandering crowd.
-  Type `join NAME` to bring a crew, or `help` for the commands. Or just stay and watch.
+  Welcome to Sound System Street, where crews play till dawn for one crowd.
+  Type `join NAME` to bring a crew, or `help` to learn how. Or stay and watch.
 
   """
 
 pub const help = """
-  A crew earns a dollar and a point for each of its dancers in each of 16 rounds. The last four
-  count double points, and the most points wins. Dancers like strong records in their own style,
-  and tire of repeats. To win a rival's dancers, answer: in the very next round, play a stronger
-  record on the same riddim, aimed at those who heard the original.
+  A crew earns a dollar and a point for each of its dancers in each of 16 rounds.
+  The last four count double points, and the most points wins. Dancers like strong
+  records in their own style, and tire of repeats. To win a rival's dancers,
+  answer: in the very next round, play a stronger record on the same riddim, aimed
+  at those who heard the original.
 
   Setting up
     join NAME       bring a crew onto the street
@@ -47,7 +48,8 @@ pub const help = """
 
 pub fn first_steps(key: Str) -> Text {
   """
-    If you lose your connection during the night, come back with `resume {key}`.
+    If you lose your connection during the night, come back with
+    `resume {key}`.
     Now see the `crowd` and your `records`, `queue` a few by number, and say `ready`.
 
     """
@@ -101,10 +103,13 @@ pub fn own_records(tonight: Night, letter: Letter) -> Text {
     + status(tonight, letter)
 }
 
-// Points out the answers that are open to a crew, if there are any.
+// Points out a crew's two most promising answers, if it has any.
 pub fn answers(tonight: Night, letter: Letter) -> Text {
+  open = prospects.of(tonight, letter)
+    .filter(each => each.impressed > 0)
+    .sorted_by(each => each.remember - each.impressed)
   var text = ""
-  for each in prospects.of(tonight, letter).filter(prospect => prospect.impressed > 0) {
+  for each in open.first_items(2) {
     text.add("You can answer with {numbered(each.record)}: ")
     text.add("{each.impressed} in earshot heard the original")
     text.add(if each.remember > 0 { ", but {each.remember} know yours.\n" } else { ".\n" })
