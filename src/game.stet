@@ -5,6 +5,7 @@ import sha256
 import ./command { Command }
 import ./crew { Name, Refusal }
 import ./crowd
+import ./mail { VisitorId }
 import ./night { Night, Order }
 import ./records { Crate }
 import ./report
@@ -12,9 +13,6 @@ import ./resident
 import ./scene
 import ./sound { Letter }
 import ./views
-
-// One connection. A visitor only watches until they join.
-pub type VisitorId = distinct Int
 
 pub type Audience = everyone | only(VisitorId)
 

@@ -236,6 +236,19 @@ test "when several connections resume at once, just one ends up with the crew" w
   })
 }
 
+test "a visitor who stops reading is dropped, and doesn't hold up the game" with scenarios {
+  set_time_limit(120s)
+  with_residents("5", () => {
+    _ = receive("visitor") + send("a", "join Lion\n")
+    for _ in 0..6 {
+      expect send("a", "ready\n".repeat(16) + "again\n").contains("A new night")
+    }
+
+    reply = write_bytes("visitor", "", 1s)
+    expect reply.bytes().ends_with("You fell too far behind.\n") and reply.is_closed()
+  })
+}
+
 test "a line that's too long ends the connection" with scenarios {
   with_server(() => {
     _ = receive("a")

@@ -1,49 +1,47 @@
-// The state that all connections share: the game, and an outbox for each visitor. Only a visitor's
-// own task writes to their socket, so a slow reader holds nobody up.
+// The state that all connections share: the game, and the mail that it sends. Only a visitor's own
+// task writes to their socket, so a slow reader holds nobody up.
 import clock
-import shared_state { SharedState, Table, Tx, Visitor }
+import shared_state { SharedState, Tx, Visitor }
 import tasks
-import ./game { Game, Message, VisitorId }
+import ./game { Game, Message }
+import ./mail { Mail, Outbox, VisitorId }
 
-const max_outbox_size = 256 << 10  // Several nights' reports.
 const output_added = tasks.Notify.new()
 const deadline_changed = tasks.Notify.new()
 
-// What a visitor has yet to be sent. If `is_last` is set, their connection ends after that.
-pub data Outbox { text: Text = "", is_last: Bool = false }
-
 pub shared port Shared = SharedState<Street>
 
-pub type Street { game: Game, outboxes: Table<VisitorId, Outbox> = Table(), arrivals: Int = 0 }
+// The game is Frozen so that a visitor who collects their mail doesn't copy it.
+pub type Street { game: Frozen<Game>, mail: Mail = Mail.new() }
 
-fn Street.visit_tables(edit self, edit visitor: Visitor) { @outboxes.visit(edit visitor) }
+fn Street.visit_tables(edit self, edit visitor: Visitor) { @mail.visit_tables(edit visitor) }
 
 pub fn new(take game: Game) -> SharedState<Street> {
-  shared_state.new(Street { game }, Street.visit_tables)
+  shared_state.new(Street { game: Frozen.of(game) }, Street.visit_tables)
 }
 
 // Makes one change to the game, and delivers what the game has to say about it.
 pub fn play(change: pure fn(edit Game) allowing clock.Rerunnable) {
   shared_state.change(Shared, (street, tx) => {
-    deadline = street.game.deadline
-    change(edit street.game)
-    if street.game.deadline != deadline { tx.wake_all(deadline_changed) }
-    for message in street.game.take_messages() {
-      match message.to {
-        :everyone => for id in street.outboxes.keys() { street.deliver(edit tx, id, message) }
-        :only(id) => street.deliver(edit tx, id, message)
-      }
-    }
+    var next = copy street.game.value
+    change(edit next)
+    if next.deadline != street.game.deadline { tx.wake_all(deadline_changed) }
+    for message in next.take_messages() { street.deliver(edit tx, message) }
+    street.game = Frozen.of(next)
   })
 }
 
-fn Street.deliver(edit self, edit tx: Tx, id: VisitorId, message: Message) {
-  edit outbox = @outboxes.at_to_edit(id)
-  if outbox.is_last { return }
-  is_behind = outbox.text.size + message.text.size > max_outbox_size
-  outbox.text.add(if is_behind { "You fell too far behind.\n" } else { message.text })
-  outbox.is_last = is_behind or message.is_last
-  tx.wake_all(output_key(id))
+fn Street.deliver(edit self, edit tx: Tx, message: Message) {
+  match message.to {
+    :everyone => {
+      @mail.announce(message.text)
+      for id in @mail.visitors() { tx.wake_all(output_key(id)) }
+    }
+    :only(id) => {
+      @mail.tell(id, message.text, message.is_last)
+      tx.wake_all(output_key(id))
+    }
+  }
 }
 
 // Plays each round whose time is up, until the server stops.
@@ -64,29 +62,20 @@ fn current_deadline() -> MonotonicTime? {
 pub unique type Visit { pub readonly id: VisitorId } cleanup depart(id)
 
 pub fn arrive() -> Visit {
-  id = shared_state.change(Shared, (street, _) => {
-    street.arrivals += 1
-    street.outboxes.put(VisitorId(street.arrivals), Outbox {})
-    VisitorId(street.arrivals)
-  })
-
-  Visit { id }
+  Visit { id: shared_state.change(Shared, (street, _) => street.mail.add_visitor()) }
 }
 
 fn depart(id: VisitorId) {
   play(game => game.depart(id))
-  shared_state.change(Shared, (street, _) => street.outboxes.remove(id))
+  shared_state.change(Shared, (street, _) => street.mail.remove_visitor(id))
 }
 
 pub fn output_key(id: VisitorId) -> tasks.Notify { output_added.derive(Int(id)) }
 
 pub fn has_output(id: VisitorId) -> Bool {
-  shared_state.read(Shared, street => street.outboxes.at(id).text != "")
+  shared_state.read(Shared, street => street.mail.has_output(id))
 }
 
 pub fn take_output(id: VisitorId) -> Outbox {
-  shared_state.change(
-    Shared,
-    (street, _) => replace(edit street.outboxes.at_to_edit(id), Outbox {}),
-  )
+  shared_state.change(Shared, (street, _) => street.mail.take_output(id))
 }

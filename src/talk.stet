@@ -11,7 +11,9 @@ const max_line_size = 256
 pub const options: listener.Options = listener.Options {
   idle_timeout: 1h,  // Long enough to watch a whole night in silence.
   shutdown_timeout: 4s,
+  max_connections: 5000,  // An announcement wakes them all, within one connection's limits.
   files_per_connection: 0,
+  memory_per_connection: 160 << 10,  // A full outbox, and another that's being sent.
   limits: tasks.Limits { cpu: :per_slice(10s), memory: 4 << 20 },
 }
 

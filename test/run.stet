@@ -17,14 +17,28 @@ fn read_until(client: net.Conn, ending: Str) -> Text {
 fn main() {
   program = Env.get("PROGRAM") else panic("PROGRAM isn't set")
   port = settings.port("PORT") else panic("PORT isn't set")
-  command = exec.any_program(program, ["--listen", "127.0.0.1:{port}"])
+  command = exec.any_program(program, ["--listen", "127.0.0.1:{port}", "--residents", "5"])
   :started(server) = exec.start(command, exec.Start { output: :pipe, error: :inherit })
     else panic("the server didn't start")
   if Exec.stream(server, :output)?.next() is none { panic("the server didn't start") }
 
-  client = net.connect("127.0.0.1", port)
-  client.add("crates heavy\n".bytes)
-  _ = read_until(client, "Rust Chamber")
+  // A full street plays ten nights, in front of hundreds who read nothing until it's over.
+  var audience = List<net.Conn>()
+  for _ in 0..600 { audience.push(net.connect("127.0.0.1", port)) }
+  player = net.connect("127.0.0.1", port)
+  player.add("join Lion\n".bytes)
+  for _ in 0..10 {
+    player.add("queue{" 1".repeat(120)}\n".bytes)
+    for round in 1..=16 {
+      player.add("ready\n".bytes)
+      _ = read_until(player, "round {round} of 16")
+    }
+
+    player.add("report 16\ndancers\ndancer pearl\nrecords\nstudio\nagain\n".bytes)
+    _ = read_until(player, "A new night")
+  }
+
+  for visitor in audience { _ = read_until(visitor, "The sun is up.") }
 
   // On Windows, :term is a kill.
   stopped = exec.stop(server, :term, 10s)
