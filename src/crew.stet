@@ -102,6 +102,8 @@ pub fn Crew.next_record(self) -> Record? {
 
 // Takes the record that was just played off the queue, and a dollar from each dancer.
 pub fn Crew.finish_round(edit self, crowd: Size, points_per_dancer: Size) {
+  claim @takings == old @takings + crowd and @points == old @points + crowd * points_per_dancer
+
   if @next_record() is not none {
     @queue.remove(0)
     @has_played = true

@@ -184,6 +184,18 @@ pub fn Night.play_round(edit self) {
       and own.points == before.points + @crowd_of(letter) * points_per_dancer(@reports.size)
   }
 
+  // The report has just what was played, which is what the dancers reacted to, and all their moves.
+  claim @reports.last() is some(report)
+    and @dancers == (old @dancers).map(person => person.after(report.plays))
+    and report.moves == (old @dancers).filter_map(person => moves.move_of(person, report.plays))
+
+  // An exclusive is played only by the crew that bought it.
+  claim @reports.last() is some(report) and every play in report.plays {
+    (old @crews).get(play.crew) is some(own)
+      and play.stack == own.stack
+      and (play.record.price == 0 or own.exclusives.has(play.record))
+  }
+
   round: Round = @reports.size + 1
   plays = @plays(round)
   moved = @dancers.filter_map(person => moves.move_of(person, plays))
