@@ -18,3 +18,28 @@ SPEC.md is a short brief, so these are decisions that the owner may want to chan
 5. An exclusive that I buy is mine alone, and I never pay more than its price or than I have.
 6. Nobody else can give orders to my crew, or see my queue.
 7. The street report names everyone who moved, and gives a reason that's true.
+
+## Other rules
+- The first round's clock starts when a player says `ready`, and stops if every ready player
+  leaves. After that it runs until dawn, even if nobody is connected.
+- Nobody waits for a player who's away. Their crew plays out its queue and keeps its place until
+  dawn, but a crew whose player leaves before the first round is gone at once.
+- `resume` takes a crew from any connection that still has it. A wrong key ends the connection, but
+  a mistyped command doesn't.
+- A crew may join in mid-night, with no money or points. It starts in an open spot, with a crate
+  that no other crew has, though crews may choose the same crate.
+- Stacks stand at least three doors apart. Moving one after the crew's first record silences it for
+  that round, even if it's moved back.
+- A crew with an empty queue is silent. A queue holds 16 records. Changing crates drops the queued
+  records that the new crate lacks.
+- Aims, stacks and purchases are public at once. Residents make theirs as the round plays.
+- Dancers hear a round from where they stood when it began, and count for their new crew while
+  they're still walking to it. In a tie they stay with their crew, or else take the nearer stack,
+  or else the one that they're facing.
+- The report counts as a move any change of crew, including to or from wandering. Where several
+  reasons hold, it gives one.
+- Crews that tie on points share the win. Nobody wins with no points.
+- After dawn the reports stay until a player says `again` or a newcomer joins. The next night has a
+  new crowd and a full studio. Players who are still connected keep only their names and keys.
+- A connection is closed after an hour without a line, for a line of over 256 bytes, or when it's
+  64 KB or 256 announcements behind. The server takes 5,000 connections.
