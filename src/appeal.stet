@@ -86,3 +86,10 @@ pub proof fn other_records_spoil_nothing(
     excitement(tastes, longer, play).total() == excitement(tastes, memory, play).total()
   }
 }
+
+// An answer is more exciting to a dancer who heard the original than to one who heard nothing.
+pub proof fn an_answer_impresses(tastes: Tastes, original: Play, play: Play) {
+  require play.answers(original)
+
+  claim excitement(tastes, [original], play).total() > excitement(tastes, [], play).total()
+}

@@ -43,6 +43,10 @@ pub data Pull { play: Play, excitement: Excitement, walk: Int, loyalty: Int }
 pub fn Pull.total(self) -> Int { @excitement.total() - @walk + @loyalty }
 
 pub fn Dancer.pull_of(self, play: Play) -> Pull {
+  // They judge by their own tastes and their own memory.
+  claim result.total()
+    == appeal.excitement(@tastes, @memory, play).total() - result.walk + result.loyalty
+
   Pull {
     play,
     excitement: appeal.excitement(@tastes, @memory, play),
@@ -79,6 +83,7 @@ pub fn Dancer.after(self, plays: [Play]) -> Dancer {
   }
 
   claim result.memory == @memory + plays.filter(play => play.stack.reaches(@door))
+  claim result.crew == @choose(plays.filter(play => play.stack.reaches(@door)))?.crew
 
   @after_hearing(sound.audible_at(@door, plays))
 }
