@@ -42,7 +42,29 @@ pub data Pull { play: Play, excitement: Excitement, walk: Int, loyalty: Int }
 
 pub fn Pull.total(self) -> Int { @excitement.total() - @walk + @loyalty }
 
+// The table in README.md. It shares no constant or helper with the code, so a slip there shows.
+spec fn Dancer.score(self, play: Play) -> Int {
+  record = play.record
+  is_answer = any heard in @memory {
+    heard.crew != play.crew
+      and heard.round == play.round - 1
+      and heard.record.riddim == record.riddim
+      and heard.record.strength < record.strength
+  }
+
+  record.strength
+    + (if is_answer { 6 } else { 0 })
+    + (if record.style == @tastes.loves { 4 } else { 0 })
+    - (if record.style == @tastes.dislikes { 4 } else { 0 })
+    + (if record.riddim == @tastes.riddim { 2 } else { 0 })
+    - 4 * @memory.count(heard => heard.record == record)
+    - (play.stack.door - @door).abs() / 3
+    + (if @crew == play.crew { 2 - (@rounds_with_crew - 1) } else { 0 })
+}
+
 pub fn Dancer.pull_of(self, play: Play) -> Pull {
+  claim result.total() == @score(play)
+
   // They judge by their own tastes and their own memory.
   claim result.total()
     == appeal.excitement(@tastes, @memory, play).total() - result.walk + result.loyalty
@@ -66,9 +88,18 @@ fn Dancer.rank(self, play: Play) -> (Int, Bool, Int, Bool) {
 pub fn Dancer.choose(self, heard: [Play]) -> Play? {
   claim match result {
     some(chosen) => heard.has(chosen)
-      and @pull_of(chosen).total() >= least_pull
-      and every play in heard { @pull_of(play).total() <= @pull_of(chosen).total() }
-    none => every play in heard { @pull_of(play).total() < least_pull }
+      and @score(chosen) >= 4
+      and every play in heard { @score(play) <= @score(chosen) }
+    none => every play in heard { @score(play) < 4 }
+  }
+
+  // A tie never takes a dancer from their crew, or else to a farther stack.
+  claim if result is some(chosen) and chosen.crew != @crew {
+    every play in heard {
+      if @score(play) == @score(chosen) {
+        play.crew != @crew and (chosen.stack.door - @door).abs() <= (play.stack.door - @door).abs()
+      }
+    }
   }
 
   best = try heard.max_by(play => @rank(play))
@@ -84,6 +115,14 @@ pub fn Dancer.after(self, plays: [Play]) -> Dancer {
 
   claim result.memory == @memory + plays.filter(play => play.stack.reaches(@door))
   claim result.crew == @choose(plays.filter(play => play.stack.reaches(@door)))?.crew
+
+  // Loyalty is scored by this count, which starts again with each new crew.
+  claim result.rounds_with_crew == match result.crew {
+    some(crew) => if crew == @crew { @rounds_with_crew + 1 } else { 1 }
+    none => 0
+  }
+
+  claim result.name == @name and result.tastes == @tastes
 
   @after_hearing(sound.audible_at(@door, plays))
 }

@@ -1,4 +1,5 @@
 import ./helpers { pearl_at, played }
+import ./records { Record }
 
 test "a dancer walks toward a record that they like, and remembers it" {
   play = played(1, :a, 17, :rent_day)
@@ -29,6 +30,28 @@ test "a fresh record beats a stronger one that the dancer remembers" {
   next_round = [played(2, :a, 10, :slip_away), played(2, :b, 12, :wave_to_me)]
   expect pearl_at(10).after([played(1, :a, 10, :slip_away)]).after(next_round).crew == :b
   expect pearl_at(10).after([played(1, :a, 10, :last_boat)]).after([next_round[0]]).crew == :a
+}
+
+test "every three doors to a stack cost it a point, either way" {
+  (doors, cost) = each((0, 0), (2, 0), (3, 1), (5, 1), (6, 2), (9, 3), (11, 3), (12, 4))
+  door = 18 + each(-1, 1) * doors
+  expect pearl_at(18).pull_of(played(1, :a, door, :slip_away)).total() == 7 - cost
+}
+
+test "a dancer's own crew gains two after one round, and one less for each round after that" {
+  var pearl = pearl_at(10), gains = List<Int>()
+  for at, record in [Record.rent_day, :deep_crossing, :bitter_season, :old_root, :rust_chamber] {
+    pearl = pearl.after([played(at + 1, :a, 10, record)])
+    own = played(at + 2, :a, 10, :sly_darling)
+    gains.push(pearl.pull_of(own).total() - pearl.pull_of(Play { ..own, crew: :b }).total())
+  }
+
+  expect gains == [2, 1, 0, -1, -2]
+}
+
+test "a score of four draws a dancer, and three doesn't" {
+  expect pearl_at(10).after([played(1, :a, 10, :too_bright)]).crew == :a
+  expect pearl_at(10).after([played(1, :a, 13, :too_bright)]).crew is none
 }
 
 test "a tie goes to the nearer stack, then to the one ahead, whatever the order of the plays" {
