@@ -44,8 +44,9 @@ spec fn is_true(reason: Reason, person: Dancer, plays: [Play], to: Letter?) -> B
       and new.strength > former.strength
     :good_tune(record) => hears(person, plays, to, record) and record.strength >= 4
     :nearer => any new in plays {
-      to == new.crew and any former in plays {
+      to == new.crew and new.stack.reaches(person.door) and any former in plays {
         from == former.crew
+          and former.stack.reaches(person.door)
           and new.stack.distance_to(person.door) < former.stack.distance_to(person.door)
       }
     }
@@ -58,7 +59,9 @@ spec fn is_true(reason: Reason, person: Dancer, plays: [Play], to: Letter?) -> B
       hears(person, plays, from, record) and record.style == person.tastes.dislikes
     :too_weak(record) => hears(person, plays, from, record) and record.strength < 4
     :too_far => any play in plays {
-      from == play.crew and play.stack.distance_to(person.door) >= 3
+      from == play.crew
+        and play.stack.reaches(person.door)
+        and play.stack.distance_to(person.door) >= 3
     }
     :restless => from is not none and person.rounds_with_crew >= 4
   }
