@@ -28,6 +28,7 @@ SPEC.md is a short brief, so these are decisions that the owner may want to chan
   a mistyped command doesn't.
 - A crew may join in mid-night, with no money or points. It starts in an open spot, with a crate
   that no other crew has, though crews may choose the same crate.
+- No crew may be called `street`, in any case, since that's what reports call the wanderers.
 - Stacks stand at least three doors apart. Moving one after the crew's first record silences it for
   that round, even if it's moved back.
 - A crew with an empty queue is silent. A queue holds 16 records. Changing crates drops the queued

@@ -58,6 +58,10 @@ pub fn parse(line: Str) -> Command fails BadCommand {
 }
 
 fn parse_name(word: Str) -> Name {
+  if word.equals_no_case_ascii(crew.no_crew_name) {
+    fail BadCommand { advice: "Reports use that name for the wanderers. Pick another." }
+  }
+
   Name.of(word)
     else fail BadCommand { advice: "A name is 2 to {crew.max_name_size} letters or digits." }
 }

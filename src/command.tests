@@ -8,6 +8,8 @@ test "a bad word or a number out of range is refused" {
   line = each(
     "join",
     "join two words",
+    "join street",
+    "join STREET",
     "stack 0",
     "stack 37",
     "stack 99999999999999999999",

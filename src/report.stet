@@ -1,5 +1,6 @@
 // The street report: what was played in a round, who moved and why.
 import unicode
+import ./crew { no_crew_name }
 import ./moves { Move, Reason }
 import ./night { Night, Report }
 import ./records { Record }
@@ -99,8 +100,8 @@ fn reason_text(tonight: Night, reason: Reason) -> Text {
   }
 }
 
-pub fn name_of(tonight: Night, crew: Letter?) -> Text {
-  tonight.crews[crew else return "street"].name
+pub fn name_of(tonight: Night, letter: Letter?) -> Text {
+  tonight.crews[letter else return no_crew_name].name
 }
 
 pub fn quoted(record: Record) -> Text { "\"{record.title}\"" }
