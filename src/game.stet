@@ -70,6 +70,9 @@ pub fn Game.handle(edit self, visitor: VisitorId, line: Str) {
 }
 
 fn Game.run(edit self, visitor: VisitorId, parsed: Command) fails Refusal {
+  // A command that's refused changes nothing, and tells nobody anything.
+  claim if fails { identical(self, old self) }
+
   match parsed {
     :help => @tell(visitor, views.help)
     :crates => @tell(visitor, views.crates())
@@ -128,7 +131,16 @@ fn Game.own_letter(self, visitor: VisitorId) -> Letter fails Refusal {
 
 fn Game.join(edit self, visitor: VisitorId, name: Name) fails Refusal {
   if @letter_of(visitor) is not none { fail Refusal.already_joined }
-  if @night.is_over() { @start_another_night() }
+  if not @night.is_over() { return @add_crew(visitor, name) }
+
+  // The next night may have no room, or a crew of that name, and then this one has to stay.
+  var next = copy self
+  next.start_another_night()
+  next.add_crew(visitor, name)
+  self = next
+}
+
+fn Game.add_crew(edit self, visitor: VisitorId, name: Name) fails Refusal {
   letter = @night.join(name)
   key = codec.hex(Random.bytes(16))
   @seats[letter] = Seat { key, visitor }

@@ -205,6 +205,22 @@ test "residents give a lone player rivals, and keep their places from night to n
   })
 }
 
+test "a join that's refused after dawn leaves the night's reports, and one that isn't ends them"
+    with scenarios {
+  with_residents("5", () => {
+    expect send("a", "join Lion\n" + "ready\n".repeat(16)).contains("The sun is up.")
+    _ = receive("b")
+    expect send("b", "join Duchess\n") == "Another crew has that name.\n"
+    expect send("b", "join Thunder\n").starts_with("There's no room for another crew")
+    expect receive("a") == "" and send("a", "report 16\n").contains("5:30am")
+
+    // Lion's place and name are free once its player has gone.
+    close("a")
+    reply = send("b", "join Lion\n")
+    expect reply.contains("A new night") and reply.contains("Lion (F): door ")
+  })
+}
+
 // Joins as Lion, queues two records, plays the first, and returns the line that resumes the crew.
 fn begin_night_as_lion(connection: Str) -> Text {
   reply = send(connection, "join Lion\nqueue 14 26\nready\n")

@@ -99,6 +99,7 @@ pub fn Night.obey(edit self, letter: Letter, order: Order) fails Refusal {
   }
 
   claim @dancers == old @dancers
+  claim if fails { identical(self, old self) }
 
   // A crew gets an exclusive just when it's unsold and they can afford it, and pays its price.
   claim if order is :buy(record) {
