@@ -106,9 +106,23 @@ pub fn Crew.next_record(self) -> Record? {
   if @is_carrying { none } else { @queue.first() }
 }
 
+// Whether this is the crew `before`, changed only by playing one round as it was set up.
+pub spec fn Crew.has_played_on_from(self, before: Crew) -> Bool {
+  is_silent = before.is_carrying or before.queue.is_empty()
+  @name == before.name
+    and @stack == before.stack
+    and @crate == before.crate
+    and @exclusives == before.exclusives
+    and @queue == (if is_silent { before.queue[..] } else { before.queue[1..] })
+    and not @is_carrying
+    and @cash >= before.cash
+    and @points >= before.points
+}
+
 // Takes the record that was just played off the queue, and a dollar from each dancer.
 pub fn Crew.finish_round(edit self, crowd: Size, points_per_dancer: Size) {
   claim @takings == old @takings + crowd and @points == old @points + crowd * points_per_dancer
+  claim @has_played_on_from(old self)
 
   if @next_record() is not none {
     @queue.remove(0)

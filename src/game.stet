@@ -37,6 +37,13 @@ pub type Game {
   pub readonly deadline: MonotonicTime? = none,  // When the round plays, ready or not.
   messages: List<Message> = [],
 }
+  // Each seat has its crew, and no visitor holds two seats.
+  claim every letter, _ in @seats { @night.crews.has(letter) }
+  claim every letter, seat in @seats {
+    every other, rival in @seats {
+      other == letter or seat.visitor is none or rival.visitor != seat.visitor
+    }
+  }
 
 pub fn Game.new(seed: Int, settings: Settings) -> Game {
   var rng = random.new(seed)
@@ -65,6 +72,11 @@ fn Game.tell(edit self, visitor: VisitorId, take text: Text) {
 fn Game.announce(edit self, take text: Text) { @messages.push(Message { to: :everyone, text }) }
 
 pub fn Game.handle(edit self, visitor: VisitorId, line: Str) {
+  claim (old @night).is_over() or @has_respected_others(old self, visitor)
+
+  // A line that isn't a command changes nothing.
+  claim command.parse(line) returns _ or @has_only_spoken(old self)
+
   parsed = command.parse(line) catch e { return @tell(visitor, "{e.advice}\n") }
   @run(visitor, parsed) catch refusal { @tell(visitor, "{views.refusal(refusal)}\n") }
 }
@@ -72,6 +84,24 @@ pub fn Game.handle(edit self, visitor: VisitorId, line: Str) {
 fn Game.run(edit self, visitor: VisitorId, parsed: Command) fails Refusal {
   // A command that's refused changes nothing, and tells nobody anything.
   claim if fails { identical(self, old self) }
+
+  // Only a player's `again` or a newcomer starts another night, and only after dawn.
+  spec may_start_afresh = (old @night).is_over()
+    and (parsed is :join(_) or parsed is :again and (old self).letter_of(visitor) is not none)
+  claim may_start_afresh or not (old @night).is_over() or identical(@night, old @night)
+
+  // Otherwise, nobody can touch another player's crew, or take their seat without its key.
+  claim may_start_afresh or @has_respected_others(old self, visitor)
+  claim may_start_afresh or every letter, seat in old @seats {
+    parsed == :resume(seat.key) or @has_kept_seat(old self, letter)
+  }
+
+  // Even then, each player who's still here keeps a seat.
+  claim if may_start_afresh {
+    every _, was in old @seats {
+      was.visitor is none or any _, seat in @seats { seat == was }
+    }
+  }
 
   match parsed {
     :help => @tell(visitor, views.help)
@@ -141,6 +171,14 @@ fn Game.join(edit self, visitor: VisitorId, name: Name) fails Refusal {
 }
 
 fn Game.add_crew(edit self, visitor: VisitorId, name: Name) fails Refusal {
+  proved require every _, seat in @seats { seat.visitor != visitor }
+
+  claim if fails { identical(self, old self) }
+  claim @night.reports == (old @night).reports
+  claim every letter, seat in old @seats {
+    @seats.get(letter) == seat and @night.crews.get(letter) == (old @night).crews.get(letter)
+  }
+
   letter = @night.join(name)
   key = codec.hex(Random.bytes(16))
   @seats[letter] = Seat { key, visitor }
@@ -154,6 +192,9 @@ fn Game.add_crew(edit self, visitor: VisitorId, name: Name) fails Refusal {
 fn Game.resume(edit self, visitor: VisitorId, key: Str) fails Refusal {
   // A seat changes hands only for its own key.
   claim every letter, seat in old @seats { seat.key == key or @seats.get(letter) == seat }
+  claim (any _, seat in old @seats { seat.key == key }) or @has_only_spoken(old self)
+  claim identical(@night, old @night)
+  claim if fails { identical(self, old self) }
 
   if @letter_of(visitor) is not none { fail Refusal.already_joined }
   letter = @seats.keys().first_where(each => sha256.constant_time_eq(@seats[each].key, key)) else {
@@ -191,6 +232,14 @@ fn Game.give_order(edit self, visitor: VisitorId, order: Order) -> Letter fails 
 
 // Before the first round a crew leaves with its player. After that it plays on without them.
 pub fn Game.depart(edit self, visitor: VisitorId) {
+  claim @has_respected_others(old self, visitor)
+  claim every letter, seat in old @seats {
+    seat.visitor == visitor or @has_kept_seat(old self, letter)
+  }
+
+  // Mail for a visitor who has gone would have nowhere to go.
+  claim every _, seat in @seats { seat.visitor != visitor }
+
   letter = @letter_of(visitor) else return
   name = @night.crews[letter].name
   if @night.has_begun() {
@@ -209,6 +258,11 @@ pub fn Game.depart(edit self, visitor: VisitorId) {
 // ## Rounds
 
 fn Game.get_ready(edit self, visitor: VisitorId) fails Refusal {
+  claim @has_respected_others(old self, visitor)
+  claim @has_kept_every_seat(old self)
+  claim fails == ((old @night).is_over() or (old self).letter_of(visitor) is none)
+  claim if fails { identical(self, old self) }
+
   letter = @own_letter(visitor)
   if @night.is_over() { fail Refusal.night_is_over }
   if @seats[letter].is_ready { return @tell(visitor, @waiting_text()) }
@@ -230,6 +284,9 @@ fn Game.time_left(self) -> Duration? { @deadline.map(deadline => deadline - Cloc
 fn Game.waiting_text(self) -> Text { views.waiting_for(@night, @unready(), @time_left()) }
 
 pub fn Game.play_if_time_is_up(edit self) {
+  claim every letter, _ in old @seats { @has_left_alone(old self, letter) }
+  claim @has_kept_every_seat(old self)
+
   if @time_left() is some(left) and left <= 0s { @play_round() }
 }
 
@@ -239,11 +296,21 @@ fn Game.unready(self) -> List<Letter> {
 }
 
 fn Game.play_if_all_are_ready(edit self) {
+  claim @has_kept_every_seat(old self)
+  claim every letter, seat in old @seats {
+    @has_left_alone(old self, letter)
+      and (@rounds_played() == (old self).rounds_played() or seat.is_ready or seat.visitor is none)
+  }
+
   is_wanted = @seats.any((_, seat) => seat.visitor is not none and seat.is_ready)
   if is_wanted and @unready().is_empty() { @play_round() }
 }
 
 fn Game.play_round(edit self) {
+  claim @rounds_played() == (old self).rounds_played() + 1
+  claim every letter, _ in old @seats { @has_left_alone(old self, letter) }
+  claim @has_kept_every_seat(old self)
+
   for letter in @night.crews.keys() {
     if not @seats.has(letter) { resident.prepare(edit @night, letter, edit @rng) }
   }
@@ -266,8 +333,36 @@ fn Game.show_street(edit self) {
 
 // The players who are still here keep their crews' names, and start afresh with a new crowd.
 fn Game.start_another_night(edit self) {
+  // Nobody gains a seat, and no player who's still here loses theirs, or its key or its name.
+  claim every _, seat in @seats {
+    any _, was in old @seats { was == seat }
+  }
+
+  claim every letter, was in old @seats {
+    was.visitor is none or any new_letter, seat in @seats {
+      seat == was and @night.crews[new_letter].name == (old @night).crews[letter].name
+    }
+  }
+
   last_night = replace(edit @night, new_night(edit @rng, @settings.residents))
-  for letter, seat in replace(edit @seats, Map()) {
+  last_seats = replace(edit @seats, Map())
+  for letter, seat in last_seats {
+    invariant every each, _ in @seats { @night.crews.has(each) }
+    invariant every _, kept in @seats {
+      kept.visitor is not none
+        and any each, was in last_seats { not _rest.has(each) and was == kept }
+    }
+
+    invariant every each, kept in @seats {
+      every other, rival in @seats { other == each or rival.visitor != kept.visitor }
+    }
+
+    invariant every each, was in last_seats {
+      _rest.has(each) or was.visitor is none or any new_letter, kept in @seats {
+        kept == was and @night.crews[new_letter].name == last_night.crews[each].name
+      }
+    }
+
     if seat.visitor is none { continue }
     new_letter = @night.join(last_night.crews[letter].name) catch _ {
       panic("crews that shared one night can share the next")
@@ -278,4 +373,48 @@ fn Game.start_another_night(edit self) {
 
   @announce("\n=== A new night, and a new crowd. ===\n")
   @show_street()
+}
+
+// ## Terms for the claims
+
+spec fn Game.rounds_played(self) -> Int { @night.reports.size }
+
+// Whether a crew is just as it was `before`, or has played one round as it was set up then.
+spec fn Game.has_left_alone(self, before: Game, letter: Letter) -> Bool {
+  before.night.crews.get(letter) is some(was)
+    and @night.crews.get(letter) is some(now)
+    and if @rounds_played() == before.rounds_played() {
+      now == was
+    } else {
+      @rounds_played() == before.rounds_played() + 1 and now.has_played_on_from(was)
+    }
+}
+
+// Whether a seat has the same key and the same holder as `before`.
+spec fn Game.has_kept_seat(self, before: Game, letter: Letter) -> Bool {
+  before.seats.get(letter) is some(was)
+    and @seats.get(letter) is some(now)
+    and now.key == was.key
+    and now.visitor == was.visitor
+}
+
+spec fn Game.has_kept_every_seat(self, before: Game) -> Bool {
+  every letter: Letter {
+    if before.seats.has(letter) { @has_kept_seat(before, letter) } else { not @seats.has(letter) }
+  }
+}
+
+// Whether what `visitor` did has left every other player's crew alone, and has played no round
+// that one of them was still preparing for.
+spec fn Game.has_respected_others(self, before: Game, visitor: VisitorId) -> Bool {
+  every letter, seat in before.seats {
+    seat.visitor == visitor
+      or @has_left_alone(before, letter)
+        and (@rounds_played() == before.rounds_played() or seat.is_ready or seat.visitor is none)
+  }
+}
+
+// Whether nothing but the messages has changed.
+spec fn Game.has_only_spoken(self, before: Game) -> Bool {
+  identical(self, Game { ..before, messages: @messages })
 }

@@ -61,6 +61,20 @@ pub fn Night.buyer_of(self, record: Record) -> Letter? {
 
 // Adds a crew, with its stack in an open spot and a crate that no other crew has.
 pub fn Night.join(edit self, name: Name) -> Letter fails Refusal {
+  // A newcomer takes nobody's place, and starts with nothing.
+  claim if succeeds {
+    not (old @crews).has(result)
+      and @crews.get(result) is some(own)
+      and own.name == name
+      and own.takings == 0
+      and own.points == 0
+      and every other: Letter {
+        other == result or @crews.get(other) == (old @crews).get(other)
+      }
+  } else {
+    identical(self, old self)
+  }
+
   if @crews.any((_, other) => other.name.equals_no_case_ascii(name)) { fail Refusal.name_taken }
   letter = Letter.all.first_where(each => not @crews.has(each)) else fail Refusal.street_full
   crate = Crate.all.first_where(each => @crews.all((_, other) => other.crate != each))
@@ -98,7 +112,7 @@ pub fn Night.obey(edit self, letter: Letter, order: Order) fails Refusal {
     other == letter or @crews.get(other) == (old @crews).get(other)
   }
 
-  claim @dancers == old @dancers
+  claim @dancers == old @dancers and @reports == old @reports
   claim if fails { identical(self, old self) }
 
   // A crew gets an exclusive just when it's unsold and they can afford it, and pays its price.
@@ -185,6 +199,13 @@ pub fn Night.play_round(edit self) {
       and own.points == before.points + @crowd_of(letter) * points_per_dancer(@reports.size)
   }
 
+  // Each crew plays on as it was set up, and keeps all that it has.
+  claim every letter, before in old @crews {
+    @crews.get(letter) is some(own) and own.has_played_on_from(before)
+  }
+
+  claim @reports.size == (old @reports).size + 1
+
   // The report has just what was played, which is what the dancers reacted to, and all their moves.
   claim @reports.last() is some(report)
     and @dancers == (old @dancers).map(person => person.after(report.plays))
@@ -210,6 +231,10 @@ fn settle_up(edit crews: Map<Letter, Crew>, dancers: [Dancer], points: Size) {
     (old crews).get(letter) is some(before)
       and own.takings == before.takings + dancers.count(person => person.crew == letter)
       and own.points == before.points + dancers.count(person => person.crew == letter) * points
+  }
+
+  claim every letter, before in old crews {
+    crews.get(letter) is some(own) and own.has_played_on_from(before)
   }
 
   for letter, edit own in crews {

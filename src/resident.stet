@@ -14,6 +14,13 @@ const whim = 200
 
 // Aims, shops and picks a record for the coming round.
 pub fn prepare(edit tonight: Night, letter: Letter, edit rng: random.Rng) {
+  // A resident runs only its own crew.
+  claim every other: Letter {
+    other == letter or tonight.crews.get(other) == (old tonight).crews.get(other)
+  }
+
+  claim tonight.reports == (old tonight).reports
+
   give(edit tonight, letter, :aim(best_aim(tonight, letter)))
   if wanted_exclusive(tonight, letter, edit rng) is some(record) {
     give(edit tonight, letter, :buy(record))
