@@ -97,3 +97,167 @@ fn seen_by_bo(seed: Int, secret: [Record]) -> List<Text> {
 test "neither a rival nor a resident can tell what's in a queue" (seed: Int) {
   expect seen_by_bo(seed, []) == seen_by_bo(seed, [:moth_echo, :deep_crossing])
 }
+
+test "a key is 32 hex digits that the seed doesn't give away" (seed: Int) {
+  (first, second) = (game_with_ann(seed).seats[:c].key, game_with_ann(seed).seats[:c].key)
+  expect first.size == 32 and first != second
+}
+
+// ## Two worlds
+// Two games differ only in the queue of the crew that Ann brought, and in their keys. Whatever is
+// done in both, nobody but that crew's player may be sent anything different.
+
+type Worlds { first: Game, second: Game }
+
+// `Pick` is a position among a crew's own records.
+type Pick = Int where 0 <= it < 12
+type QueueChange = clear | queue(Pick) | next(Pick) | fill(Pick)
+type QueueChanges = List<QueueChange> where it.size <= 3
+
+type Step =
+  | in_both(Action)
+  | in_secret(first: QueueChanges, second: QueueChanges)
+  | same_next_record(Pick)
+
+type Steps = List<Step> where it.size <= 12
+
+// Every command, with every record's number.
+const probes: List<Text> = [
+  "help", "crates", "crates heavy", "join Zed", "join ann", "resume 0", "records", "studio",
+  "crate heavy", "stack 26", "stack 36", "aim east", "clear", "ready", "again", "look", "crowd",
+  "dancers", "dancer pearl", "dancer nobody", "report", "report 1", "report 16", "nonsense",
+] + Record.all.flat_map(record => ["queue", "next", "buy"].map(verb => "{verb} {record.number()}"))
+
+fn Worlds.new(seed: Int) -> Worlds {
+  var worlds = Worlds { first: game_with_ann(seed), second: game_with_ann(seed) }
+  worlds.act(:join(:bo))
+  worlds
+}
+
+fn Game.secret_crew(self) -> Letter? {
+  @night.crews.keys().first_where(letter => @night.crews[letter].name == "ann")
+}
+
+fn Game.insider(self) -> VisitorId? { (try @seats.get(try @secret_crew())).visitor }
+
+fn Game.change_queue(edit self, changes: [QueueChange]) {
+  (letter, visitor) = (@secret_crew() else return, @insider() else return)
+  numbers = @night.crews[letter].records().map(record => record.number())
+  for change in changes {
+    @handle(visitor, match change {
+      :clear => "clear"
+      :queue(pick) => "queue {numbers[pick]}"
+      :next(pick) => "next {numbers[pick]}"
+      :fill(pick) => "queue{" {numbers[pick]}".repeat(16)}"
+    })
+  }
+}
+
+// A key is blanked only where it's sent to its own player.
+fn Game.take_outsiders_messages(edit self) -> List<Message> {
+  var messages = @take_messages()
+  messages.retain(message => message.to is not :only(id) or id != @insider())
+  for edit message in messages {
+    :only(id) = message.to else continue
+    if @letter_of(id) is some(letter) {
+      message.text = message.text.replace(@seats[letter].key, "")
+    }
+  }
+
+  messages
+}
+
+// What each of the other crews had set up for the latest round, and played in it.
+fn Game.rivals_choices(self) -> List<Text> {
+  plays = @night.reports.last()?.plays else []
+  @night.crews.keys().filter(letter => letter != @secret_crew()).map(letter => {
+    own = @night.crews[letter]
+    "{own.stack} {own.exclusives} {plays.filter(play => play.crew == letter)}"
+  })
+}
+
+fn Worlds.expect_alike(edit self) {
+  var first = @first.take_outsiders_messages(), second = @second.take_outsiders_messages()
+  expect @first.rivals_choices() == @second.rivals_choices()
+  expect @first.deadline == @second.deadline
+
+  // Playing a record gives it away, but only from that round's report on.
+  if @first.night.reports.last()?.plays != @second.night.reports.last()?.plays {
+    at = first.find_where(message => message.text.contains(" of 16 ===")) else panic("no report")
+    first.truncate(at)
+    second.truncate(at)
+    @second.night = @first.night
+  }
+
+  expect first == second
+}
+
+fn Worlds.in_both(edit self, change: fn(edit Game)) {
+  change(edit @first)
+  change(edit @second)
+  @expect_alike()
+}
+
+fn Worlds.act(edit self, action: Action) {
+  :time_passes(rounds) = action else return @in_both(game => game.act(action))
+  for _ in 0..rounds {
+    _ = tasks.sleep(60s)
+    @in_both(game => game.play_if_time_is_up())
+  }
+}
+
+fn Worlds.take_step(edit self, step: Step) {
+  match step {
+    :in_both(action) => @act(action)
+    :same_next_record(pick) => @in_both(game => game.change_queue([:next(pick)]))
+    :in_secret(first, second) => {
+      @first.change_queue(first)
+      @second.change_queue(second)
+      @expect_alike()
+    }
+  }
+}
+
+test "whatever visitors do, a queue shows only as its records are played" (
+  seed: Int,
+  steps: Steps,
+) {
+  set_time_limit(120s)
+  var worlds = Worlds.new(seed)
+  worlds.take_step(:in_secret([], [:clear, :queue(5)]))
+  for step in steps { worlds.take_step(step) }
+}
+
+test "no command tells a rival or a visitor a crew's next record, or whether it has one" {
+  set_time_limit(120s)
+  var worlds = Worlds.new(each(1, 2))
+  rounds_played = each(0, 5, 15)
+  if rounds_played > 0 {
+    for action in [Action.queue_crate(:bo), :ready(:ann), :time_passes(rounds_played)] {
+      worlds.act(action)
+    }
+  }
+
+  other: QueueChanges = each([:clear], [:clear, :queue(7)], [:clear, :fill(0)])
+  worlds.take_step(:in_secret([:clear, :queue(0), :queue(3)], other))
+  worlds.act(each(Action.look_around(:ann), :ready(:ann), :depart(:ann)))
+  for who in [Who.bo, :cy] {
+    for line in probes {
+      var trial = copy worlds
+      trial.in_both(game => game.handle(id_of(who), line))
+    }
+  }
+}
+
+test "a resident's choices don't depend on the record that a rival is about to play" (seed: Int) {
+  set_time_limit(120s)
+  var worlds = Worlds.new(seed)
+  worlds.act(:ready(:ann))
+  for round in 0..16 {
+    other: QueueChanges = if round % 4 == 3 { [:clear] } else { [:next((round + 5) % 12)] }
+    worlds.take_step(:in_secret([:next(round % 12)], other))
+    worlds.act(:time_passes(1))
+  }
+
+  expect worlds.first.night.is_over()
+}

@@ -46,6 +46,15 @@ test "a player sets up a crew, and orders need one" with scenarios {
   })
 }
 
+test "a crew's queue is sent only to its own player" with scenarios {
+  with_server(() => {
+    _ = send("a", "join Lion\n") + send("b", "join Thunder\n") + receive("visitor")
+    expect send("a", "queue 14 26\nnext 2\nrecords\nready\n").contains("Queue: 2 14 26.")
+    expect receive(each("b", "visitor"))
+      == "Lion is ready. Waiting for Thunder. It plays in 60s, or when all are `ready`.\n"
+  })
+}
+
 test "a crew that leaves before the night begins frees its name" with scenarios {
   with_server(() => {
     _ = send("a", "join Lion\n")
