@@ -38,7 +38,7 @@ pub type Crew {
   pub readonly stack: Stack,
   pub readonly crate: Crate,
   pub readonly exclusives: List<Record> = [],
-  pub readonly queue: List<Record> = [],
+  queue: List<Record> = [],  // Private, so that main.stet's claims can say who reads it.
   pub readonly has_played: Bool = false,  // Until it has, it can change its stack and crate freely.
   pub readonly is_carrying: Bool = false,  // Whether it loses this round to moving its stack.
   pub readonly takings: Size = 0,  // All the dollars that it has taken tonight.
@@ -57,6 +57,8 @@ pub fn Crew.new(name: Name, door: Door, crate: Crate) -> Crew {
 pub fn Crew.owns(self, record: Record) -> Bool { @crate.holds(record) or @exclusives.has(record) }
 
 pub fn Crew.records(self) -> List<Record> { Record.all.filter(record => @owns(record)) }
+
+pub fn Crew.queued(self) -> [Record] { @queue }
 
 pub fn Crew.aim(edit self, aim: Aim) { @stack.aim = aim }
 

@@ -3,7 +3,7 @@ import codec
 import random
 import sha256
 import ./command { Command }
-import ./crew { Name, Refusal }
+import ./crew { Crew, Name, Refusal }
 import ./crowd
 import ./mail { VisitorId }
 import ./night { Night, Order }
@@ -109,12 +109,15 @@ fn Game.run(edit self, visitor: VisitorId, parsed: Command) fails Refusal {
     :crate(crate) => @tell(visitor, views.crate(crate))
     :join(name) => @join(visitor, name)
     :resume(key) => @resume(visitor, key)
-    :records => @tell(visitor, views.own_records(@night, @own_letter(visitor)))
+    :records => {
+      @tell(visitor, views.own_records(@night, @own_letter(visitor)))
+      @show_status(visitor)
+    }
     :studio => @tell(visitor, views.studio(@night))
     :order(order) => {
       letter = @give_order(visitor, order)
       if order is :buy(record) { @announce(views.purchase(@night, letter, record)) }
-      @tell(visitor, views.status(@night, letter))
+      @show_status(visitor)
     }
     :ready => @get_ready(visitor)
     :again => {
@@ -183,7 +186,7 @@ fn Game.add_crew(edit self, visitor: VisitorId, name: Name) fails Refusal {
   key = codec.hex(Random.bytes(16))
   @seats[letter] = Seat { key, visitor }
   @announce("{name} rolls up as crew {letter.mark()}.\n")
-  @show_seat(visitor, letter)
+  @show_seat(visitor)
   @tell(visitor, views.first_steps(key))
 }
 
@@ -210,11 +213,31 @@ fn Game.resume(edit self, visitor: VisitorId, key: Str) fails Refusal {
   @seats[letter].visitor = visitor
   @seats[letter].is_ready = false
   @announce("{@night.crews[letter].name}'s selector is back.\n")
-  @show_seat(visitor, letter)
+  @show_seat(visitor)
 }
 
-fn Game.show_seat(edit self, visitor: VisitorId, letter: Letter) {
-  @tell(visitor, @look() + views.status(@night, letter))
+fn Game.show_seat(edit self, visitor: VisitorId) {
+  @tell(visitor, @look())
+  @show_status(visitor)
+}
+
+// This and `warn_of_silence` are the only ways to tell anyone about a queue. Each reads just the
+// visitor's own, and returns nothing, so that what it read can't end up in another message.
+fn Game.show_status(edit self, visitor: VisitorId) {
+  claim before Crew.queued(own) { (old self).is_run_by(own, visitor) }
+  claim before Crew.next_record(own) { (old self).is_run_by(own, visitor) }
+  claim @has_only_told(old self, visitor)
+
+  letter = @letter_of(visitor) else panic("only a player has a status")
+  @tell(visitor, views.status(@night, letter))
+}
+
+fn Game.warn_of_silence(edit self, visitor: VisitorId) {
+  claim before Crew.next_record(own) { (old self).is_run_by(own, visitor) }
+  claim @has_only_told(old self, visitor)
+
+  letter = @letter_of(visitor) else panic("only a player has a stack")
+  if @night.crews[letter].next_record() is none { @tell(visitor, "Your stack will be silent.\n") }
 }
 
 // Returns the crew that took the order.
@@ -269,7 +292,7 @@ fn Game.get_ready(edit self, visitor: VisitorId) fails Refusal {
 
   @seats[letter].is_ready = true
   if @deadline is none { @start_clock() }
-  if @night.crews[letter].next_record() is none { @tell(visitor, "Your stack will be silent.\n") }
+  @warn_of_silence(visitor)
   if not @unready().is_empty() {
     @announce("{@night.crews[letter].name} is ready. {@waiting_text()}")
   }
@@ -327,7 +350,8 @@ fn Game.show_street(edit self) {
   if @night.is_over() { return }
   for letter, seat in copy @seats {
     visitor = seat.visitor else continue
-    @tell(visitor, views.status(@night, letter) + views.answers(@night, letter))
+    @show_status(visitor)
+    @tell(visitor, views.answers(@night, letter))
   }
 }
 
@@ -417,4 +441,17 @@ spec fn Game.has_respected_others(self, before: Game, visitor: VisitorId) -> Boo
 // Whether nothing but the messages has changed.
 spec fn Game.has_only_spoken(self, before: Game) -> Bool {
   identical(self, Game { ..before, messages: @messages })
+}
+
+// Whether the only change, if any, is one more message, which is for `visitor` alone.
+spec fn Game.has_only_told(self, before: Game, visitor: VisitorId) -> Bool {
+  @has_only_spoken(before)
+    and (@messages == before.messages
+      or @messages.last() is some(last)
+        and last.to == :only(visitor)
+        and @messages == before.messages + [last])
+}
+
+spec fn Game.is_run_by(self, own: Crew, visitor: VisitorId) -> Bool {
+  any letter, seat in @seats { seat.visitor == visitor and @night.crews.get(letter) == own }
 }

@@ -4,9 +4,17 @@ import cli
 import net
 import tasks
 import server/listener
+import ./crew { Crew }
 import ./game { Game, Residents, Settings }
+import ./night { Night }
 import ./street { Shared }
 import ./talk
+
+// Outside its crew, a queue is read only to tell that crew's player, or to play the round. So no
+// view, refusal or resident can look at one.
+claim never uses Crew.queued except [Game.show_status]
+claim never uses Crew.next_record except [Game.show_status, Game.warn_of_silence, Night.play_round]
+claim never uses Night.play_round except [Game.play_round]
 
 type RoundTime = Duration where it >= 1s, "has to be a second or more"
 

@@ -21,6 +21,9 @@ pub fn prepare(edit tonight: Night, letter: Letter, edit rng: random.Rng) {
 
   claim tonight.reports == (old tonight).reports
 
+  // Trying the round on a copy of the night would show it the rivals' next records.
+  claim never uses Night.play_round
+
   give(edit tonight, letter, :aim(best_aim(tonight, letter)))
   if wanted_exclusive(tonight, letter, edit rng) is some(record) {
     give(edit tonight, letter, :buy(record))

@@ -85,7 +85,7 @@ pub fn status(tonight: Night, letter: Letter) -> Text {
     none => if own.is_carrying { "silence, while you carry the stack" } else { "silence" }
   }
 
-  queue = own.queue.map(record => "{record.number()}").join(" ")
+  queue = own.queued().map(record => "{record.number()}").join(" ")
   "{own.name} ({letter.mark()}): door {own.stack.door}, aimed {own.stack.aim.name}, {own.crate.name} crate, "
     + "${own.cash}.\nUp next: {next}. Queue: {if queue.is_empty() { "empty" } else { queue }}.\n"
 }
@@ -100,7 +100,6 @@ pub fn own_records(tonight: Night, letter: Letter) -> Text {
   unicode.format_table(rows, [:right])
     + "Of the dancers in your earshot, `fans` love the style, `heard` remember the record,\n"
     + "and `answer` heard a rival's weaker version in the last round.\n"
-    + status(tonight, letter)
 }
 
 // Points out a crew's two most promising answers, if it has any.
