@@ -103,7 +103,8 @@ pub fn Crew.clear_queue(edit self) { @queue.clear() }
 
 // The record that the crew will play in this round, or none if it will be silent.
 pub fn Crew.next_record(self) -> Record? {
-  claim if result is some(record) { @owns(record) }
+  claim if result is some(record) { @owns(record) and record == @queue[0] }
+  claim (result is none) == (@is_carrying or @queue.is_empty())
 
   if @is_carrying { none } else { @queue.first() }
 }

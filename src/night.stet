@@ -41,12 +41,23 @@ pub fn Night.has_begun(self) -> Bool { not @reports.is_empty() }
 // The round that the crews are preparing for, or none at dawn.
 pub fn Night.next_round(self) -> Round? { Round.of(@reports.size + 1) }
 
-pub fn Night.is_over(self) -> Bool { @next_round() is none }
+pub fn Night.is_over(self) -> Bool {
+  claim result == (@reports.size >= 16)
+
+  @next_round() is none
+}
 
 pub fn Night.crowd_of(self, crew: Letter?) -> Int { @dancers.count(person => person.crew == crew) }
 
 // The crews with the most points, if anyone has scored.
 pub fn Night.leaders(self) -> List<Letter> {
+  claim every letter: Letter {
+    result.has(letter)
+      == (@crews.get(letter) is some(own)
+        and own.points > 0
+        and every _, rival in @crews { rival.points <= own.points })
+  }
+
   @crews.keys().filter(letter => {
     points = @crews[letter].points
     points > 0 and @crews.all((_, other) => other.points <= points)
@@ -124,11 +135,15 @@ pub fn Night.obey(edit self, letter: Letter, order: Order) fails Refusal {
   }
 
   claim if succeeds and order is :buy(record) {
-    @crews[letter].exclusives.has(record)
+    @crews[letter].exclusives == (old @crews)[letter].exclusives + [record]
       and @crews[letter].cash == (old @crews)[letter].cash - record.price
   } else {
-    @crews[letter].cash == (old @crews)[letter].cash
+    @crews[letter].exclusives == (old @crews)[letter].exclusives
+      and @crews[letter].cash == (old @crews)[letter].cash
   }
+
+  // Spending costs no points, and no order earns any.
+  claim @crews[letter].points == (old @crews)[letter].points
 
   if @is_over() { fail Refusal.night_is_over }
   if order is :stack(door) { @check_room_for(letter, door) }
@@ -161,7 +176,20 @@ fn Night.check_for_sale(self, record: Record) fails Refusal {
 // ## Rounds
 
 pub fn points_per_dancer(round: Round) -> Size {
+  claim result == if 16 - round < 4 { 2 } else { 1 }
+
   if round >= first_double_round { 2 } else { 1 }
+}
+
+// Whether `plays` has the next record of each crew that has one, once, and nothing else.
+spec fn Night.plays_next_records(self, plays: [Play], round: Int) -> Bool {
+  (every play in plays {
+    play.round == round and @crews.get(play.crew)?.next_record() == play.record
+  })
+    and every letter: Letter {
+      plays.count(play => play.crew == letter)
+        == if @crews.get(letter)?.next_record() is none { 0 } else { 1 }
+    }
 }
 
 // What each stack sounds like in this round. A silent stack has no play.
@@ -170,8 +198,15 @@ fn Night.plays(self, round: Round) -> List<Play> {
     @crews.get(play.crew) is some(own) and play.stack == own.stack and own.owns(play.record)
   }
 
+  claim @plays_next_records(result, round)
+
   var plays = List<Play>()
-  for letter in Letter.all {
+  for at, letter in Letter.all {
+    invariant every each: Letter {
+      plays.count(play => play.crew == each)
+        == if Int(each) < at and @crews.get(each)?.next_record() is not none { 1 } else { 0 }
+    }
+
     own = @crews.get(letter) else continue
     record = own.next_record() else continue
     plays.push(Play { round, crew: letter, stack: own.stack, record })
@@ -199,6 +234,9 @@ pub fn Night.play_round(edit self) {
       and own.points == before.points + @crowd_of(letter) * points_per_dancer(@reports.size)
   }
 
+  // Earlier reports stay as they were.
+  claim @reports[..@reports.size - 1] == old @reports
+
   // Each crew plays on as it was set up, and keeps all that it has.
   claim every letter, before in old @crews {
     @crews.get(letter) is some(own) and own.has_played_on_from(before)
@@ -210,6 +248,10 @@ pub fn Night.play_round(edit self) {
   claim @reports.last() is some(report)
     and @dancers == (old @dancers).map(person => person.after(report.plays))
     and report.moves == (old @dancers).filter_map(person => moves.move_of(person, report.plays))
+
+  claim @reports.last() is some(report)
+    and report.round == @reports.size
+    and (old self).plays_next_records(report.plays, @reports.size)
 
   // An exclusive is played only by the crew that bought it.
   claim @reports.last() is some(report) and every play in report.plays {

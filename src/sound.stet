@@ -41,6 +41,12 @@ pub data Play { round: Round, crew: Letter, stack: Stack, record: Record }
 
 // An answer follows a rival's record, in the next round, with a stronger version of its riddim.
 pub fn Play.answers(self, original: Play) -> Bool {
+  claim result
+    == (original.round == @round - 1
+      and original.crew != @crew
+      and original.record.riddim == @record.riddim
+      and original.record.strength < @record.strength)
+
   @round == original.round + 1 and @crew != original.crew and @record.tops(original.record)
 }
 
