@@ -18,14 +18,15 @@ SPEC.md is a short brief, so these are decisions that the owner may want to chan
 5. An exclusive that I buy is mine alone, and I never pay more than its price or than I have.
 6. Nobody else can give orders to my crew, or see my queue.
 7. The street report names everyone who moved, and gives a reason that's true.
+8. A command that's refused changes nothing.
 
 ## Other rules
 - The first round's clock starts when a player says `ready`, and stops if every ready player
   leaves. After that it runs until dawn, even if nobody is connected.
 - Nobody waits for a player who's away. Their crew plays out its queue and keeps its place until
   dawn, but a crew whose player leaves before the first round is gone at once.
-- `resume` takes a crew from any connection that still has it. A wrong key ends the connection, but
-  a mistyped command doesn't.
+- `resume` takes a crew from any connection that still has it, and its player has to say `ready`
+  again. A wrong key ends the connection, but a mistyped command doesn't.
 - A crew may join in mid-night, with no money or points. It starts in an open spot, with a crate
   that no other crew has, though crews may choose the same crate.
 - No crew may be called `street`, in any case, since that's what reports call the wanderers.

@@ -146,6 +146,39 @@ test "the clock stops if the only ready player leaves before the night begins" w
   })
 }
 
+test "the clock runs on if a ready player is left" with scenarios {
+  with_server(() => {
+    _ = send("a", "join Lion\n")
+      + send("b", "join Thunder\nready\n")
+      + send("c", "join Echo\nready\n")
+    close("b")
+    wait(60s)
+    expect receive("a").contains("round 1 of 16")
+  })
+}
+
+test "the night runs to dawn with nobody connected, and nobody wins with no points" with scenarios {
+  with_server(() => {
+    _ = send("a", "join Lion\nready\n")
+    close("a")
+    wait(20m)
+    expect send("visitor", "look\n").contains("The sun is up. Nobody danced, so nobody wins.")
+  })
+}
+
+test "a crew that joins in mid-night starts with nothing, and can't have an absent crew's name"
+    with scenarios {
+  with_server(() => {
+    _ = begin_night_as_lion("a")
+    close("a")
+    expect send("b", "join Lion\n").ends_with("Another crew has that name.\n")
+    expect send("b", "join Thunder\n")
+      .contains("Thunder (B): door 10, aimed wide, sweetheart crate, $0.")
+    expect send("b", "queue 2 3\nclear\n").ends_with("Up next: silence. Queue: empty.\n")
+    expect send("b", "ready\n").contains("Lion plays \"Slip the Trap\"")
+  })
+}
+
 test "a round that's played early leaves the whole time for the next" with scenarios {
   with_server(() => {
     _ = send("a", "join Lion\nready\n")
@@ -250,6 +283,15 @@ test "a player who loses their connection gets their crew back with its key" wit
   })
 }
 
+test "a player who resumes has to say ready again" with scenarios {
+  with_server(() => {
+    resume = begin_night_as_lion("a")
+    _ = send("b", "join Thunder\n") + send("a", "ready\n") + send("a-again", resume)
+    expect send("b", "ready\n").contains("Thunder is ready. Waiting for Lion.")
+    expect send("a-again", "ready\n").contains("round 2 of 16")
+  })
+}
+
 test "when several connections resume at once, just one ends up with the crew" with scenarios {
   with_server(() => {
     resume = begin_night_as_lion("player-0")
@@ -279,6 +321,27 @@ test "a line that's too long ends the connection" with scenarios {
     _ = receive("a")
     reply = write_bytes("a", "x".repeat(300) + "\n", 1s)
     expect reply.bytes() == "That line is too long.\n" and reply.is_closed()
+  })
+}
+
+test "a line may have 256 bytes, and no more" with scenarios {
+  with_server(() => {
+    expect send("a", "crates".pad_end(256) + "\n").contains("roots and dub")
+    expect send("a", "crates".pad_end(257) + "\n") == "That line is too long.\n"
+  })
+}
+
+test "an hour without a line ends a connection, whatever it has been sent since" with scenarios {
+  with_server(() => {
+    _ = receive("visitor")
+    wait(50m)
+    _ = send("a", "join Lion\nready\n")
+    wait(9m)
+    expect not write_bytes("visitor", "", 1s).is_closed()
+    wait(2m)
+    reply = write_bytes("visitor", "", 1s)
+    expect reply.bytes().ends_with("You've been quiet for an hour. Walk good.\n")
+      and reply.is_closed()
   })
 }
 
