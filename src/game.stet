@@ -74,8 +74,9 @@ fn Game.announce(edit self, take text: Text) { @messages.push(Message { to: :eve
 pub fn Game.handle(edit self, visitor: VisitorId, line: Str) {
   claim (old @night).is_over() or @has_respected_others(old self, visitor)
 
-  // A line that isn't a command changes nothing.
-  claim command.parse(line) returns _ or @has_only_spoken(old self)
+  // A line that isn't a command, or is refused, changes nothing, and only its sender hears of it.
+  claim command.parse(line) returns _ or @has_only_told(old self, visitor)
+  claim if Game.run failed _ { @has_only_told(old self, visitor) }
 
   parsed = command.parse(line) catch e { return @tell(visitor, "{e.advice}\n") }
   @run(visitor, parsed) catch refusal { @tell(visitor, "{views.refusal(refusal)}\n") }

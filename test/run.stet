@@ -34,6 +34,11 @@ fn main() {
       _ = read_until(player, "round {round} of 16")
     }
 
+    // A join after dawn copies the whole night once more, within its connection's memory limit.
+    latecomer = net.connect("127.0.0.1", port)
+    latecomer.add("join Thunder\n".bytes)
+    _ = read_until(latecomer, "There's no room")
+
     player.add("report 16\ndancers\ndancer pearl\nrecords\nstudio\nagain\n".bytes)
     _ = read_until(player, "A new night")
   }
