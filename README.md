@@ -61,22 +61,51 @@ record that reaches them, and goes to the best one. If none scores 4, they wande
 So open with a weak version to bait an answer that you can top, and save something for the end.
 
 ## What's proved
+**The dancers**
 - A dancer counts only for a crew whose speakers reached where they stood, and remembers just what
   reached them. Music out of earshot changes nothing about them.
-- A dancer goes to a record that scores highest for them, and wanders only if none scores enough.
+- A dancer scores each record by the table above, goes to one that scores highest, and wanders only
+  if none scores 4. In a tie they stay with their crew, or else take the nearer stack.
 - An answer's bonus goes to just those dancers who heard the original.
 - Each earlier hearing makes a record less exciting, and hearing other records never does.
 - Each dancer counts for at most one crew, and a crew is paid for just its own dancers.
-- No exclusive belongs to two crews, and only its owner plays it. Before dawn a crew can buy one
-  exactly when it's unsold and they can afford it, and they pay just its price.
-- A round's report has a move for each dancer who changed crews and for nobody else, and each
-  move's reason is true of that dancer.
-- An order changes no crew but the one whose seat the sender holds, and `resume` takes a seat only
-  with its key.
 
-The rest is only tested. That includes the scores in the table, the wording of the reports and the
-map, reading commands, who gets which seat, that queues and keys stay private, the clock, the
-residents, and players who act at once or stop reading. It isn't proved that the server never
-panics. A panic in a command would end that connection, and one in a timed round the server.
+**The night**
+- In each round a crew plays the first record in its queue, and is silent only if the queue is
+  empty or it's carrying its stack. The winners are the crews with the most points, if any scored.
+- No exclusive belongs to two crews, and only its owner plays it. Before dawn a crew can buy one
+  exactly when it's unsold and they can afford it, and they pay just its price. No order or round
+  takes it away.
+- A round's report has a move for each dancer who changed crews and for nobody else, and each
+  move's reason is true of that dancer. The proof stops before the report is put into words.
+
+**The players**
+- Until dawn, nothing that a visitor types changes another player's crew, and nor does their
+  leaving, or the clock. The most that can happen is that it plays one round as its player set it
+  up. That holds while its player is away too.
+- No visitor can make a round play early while another connected player isn't ready.
+- `resume` takes a seat only with its key, and nobody holds two seats. Only after dawn can a join or
+  a player's `again` start another night, and each connected player then keeps their name and key.
+- A command that's refused or mistyped changes nothing, and only its sender hears of it.
+- Outside a crew's own code, its queue is read only to play the round, or for a message that's
+  addressed to its player alone. So no view, refusal or resident reads a rival's queue.
+
+The claims about players are about the game, given which visitor sent each line. They stop at the
+messages that it addresses. The one about queues limits who may read them, and doesn't cover a leak
+from inside src/crew.stet, or a guess that's made by comparing or trying orders on a copy of a crew.
+
+## What's only tested
+- That nothing sent to others depends on a queue or a key. Two games that differ only in those are
+  played side by side, and what everyone else is sent, and what the residents choose, must match.
+- The words of a report. Tests read them as a player would, and check each against what happened.
+- That a line is credited to the connection that sent it, and a message reaches just its addressee.
+- Reading commands, and that a valid one is accepted, apart from what's proved above of buying.
+- The records' strengths, how dancers walk, the last tie-break, the gap between stacks and the cost
+  of moving one, the map and the other views, when the clock runs, how the residents play, and
+  players who act at once or stop reading. Nothing checks the limit of 5,000 connections.
+
+The rules for a name, and the ranges of doors and rounds, are checked as each command is read. It
+isn't proved that the server never panics. A panic in a command would end that connection, and one
+in a timed round the server.
 
 Connections aren't encrypted, so someone who can watch the network could take a crew's key.
