@@ -156,6 +156,11 @@ fn Game.what_comes_next(self) -> Text {
 // ## Seats
 
 fn Game.letter_of(self, visitor: VisitorId) -> Letter? {
+  claim match result {
+    some(letter) => @seats.get(letter) is some(seat) and seat.visitor == visitor
+    none => every _, seat in @seats { seat.visitor != visitor }
+  }
+
   Letter.all.first_where(letter => @seats.get(letter) is some(seat) and seat.visitor == visitor)
 }
 
@@ -197,7 +202,7 @@ fn Game.resume(edit self, visitor: VisitorId, key: Str) fails Refusal {
   // A seat changes hands only for its own key.
   claim every letter, seat in old @seats { seat.key == key or @seats.get(letter) == seat }
   claim (any _, seat in old @seats { seat.key == key }) or @has_only_spoken(old self)
-  claim identical(@night, old @night)
+  claim identical(@night, old @night) and @has_respected_others(old self, visitor)
   claim if fails { identical(self, old self) }
 
   if @letter_of(visitor) is not none { fail Refusal.already_joined }
@@ -321,9 +326,8 @@ fn Game.unready(self) -> List<Letter> {
 
 fn Game.play_if_all_are_ready(edit self) {
   claim @has_kept_every_seat(old self)
-  claim every letter, seat in old @seats {
-    @has_left_alone(old self, letter)
-      and (@rounds_played() == (old self).rounds_played() or seat.is_ready or seat.visitor is none)
+  claim every letter, _ in old @seats {
+    @has_left_alone(old self, letter) and @has_waited_for(old self, letter)
   }
 
   is_wanted = @seats.any((_, seat) => seat.visitor is not none and seat.is_ready)
@@ -332,6 +336,7 @@ fn Game.play_if_all_are_ready(edit self) {
 
 fn Game.play_round(edit self) {
   claim @rounds_played() == (old self).rounds_played() + 1
+  claim every _, seat in @seats { not seat.is_ready }
   claim every letter, _ in old @seats { @has_left_alone(old self, letter) }
   claim @has_kept_every_seat(old self)
 
@@ -429,13 +434,20 @@ spec fn Game.has_kept_every_seat(self, before: Game) -> Bool {
   }
 }
 
-// Whether what `visitor` did has left every other player's crew alone, and has played no round
-// that one of them was still preparing for.
+// Whether a player who wasn't ready `before` still isn't, and has had no round played while they
+// were here.
+spec fn Game.has_waited_for(self, before: Game, letter: Letter) -> Bool {
+  before.seats.get(letter) is some(was)
+    and @seats.get(letter) is some(now)
+    and (was.is_ready
+      or not now.is_ready and (@rounds_played() == before.rounds_played() or was.visitor is none))
+}
+
+// Whether what `visitor` did has left every other player's crew alone, and hasn't hurried any
+// of them.
 spec fn Game.has_respected_others(self, before: Game, visitor: VisitorId) -> Bool {
   every letter, seat in before.seats {
-    seat.visitor == visitor
-      or @has_left_alone(before, letter)
-        and (@rounds_played() == before.rounds_played() or seat.is_ready or seat.visitor is none)
+    seat.visitor == visitor or @has_left_alone(before, letter) and @has_waited_for(before, letter)
   }
 }
 
