@@ -265,7 +265,10 @@ test "a join that's refused after dawn leaves the night's reports, and one that 
 
 // Joins as Lion, queues two records, plays the first, and returns the line that resumes the crew.
 fn begin_night_as_lion(connection: Str) -> Text {
-  reply = send(connection, "join Lion\nqueue 14 26\nready\n")
+  resume_line(send(connection, "join Lion\nqueue 14 26\nready\n"))
+}
+
+fn resume_line(reply: Str) -> Text {
   "{reply.split('`').first_where(part => part.starts_with("resume ")) else panic("no key")}\n"
 }
 
@@ -313,6 +316,18 @@ test "a visitor who stops reading is dropped, and doesn't hold up the game" with
 
     reply = write_bytes("visitor", "", 1s)
     expect reply.bytes().ends_with("You fell too far behind.\n") and reply.is_closed()
+  })
+}
+
+test "a stranger can't push a player off the street with a flood of announcements" with scenarios {
+  set_time_limit(120s)
+  with_server(() => {
+    _ = send("a", "join Lion\n")
+    resume = resume_line(send("stranger", "join Pest\n"))
+
+    // Two connections snatch one crew back and forth, while Lion's link stalls for a moment.
+    _ = tasks.map_index(2, i => send("stranger-{i}", (resume + "ready\n").repeat(1500)))
+    expect send("a", "aim west\n").contains("Lion (A): door 18, aimed west")
   })
 }
 
