@@ -1,4 +1,5 @@
 import tasks
+import ./mail { Mail }
 import ./records { Record }
 
 type Who = ann | bo | cy
@@ -101,6 +102,54 @@ test "neither a rival nor a resident can tell what's in a queue" (seed: Int) {
 test "a key is 32 hex digits that the seed doesn't give away" (seed: Int) {
   (first, second) = (game_with_ann(seed).seats[:c].key, game_with_ann(seed).seats[:c].key)
   expect first.size == 32 and first != second
+}
+
+// ## Pests
+
+// What a visitor can do without another player's key.
+type Prank = join | resume | ready | again | depart | order(Order) | type_in(Text)
+type Pranks = List<Prank> where it.size <= 4
+type RoundsPlayed = Int where 0 <= it <= 16
+
+fn Game.play_prank(edit self, who: Who, prank: Prank) {
+  @act(match prank {
+    :join => :join(who)
+    :resume => :resume(who, :d)  // Ann is crew C, and Bo brought this one.
+    :ready => :ready(who)
+    :again => :again(who)
+    :depart => :depart(who)
+    :order(order) => :order(who, order)
+    :type_in(line) => :type_in(who, line)
+  })
+}
+
+test "however much others do in an instant, it can't put a player too far behind" (
+  rounds: RoundsPlayed,
+  pranks: Pranks,
+) {
+  set_time_limit(120s)
+  var game = game_with_ann(1), post = Mail.new()
+  game.act(:join(:bo))
+  if rounds > 0 {
+    for action in [Action.ready(:ann), :time_passes(rounds)] { game.act(action) }
+  }
+
+  _ = game.take_messages()
+  for _ in 0..150 {
+    for who in [Who.bo, :cy] {
+      for prank in pranks { game.play_prank(who, prank) }
+    }
+  }
+
+  ann = post.add_visitor()
+  for message in game.take_messages() {
+    match message.to {
+      :everyone => post.announce(message.text)
+      :only(id) => if id == id_of(:ann) { post.tell(ann, message.text) }
+    }
+  }
+
+  expect not post.take_output(ann).is_last
 }
 
 // ## Two worlds
