@@ -19,6 +19,7 @@ SPEC.md is a short brief, so these are decisions that the owner may want to chan
 6. Nobody else can give orders to my crew, or see my queue.
 7. The street report names everyone who moved, and gives a reason that's true.
 8. A command that's refused changes nothing.
+9. Nothing that other visitors type can get me disconnected while I have a crew and keep reading.
 
 ## Other rules
 - The first round's clock starts when a player says `ready`, and stops if every ready player
@@ -43,5 +44,7 @@ SPEC.md is a short brief, so these are decisions that the owner may want to chan
 - Crews that tie on points share the win. Nobody wins with no points.
 - After dawn the reports stay until a player says `again` or a newcomer joins. The next night has a
   new crowd and a full studio. Players who are still connected keep only their names and keys.
+- Joins, departures, resumes and `ready`s are announced up to 60 at once, and then one a second.
+  Past that they still take effect, but only their own player is told.
 - A connection is closed after an hour without a line, for a line of over 256 bytes, or when it's
   64 KB or 256 announcements behind. The server takes 5,000 connections.

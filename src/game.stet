@@ -1,6 +1,7 @@
 // Who runs which crew, and what each visitor is told.
 import codec
 import random
+import rate_limit { Bucket, BucketLimit }
 import sha256
 import ./command { Command }
 import ./crew { Crew, Name, Refusal }
@@ -13,6 +14,9 @@ import ./resident
 import ./scene
 import ./sound { Letter }
 import ./views
+
+// More than six players need, and far too few to put anyone behind with their mail.
+const mention_limit = BucketLimit { n: 1, per: 1s, burst: 60 }
 
 pub type Audience = everyone | only(VisitorId)
 
@@ -36,6 +40,7 @@ pub type Game {
   seats: Map<Letter, Seat> = Map(),
   pub readonly deadline: MonotonicTime? = none,  // When the round plays, ready or not.
   messages: List<Message> = [],
+  mentions: Bucket,
 }
   // Each seat has its crew, and no visitor holds two seats.
   claim every letter, _ in @seats { @night.crews.has(letter) }
@@ -48,7 +53,7 @@ pub type Game {
 pub fn Game.new(seed: Int, settings: Settings) -> Game {
   var rng = random.new(seed)
   night = new_night(edit rng, settings.residents)
-  Game { settings, rng, night }
+  Game { settings, rng, night, mentions: Bucket.full(mention_limit, Clock.monotonic()) }
 }
 
 fn new_night(edit rng: random.Rng, residents: Residents) -> Night {
@@ -69,7 +74,14 @@ fn Game.tell(edit self, visitor: VisitorId, take text: Text) {
   @messages.push(Message { to: :only(visitor), text })
 }
 
+// This is for what can happen only so often in a night, such as a round or a purchase.
 fn Game.announce(edit self, take text: Text) { @messages.push(Message { to: :everyone, text }) }
+
+// Announces something that `visitor` could do over and over. Past the limit, only they are told.
+fn Game.mention(edit self, visitor: VisitorId, take text: Text) {
+  is_allowed = @mentions.try_take(mention_limit, Clock.monotonic()) is :allowed
+  if is_allowed { @announce(text) } else { @tell(visitor, text) }
+}
 
 pub fn Game.handle(edit self, visitor: VisitorId, line: Str) {
   claim (old @night).is_over() or @has_respected_others(old self, visitor)
@@ -191,7 +203,7 @@ fn Game.add_crew(edit self, visitor: VisitorId, name: Name) fails Refusal {
   letter = @night.join(name)
   key = codec.hex(Random.bytes(16))
   @seats[letter] = Seat { key, visitor }
-  @announce("{name} rolls up as crew {letter.mark()}.\n")
+  @mention(visitor, "{name} rolls up as crew {letter.mark()}.\n")
   @show_seat(visitor)
   @tell(visitor, views.first_steps(key))
 }
@@ -218,7 +230,7 @@ fn Game.resume(edit self, visitor: VisitorId, key: Str) fails Refusal {
 
   @seats[letter].visitor = visitor
   @seats[letter].is_ready = false
-  @announce("{@night.crews[letter].name}'s selector is back.\n")
+  @mention(visitor, "{@night.crews[letter].name}'s selector is back.\n")
   @show_seat(visitor)
 }
 
@@ -273,12 +285,12 @@ pub fn Game.depart(edit self, visitor: VisitorId) {
   name = @night.crews[letter].name
   if @night.has_begun() {
     @seats[letter].visitor = none
-    @announce("{name}'s selector has stepped away.\n")
+    @mention(visitor, "{name}'s selector has stepped away.\n")
   } else {
     @seats.retain((each, _) => each != letter)
     @night.withdraw(letter)
     if not @seats.any((_, seat) => seat.is_ready) { @deadline = none }
-    @announce("{name} packs up and leaves.\n")
+    @mention(visitor, "{name} packs up and leaves.\n")
   }
 
   @play_if_all_are_ready()
@@ -300,7 +312,7 @@ fn Game.get_ready(edit self, visitor: VisitorId) fails Refusal {
   if @deadline is none { @start_clock() }
   @warn_of_silence(visitor)
   if not @unready().is_empty() {
-    @announce("{@night.crews[letter].name} is ready. {@waiting_text()}")
+    @mention(visitor, "{@night.crews[letter].name} is ready. {@waiting_text()}")
   }
 
   @play_if_all_are_ready()

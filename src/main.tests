@@ -331,6 +331,28 @@ test "a stranger can't push a player off the street with a flood of announcement
   })
 }
 
+test "past sixty at once, comings and goings are announced once a second, but rounds always are"
+    with scenarios {
+  with_server(() => {
+    _ = receive("visitor")
+    resume = resume_line(send("a", "join Lion\n"))
+    wait(1m)
+    _ = receive("visitor")
+    _ = tasks.map_index(70, i => send("a-{i}", resume))
+    expect receive("visitor") == "Lion's selector is back.\n".repeat(60)
+
+    // Those who aren't announced still get their answers.
+    replies = tasks.map_index(5, i => send("player-{i}", "join Crew{i}\nready\n"))
+    for i, reply in replies { expect reply.contains("Crew{i} is ready. Waiting for Lion") }
+    expect send("a", resume + "ready\n").contains("round 1 of 16")
+    expect receive("visitor").contains("round 1 of 16")
+
+    wait(1s)
+    close("a")
+    expect receive("visitor") == "Lion's selector has stepped away.\n"
+  })
+}
+
 test "a line that's too long ends the connection" with scenarios {
   with_server(() => {
     _ = receive("a")

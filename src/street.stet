@@ -66,7 +66,7 @@ pub fn arrive() -> Visit {
 }
 
 fn depart(id: VisitorId) {
-  play(game => game.depart(id))
+  play(game => game.depart(id))  // This comes first, since the game may still write to them.
   shared_state.change(Shared, (street, _) => street.mail.remove_visitor(id))
 }
 
