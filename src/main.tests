@@ -157,6 +157,19 @@ test "the clock runs on if a ready player is left" with scenarios {
   })
 }
 
+test "the clock stops if the only ready player resumes before the night begins, whoever then leaves"
+    with scenarios {
+  does_echo_leave = each(true, false)
+  with_server(() => {
+    _ = send("b", "join Thunder\n") + send("c", "join Echo\n")
+    resume = resume_line(send("a", "join Lion\nready\n"))
+    _ = send("a-again", resume)
+    if does_echo_leave { close("c") }
+    wait(10m)
+    expect send("b", "look\n").ends_with("The clock starts when a player says `ready`.\n")
+  })
+}
+
 test "the night runs to dawn with nobody connected, and nobody wins with no points" with scenarios {
   with_server(() => {
     _ = send("a", "join Lion\nready\n")
