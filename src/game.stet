@@ -50,6 +50,12 @@ pub type Game {
     }
   }
 
+  // Before the first round, the clock runs just while a player is ready. Then it runs until dawn,
+  // when there's nothing left to be ready for.
+  claim @night.has_begun() or (@deadline is none) == every _, seat in @seats { not seat.is_ready }
+  claim not @night.has_begun() or (@deadline is none) == @night.is_over()
+  claim not @night.is_over() or every _, seat in @seats { not seat.is_ready }
+
 pub fn Game.new(seed: Int, settings: Settings) -> Game {
   var rng = random.new(seed)
   night = new_night(edit rng, settings.residents)
@@ -309,7 +315,7 @@ fn Game.get_ready(edit self, visitor: VisitorId) fails Refusal {
   if @seats[letter].is_ready { return @tell(visitor, @waiting_text()) }
 
   @seats[letter].is_ready = true
-  if @deadline is none { @start_clock() }
+  if @deadline is none { @deadline = @settings.next_deadline() }
   @warn_of_silence(visitor)
   if not @unready().is_empty() {
     @mention(visitor, "{@night.crews[letter].name} is ready. {@waiting_text()}")
@@ -318,7 +324,7 @@ fn Game.get_ready(edit self, visitor: VisitorId) fails Refusal {
   @play_if_all_are_ready()
 }
 
-fn Game.start_clock(edit self) { @deadline = Clock.monotonic() + @settings.round_time }
+fn Settings.next_deadline(self) -> MonotonicTime { Clock.monotonic() + @round_time }
 
 fn Game.time_left(self) -> Duration? { @deadline.map(deadline => deadline - Clock.monotonic()) }
 
@@ -358,7 +364,7 @@ fn Game.play_round(edit self) {
 
   @night.play_round()
   for _, edit seat in @seats { seat.is_ready = false }
-  if @night.is_over() { @deadline = none } else { @start_clock() }
+  @deadline = if @night.is_over() { none } else { @settings.next_deadline() }
   @announce(report.brief(@night, @night.reports[@night.reports.size - 1]))
   @show_street()
 }
@@ -375,6 +381,8 @@ fn Game.show_street(edit self) {
 
 // The players who are still here keep their crews' names, and start afresh with a new crowd.
 fn Game.start_another_night(edit self) {
+  proved require @night.is_over()
+
   // Nobody gains a seat, and no player who's still here loses theirs, or its key or its name.
   claim every _, seat in @seats {
     any _, was in old @seats { was == seat }
