@@ -23,7 +23,7 @@ SPEC.md is a short brief, so these are decisions that the owner may want to chan
 
 ## Other rules
 - The first round's clock starts when a player says `ready`, and stops if every ready player
-  leaves. After that it runs until dawn, even if nobody is connected.
+  leaves or resumes. After that round it runs until dawn, even if nobody is connected.
 - Nobody waits for a player who's away. Their crew plays out its queue and keeps its place until
   dawn, but a crew whose player leaves before the first round is gone at once.
 - `resume` takes a crew from any connection that still has it, and its player has to say `ready`

@@ -236,6 +236,7 @@ fn Game.resume(edit self, visitor: VisitorId, key: Str) fails Refusal {
 
   @seats[letter].visitor = visitor
   @seats[letter].is_ready = false
+  if not @night.has_begun() and not @seats.any((_, seat) => seat.is_ready) { @deadline = none }
   @mention(visitor, "{@night.crews[letter].name}'s selector is back.\n")
   @show_seat(visitor)
 }
