@@ -1,4 +1,5 @@
 import tasks
+import ./dancer { Dancer }
 import ./mail { Mail }
 import ./records { Record }
 
@@ -102,6 +103,23 @@ test "neither a rival nor a resident can tell what's in a queue" (seed: Int) {
 test "a key is 32 hex digits that the seed doesn't give away" (seed: Int) {
   (first, second) = (game_with_ann(seed).seats[:c].key, game_with_ann(seed).seats[:c].key)
   expect first.size == 32 and first != second
+}
+
+// ## Seeds
+
+// Ann gives `orders`, plays the night out, and starts another.
+fn second_crowd(orders: [Text]) -> List<Dancer> {
+  var game = Game.new(7, Settings { round_time: 60s, residents: 2 })
+  for line in ["join Lion"] + orders + List.filled(16, "ready") + ["again"] {
+    game.handle(id_of(:ann), line)
+  }
+
+  expect not game.night.has_begun()
+  game.night.dancers
+}
+
+test "a seed gives the same second crowd, whether or not a player played on the first night" {
+  expect second_crowd([]) == second_crowd(["crate heavy", "queue 4 5 10 11 16 17"])
 }
 
 // ## Pests
