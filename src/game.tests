@@ -122,6 +122,26 @@ test "a seed gives the same second crowd, whether or not a player played on the 
   expect second_crowd([]) == second_crowd(["crate heavy", "queue 4 5 10 11 16 17"])
 }
 
+test "whatever visitors do, each night's crowd depends on the seed alone" (
+  seed: Int,
+  actions: Actions,
+) {
+  set_time_limit(120s)
+  var busy = game_with_ann(seed), quiet = game_with_ann(seed), nights = 1
+  ending: List<Action> = [:join(:ann), :ready(:ann), :time_passes(16), :again(:ann), :join(:ann)]
+  for action in actions + ending {
+    busy.act(action)
+    if not busy.take_messages().any(message => message.text.contains("A new night")) { continue }
+
+    nights += 1
+    while not quiet.night.is_over() { quiet.act(:ready(:ann)) }
+    quiet.act(:again(:ann))
+    expect busy.night.dancers == quiet.night.dancers
+  }
+
+  expect nights > 1
+}
+
 // ## Pests
 
 // What a visitor can do without another player's key.
