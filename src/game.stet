@@ -35,7 +35,8 @@ pub data Settings { round_time: Duration, residents: Residents }
 // A crew that has no seat is a resident.
 pub type Game {
   settings: Settings,
-  rng: random.Rng,
+  nights_rng: random.Rng,  // Only for new nights, so that play can't change a seed's crowds.
+  residents_rng: random.Rng,
   night: Night,
   seats: Map<Letter, Seat> = Map(),
   pub readonly deadline: MonotonicTime? = none,  // When the round plays, ready or not.
@@ -57,9 +58,10 @@ pub type Game {
   claim not @night.is_over() or every _, seat in @seats { not seat.is_ready }
 
 pub fn Game.new(seed: Int, settings: Settings) -> Game {
-  var rng = random.new(seed)
-  night = new_night(edit rng, settings.residents)
-  Game { settings, rng, night, mentions: Bucket.full(mention_limit, Clock.monotonic()) }
+  var nights_rng = random.stream(seed, 0)
+  night = new_night(edit nights_rng, settings.residents)
+  mentions = Bucket.full(mention_limit, Clock.monotonic())
+  Game { settings, nights_rng, residents_rng: random.stream(seed, 1), night, mentions }
 }
 
 fn new_night(edit rng: random.Rng, residents: Residents) -> Night {
@@ -360,7 +362,7 @@ fn Game.play_round(edit self) {
   claim @has_kept_every_seat(old self)
 
   for letter in @night.crews.keys() {
-    if not @seats.has(letter) { resident.prepare(edit @night, letter, edit @rng) }
+    if not @seats.has(letter) { resident.prepare(edit @night, letter, edit @residents_rng) }
   }
 
   @night.play_round()
@@ -395,7 +397,7 @@ fn Game.start_another_night(edit self) {
     }
   }
 
-  last_night = replace(edit @night, new_night(edit @rng, @settings.residents))
+  last_night = replace(edit @night, new_night(edit @nights_rng, @settings.residents))
   last_seats = replace(edit @seats, Map())
   for letter, seat in last_seats {
     invariant every each, _ in @seats { @night.crews.has(each) }
