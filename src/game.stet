@@ -347,6 +347,7 @@ fn Game.unready(self) -> List<Letter> {
 
 fn Game.play_if_all_are_ready(edit self) {
   claim @has_kept_every_seat(old self)
+  claim @rounds_played() != (old self).rounds_played() or @deadline == old @deadline
   claim every letter, _ in old @seats {
     @has_left_alone(old self, letter) and @has_waited_for(old self, letter)
   }
@@ -466,10 +467,18 @@ spec fn Game.has_waited_for(self, before: Game, letter: Letter) -> Bool {
       or not now.is_ready and (@rounds_played() == before.rounds_played() or was.visitor is none))
 }
 
+// Whether the clock, if it ran `before` and runs still for the same round, has the same deadline.
+spec fn Game.has_kept_the_deadline(self, before: Game) -> Bool {
+  @rounds_played() != before.rounds_played()
+    or before.deadline is none
+    or @deadline is none
+    or @deadline == before.deadline
+}
+
 // Whether what `visitor` did has left every other player's crew alone, and hasn't hurried any
-// of them.
+// of them or held them up.
 spec fn Game.has_respected_others(self, before: Game, visitor: VisitorId) -> Bool {
-  every letter, seat in before.seats {
+  @has_kept_the_deadline(before) and every letter, seat in before.seats {
     seat.visitor == visitor or @has_left_alone(before, letter) and @has_waited_for(before, letter)
   }
 }
