@@ -9,6 +9,16 @@ SPEC.md is a short brief, so these are decisions that the owner may want to chan
 - **Is there one street, or many?** One for each server. Anyone who can reach the server may
   watch, or take a free place.
 - **Should anything outlive the server?** Nothing is saved, so stopping the server ends the night.
+- **Should the night wait for a player who has lost their connection?** It doesn't. A rival who's
+  left alone can play every remaining round in a moment and say `again`, which ends the absent
+  player's crew and key. A grace period, or a least time for each round, would stop that.
+- **Should one person be able to fill the street?** They can. Each `join` and `quit` in mid-night
+  leaves a crew that holds its place until dawn. Places could be limited by address, or an
+  abandoned crew could give way to a newcomer.
+- **Should a quiet connection keep its place?** It's closed after an hour without a line, so with
+  rounds of four minutes or more, nobody can sit through a whole night in silence.
+- **Should connections be encrypted?** They aren't, so that any plain client works. Someone who can
+  watch the network could take a crew's key.
 
 ## Rules that must always hold
 1. A dancer reacts only to music that reaches the place where they stand.
@@ -24,6 +34,8 @@ SPEC.md is a short brief, so these are decisions that the owner may want to chan
 ## Other rules
 - The first round's clock starts when a player says `ready`, and stops if every ready player
   leaves or resumes. After that round it runs until dawn, even if nobody is connected.
+- `ready` is for whichever round is next, so one that arrives just after a timed round counts for
+  the following one.
 - Nobody waits for a player who's away. Their crew plays out its queue and keeps its place until
   dawn, but a crew whose player leaves before the first round is gone at once.
 - `resume` takes a crew from any connection that still has it, and its player has to say `ready`
@@ -47,4 +59,5 @@ SPEC.md is a short brief, so these are decisions that the owner may want to chan
 - Joins, departures, resumes and `ready`s are announced up to 60 at once, and then one a second.
   Past that they still take effect, but only their own player is told.
 - A connection is closed after an hour without a line, for a line of over 256 bytes, or when it's
-  64 KB or 256 announcements behind. The server takes 5,000 connections.
+  64 KB or 256 announcements behind. The server takes 5,000 connections. When it's full, a
+  newcomer takes the place of a watcher who has never typed anything, or else is turned away.

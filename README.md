@@ -81,9 +81,11 @@ So open with a weak version to bait an answer that you can top, and save somethi
 
 **The players**
 - Until dawn, nothing that a visitor types changes another player's crew, and nor does their
-  leaving, or the clock. The most that can happen is that it plays one round as its player set it
-  up. That holds while its player is away too.
-- No visitor can make a round play early while another connected player isn't ready.
+  leaving, or the clock. The most that each can do is have it play one round as its player set it
+  up. That holds while its player is away too, but then a rival can play round after round to dawn.
+- No visitor can make a round play early while another connected player isn't ready, or shorten or
+  stretch the time on a running clock.
+- Before the first round, the clock runs just while a player is ready. Then it runs until dawn.
 - `resume` takes a seat only with its key, and nobody holds two seats. Only after dawn can a join or
   a player's `again` start another night, and each connected player then keeps their name and key.
 - A command that's refused or mistyped changes nothing, and only its sender hears of it.
@@ -99,10 +101,13 @@ from inside src/crew.stet, or a guess that's made by comparing or trying orders 
   played side by side, and what everyone else is sent, and what the residents choose, must match.
 - The words of a report. Tests read them as a player would, and check each against what happened.
 - That a line is credited to the connection that sent it, and a message reaches just its addressee.
+- That other visitors can't flood a player with messages until they're dropped for falling behind.
+- That a seed gives the same crowds, however the nights are played.
 - Reading commands, and that a valid one is accepted, apart from what's proved above of buying.
 - The records' strengths, how dancers walk, the last tie-break, the gap between stacks and the cost
-  of moving one, the map and the other views, when the clock runs, how the residents play, and
-  players who act at once or stop reading. Nothing checks the limit of 5,000 connections.
+  of moving one, the map and the other views, that a round plays when its time is up and no sooner,
+  how the residents play, and players who act at once or stop reading. No test checks the limit of
+  5,000 connections.
 
 The rules for a name, and the ranges of doors and rounds, are checked as each command is read. It
 isn't proved that the server never panics. A panic in a command would end that connection, and one

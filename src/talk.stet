@@ -9,7 +9,7 @@ import ./views
 const max_line_size = 256
 
 pub const options: listener.Options = listener.Options {
-  idle_timeout: 1h,  // Long enough to watch a whole night in silence.
+  idle_timeout: 1h,  // Long enough to watch a whole night in silence, at the usual pace.
   shutdown_timeout: 4s,
   max_connections: 5000,  // An announcement wakes them all, within one connection's limits.
   files_per_connection: 0,
