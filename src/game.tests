@@ -128,7 +128,10 @@ test "whatever visitors do, each night's crowd depends on the seed alone" (
 ) {
   set_time_limit(120s)
   var busy = game_with_ann(seed), quiet = game_with_ann(seed), nights = 1
-  ending: List<Action> = [:join(:ann), :ready(:ann), :time_passes(16), :again(:ann), :join(:ann)]
+
+  // This reaches another night from wherever the actions leave off.
+  ending = Who.all.map(who => Action.depart(who))
+    + [Action.join(:ann), :ready(:ann), :time_passes(16), :again(:ann), :join(:ann)]
   for action in actions + ending {
     busy.act(action)
     if not busy.take_messages().any(message => message.text.contains("A new night")) { continue }
