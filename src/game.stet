@@ -363,6 +363,9 @@ fn Game.play_round(edit self) {
   claim @has_kept_every_seat(old self)
 
   for letter in @night.crews.keys() {
+    // The residents' orders leave each player's crew as it was set up.
+    invariant every each, _ in @seats { @night.crews.get(each) == (old @night).crews.get(each) }
+
     if not @seats.has(letter) { resident.prepare(edit @night, letter, edit @residents_rng) }
   }
 
