@@ -319,6 +319,48 @@ test "when several connections resume at once, just one ends up with the crew" w
   })
 }
 
+// The names in the table of scores that `look` gives a watcher, in alphabetical order.
+fn crews_on_street() -> List<Text> {
+  _ = receive("onlooker")
+  rows = send("onlooker", "look\n").lines().filter(line => line.contains("$"))
+  rows.map(row => "{row.words().get(1) else panic("no name")}").sorted()
+}
+
+// Lion and two residents have had round 1, and then three passers-by have come and gone. Returns
+// the line that would resume the last of them.
+fn let_three_pass_by() -> Text {
+  expect send("lion", "join Lion\nready\n").contains("round 1 of 16")
+  for name in ["Aa", "Bb"] {
+    expect send(name, "join {name}\nquit\n").contains("{name} rolls up")
+  }
+
+  reply = send("Cc", "join Cc\ncrate heavy\nqueue 10\n")
+  expect reply.ends_with("Queue: 10.\n")
+  close("Cc")
+  resume_line(reply)
+}
+
+test "a crew that never played packs up when its player leaves in mid-night" with scenarios {
+  with_residents("2", () => {
+    resume = let_three_pass_by()
+    expect crews_on_street() == ["Duchess", "Ironwood", "Lion"]
+    expect send("Cc", resume).ends_with("No crew has that key.\n")
+    expect send("newcomer", "join Aa\n").contains("Aa (D): door 2,")
+  })
+}
+
+test "a crew that joined late keeps its place, name and key once it has played" with scenarios {
+  with_residents("2", () => {
+    _ = let_three_pass_by()
+    resume = resume_line(send("newcomer", "join Aa\ncrate heavy\nqueue 10\nready\n"))
+    expect send("lion", "ready\n").contains("Aa plays \"Rent Day Reckoning\"")
+    _ = send("newcomer", "quit\n")
+    expect crews_on_street() == ["Aa", "Duchess", "Ironwood", "Lion"]
+    expect send("visitor", "join Aa\n").ends_with("Another crew has that name.\n")
+    expect send("visitor", resume).contains("Aa (D): door 2,")
+  })
+}
+
 test "a visitor who stops reading is dropped, and doesn't hold up the game" with scenarios {
   set_time_limit(120s)
   with_residents("5", () => {
