@@ -51,6 +51,9 @@ pub type Game {
     }
   }
 
+  // No place is held for a player who's away, unless their crew has played tonight.
+  claim every letter, seat in @seats { seat.visitor is not none or @night.crews[letter].has_played }
+
   // Before the first round, the clock runs just while a player is ready. Then it runs until dawn,
   // when there's nothing left to be ready for.
   claim @night.has_begun() or (@deadline is none) == every _, seat in @seats { not seat.is_ready }
