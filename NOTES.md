@@ -12,9 +12,6 @@ SPEC.md is a short brief, so these are decisions that the owner may want to chan
 - **Should the night wait for a player who has lost their connection?** It doesn't. A rival who's
   left alone can play every remaining round in a moment and say `again`, which ends the absent
   player's crew and key. A grace period, or a least time for each round, would stop that.
-- **Should one person be able to fill the street?** They can. Each `join` and `quit` in mid-night
-  leaves a crew that holds its place until dawn. Places could be limited by address, or an
-  abandoned crew could give way to a newcomer.
 - **Should a quiet connection keep its place?** It's closed after an hour without a line, so with
   rounds of four minutes or more, nobody can sit through a whole night in silence.
 - **Should connections be encrypted?** They aren't, so that any plain client works. Someone who can
@@ -30,14 +27,17 @@ SPEC.md is a short brief, so these are decisions that the owner may want to chan
 7. The street report names everyone who moved, and gives a reason that's true.
 8. A command that's refused changes nothing.
 9. Nothing that other visitors type can get me disconnected while I have a crew and keep reading.
+10. A crew that has played a record is never removed before dawn.
 
 ## Other rules
 - The first round's clock starts when a player says `ready`, and stops if every ready player
-  leaves or resumes. After that round it runs until dawn, even if nobody is connected.
+  leaves or resumes. After that round it runs until dawn, even if no crew is left.
 - `ready` is for whichever round is next, so one that arrives just after a timed round counts for
   the following one.
 - Nobody waits for a player who's away. Their crew plays out its queue and keeps its place until
-  dawn, but a crew whose player leaves before the first round is gone at once.
+  dawn.
+- A crew that hasn't played a record tonight packs up as soon as its player leaves, however they
+  leave, even after dawn. Its place, name and door are free, and its key is dead.
 - `resume` takes a crew from any connection that still has it, and its player has to say `ready`
   again. A wrong key ends the connection, but a mistyped command doesn't.
 - A crew may join in mid-night, with no money or points. It starts in an open spot, with a crate

@@ -60,6 +60,10 @@ record that reaches them, and goes to the best one. If none scores 4, they wande
 
 So open with a weak version to bait an answer that you can top, and save something for the end.
 
+A crew that hasn't played a record tonight packs up as soon as its player leaves. One that has keeps
+its place until dawn, so someone determined can still fill the street, by playing one record with
+each of several crews.
+
 ## What's proved
 **The dancers**
 - A dancer counts only for a crew whose speakers reached where they stood, and remembers just what

@@ -117,6 +117,7 @@ pub spec fn Crew.has_played_on_from(self, before: Crew) -> Bool {
     and @crate == before.crate
     and @exclusives == before.exclusives
     and @queue == (if is_silent { before.queue[..] } else { before.queue[1..] })
+    and @has_played == (before.has_played or not is_silent)
     and not @is_carrying
     and @cash >= before.cash
     and @points >= before.points

@@ -283,11 +283,16 @@ fn Game.give_order(edit self, visitor: VisitorId, order: Order) -> Letter fails 
   own
 }
 
-// Before the first round a crew leaves with its player. After that it plays on without them.
+// A crew that hasn't played tonight leaves with its player. One that has plays on without them.
 pub fn Game.depart(edit self, visitor: VisitorId) {
   claim @has_respected_others(old self, visitor)
   claim every letter, seat in old @seats {
     seat.visitor == visitor or @has_kept_seat(old self, letter)
+  }
+
+  // Their own crew stays just if it has played.
+  claim if (old self).letter_of(visitor) is some(own) {
+    @night.crews.has(own) == (old @night).crews[own].has_played
   }
 
   // Mail for a visitor who has gone would have nowhere to go.
@@ -295,13 +300,13 @@ pub fn Game.depart(edit self, visitor: VisitorId) {
 
   letter = @letter_of(visitor) else return
   name = @night.crews[letter].name
-  if @night.has_begun() {
+  if @night.crews[letter].has_played {
     @seats[letter].visitor = none
     @mention(visitor, "{name}'s selector has stepped away.\n")
   } else {
     @seats.retain((each, _) => each != letter)
     @night.withdraw(letter)
-    if not @seats.any((_, seat) => seat.is_ready) { @deadline = none }
+    if not @night.has_begun() and not @seats.any((_, seat) => seat.is_ready) { @deadline = none }
     @mention(visitor, "{name} packs up and leaves.\n")
   }
 

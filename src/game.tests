@@ -64,6 +64,11 @@ test "whatever visitors do, the street stays in order" (seed: Int, actions: Acti
     expect Who.all.all(who => game.seats.count((_, seat) => seat.visitor == id_of(who)) <= 1)
     expect night.crews.values().sum(own => own.takings) <= 60 * night.reports.size
 
+    // A crew counts as having played just if a report says so, and no other crew is referred to.
+    played = Set.of(night.reports.flat_map(past => past.plays.map(play => play.crew)))
+    expect played == Set.of(night.crews.keys().filter(letter => night.crews[letter].has_played))
+    expect night.dancers.all(person => person.crew is not some(letter) or played.has(letter))
+
     // The clock runs all night, and stops at dawn.
     if night.has_begun() { expect (game.deadline is none) == night.is_over() }
 

@@ -109,8 +109,8 @@ test "nobody waits for a player who has gone, and their queue plays on" with sce
 
 test "dawn ends the night, and the next one has only the players who stayed" with scenarios {
   with_server(() => {
-    _ = send("a", "join Lion\n") + send("b", "join Thunder\nready\n") + send("a", "ready\n")
-    close("b")
+    _ = send("a", "join Lion\n") + send("b", "join Thunder\nqueue 2\nready\n")
+    _ = send("a", "ready\n") + send("b", "quit\n")
     expect send("a", "again\n").ends_with("This night isn't over yet.\n")
     expect send("a", "ready\n".repeat(15)).contains("6:00am. The sun is up.")
     expect send("a", "ready\naim west\n").count("The night is over.") == 2
@@ -170,10 +170,12 @@ test "the clock stops if the only ready player resumes before the night begins, 
   })
 }
 
-test "the night runs to dawn with nobody connected, and nobody wins with no points" with scenarios {
+test "the night runs to dawn even with no crews, and nobody wins with no points" with scenarios {
+  does_lion_leave = each(true, false)
   with_server(() => {
     _ = send("a", "join Lion\nready\n")
-    close("a")
+    if does_lion_leave { close("a") }
+    expect crews_on_street().is_empty() == does_lion_leave
     wait(20m)
     expect send("visitor", "look\n").contains("The sun is up. Nobody danced, so nobody wins.")
   })
@@ -361,6 +363,16 @@ test "a crew that joined late keeps its place, name and key once it has played" 
   })
 }
 
+test "after dawn too, only a crew that has played outlasts its player" with scenarios {
+  with_server(() => {
+    _ = begin_night_as_lion("a") + send("b", "join Thunder\n")
+    wait(20m)
+    for connection in ["a", "b"] { close(connection) }
+    expect crews_on_street() == ["Lion"]
+    expect send("onlooker", "report 1\n").contains("Lion plays \"Last Boat Home\"")
+  })
+}
+
 test "a visitor who stops reading is dropped, and doesn't hold up the game" with scenarios {
   set_time_limit(120s)
   with_residents("5", () => {
@@ -390,7 +402,7 @@ test "past sixty at once, comings and goings are announced once a second, but ro
     with scenarios {
   with_server(() => {
     _ = receive("visitor")
-    resume = resume_line(send("a", "join Lion\n"))
+    resume = resume_line(send("a", "join Lion\nqueue 14\n"))
     wait(1m)
     _ = receive("visitor")
     _ = tasks.map_index(70, i => send("a-{i}", resume))

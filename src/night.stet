@@ -34,6 +34,9 @@ pub type Night {
     }
   }
 
+  // Nobody has played before the first round.
+  claim not @reports.is_empty() or every _, own in @crews { not own.has_played }
+
 pub fn Night.new(take dancers: List<Dancer>) -> Night { Night { dancers } }
 
 pub fn Night.has_begun(self) -> Bool { not @reports.is_empty() }
@@ -108,9 +111,9 @@ fn Night.room_at(self, door: Door) -> Int {
   room
 }
 
-// Once the night has begun a crew stays until dawn, since dancers and reports refer to it.
+// A crew that has played stays until dawn, since dancers and reports refer to it.
 pub fn Night.withdraw(edit self, letter: Letter) {
-  require not @has_begun()
+  proved require @crews.get(letter) is some(own) and not own.has_played
 
   @crews.retain((each, _) => each != letter)
 }

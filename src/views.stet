@@ -48,7 +48,7 @@ pub const help = """
 
 pub fn first_steps(key: Str) -> Text {
   """
-    If you lose your connection during the night, come back with
+    If you lose your connection after your first record, come back with
     `resume {key}`.
     Now see the `crowd` and your `records`, `queue` a few by number, and say `ready`.
 
