@@ -373,6 +373,108 @@ test "after dawn too, only a crew that has played outlasts its player" with scen
   })
 }
 
+// Lion and Tiger have each played in round 1, and no round's time will be up for ten minutes.
+// `scenario` is given the line that resumes Lion.
+fn with_lion_and_tiger(scenario: fn(Str)) {
+  settings: List<Text> = [
+    "--listen", "127.0.0.1:8090", "--seed", "7", "--residents", "0", "--round", "10m",
+  ]
+  scenarios.run(main, settings: settings, () => {
+    resume = resume_line(send("lion", "join Lion\ncrate heavy\nqueue 10 16 11\n"))
+    _ = send("tiger", "join Tiger\ncrate heavy\nqueue 5\n")
+    play_together(1)
+    scenario(resume)
+  })
+}
+
+fn play_together(round: Int) {
+  _ = send("lion", "ready\n")
+  expect send("tiger", "ready\n").contains("round {round} of 16")
+  _ = receive("lion")
+}
+
+// Closes a connection, and returns when it did so, in milliseconds.
+fn drop(connection: Str) -> Int {
+  at = checkpoint().at
+  close(connection)
+  at
+}
+
+fn wait_until(elapsed: Duration, since: Int) {
+  wait(elapsed - Duration.from_ms(checkpoint().at - since))
+}
+
+test "a player whose connection drops comes back to the round that they left" with scenarios {
+  with_lion_and_tiger(resume => {
+    dropped = drop("lion")
+    expect send("tiger", "ready\n".repeat(15)).count("Waiting for Lion (away).") == 15
+    expect send("tiger", "again\n") == "This night isn't over yet.\n"
+
+    wait_until(110s, since: dropped)
+    reply = send("lion", resume)
+    expect reply.contains("Next: round 2 at") and reply.ends_with("Queue: 16 11.\n")
+    wait(1m)
+    expect receive("lion") == ""
+    expect send("lion", "ready\n").contains("round 2 of 16")
+  })
+}
+
+test "two minutes after a drop the round plays by itself, and the key still works" with scenarios {
+  with_lion_and_tiger(resume => {
+    dropped = drop("lion")
+    _ = send("tiger", "ready\n")
+    wait_until(118.5s, since: dropped)
+    expect receive("tiger") == ""
+    wait_until(120s, since: dropped)
+    reply = receive("tiger")
+    expect reply.contains("round 2 of 16") and reply.contains("Lion plays \"Deep Crossing\"")
+
+    expect send("tiger", "ready\n").contains("round 3 of 16")
+    expect send("lion", resume).contains("Lion (A): door")
+  })
+}
+
+test "nobody waits for a player who quits, and their crew and key stay" with scenarios {
+  with_lion_and_tiger(resume => {
+    _ = send("tiger", "ready\n") + send("lion", "quit\n")
+    expect receive("tiger").contains("round 2 of 16")
+    expect crews_on_street() == ["Lion", "Tiger"]
+    expect send("lion-again", resume).contains("Lion (A): door")
+  })
+}
+
+test "a dropped player's ready stands for that round, and not for the next" with scenarios {
+  with_lion_and_tiger(_ => {
+    _ = send("lion", "ready\n")
+    close("lion")
+    expect send("tiger", "ready\n").contains("round 2 of 16")
+    reply = send("tiger", "ready\n")
+    expect reply.contains("Waiting for Lion (away).") and not reply.contains("round 3 of 16")
+  })
+}
+
+test "no new night begins while a dropped player is awaited, but a drop after dawn isn't waited for"
+    with scenarios {
+  with_lion_and_tiger(resume => {
+    for round in 2..=15 { play_together(round) }
+    _ = send("lion", "ready\n")
+    dropped = drop("lion")
+    expect send("tiger", "ready\n").contains("The sun is up.")
+
+    wait_until(30.5s, since: dropped)
+    refusal = "The street is waiting for Lion to come back. Try again in 90s.\n"
+    expect send("tiger", "again\n") == refusal
+    expect send("newcomer", "join Thunder\n").ends_with(refusal)
+    expect send("tiger", "report 16\n").contains("5:30am")
+
+    wait_until(1m, since: dropped)
+    expect send("lion", resume).contains("The sun is up.")
+    close("lion")
+    expect send("tiger", "again\n").contains("A new night")
+    expect crews_on_street() == ["Tiger"]
+  })
+}
+
 test "a visitor who stops reading is dropped, and doesn't hold up the game" with scenarios {
   set_time_limit(120s)
   with_residents("5", () => {
