@@ -110,6 +110,161 @@ test "a key is 32 hex digits that the seed doesn't give away" (seed: Int) {
   expect first.size == 32 and first != second
 }
 
+// ## Who is waited for
+// A plain model of when rounds play, when nights end and which crews stay. Its times are in
+// seconds.
+
+type Whereabouts = here | lost(at: Int) | gone
+
+data Player {
+  whereabouts: Whereabouts = :here,
+  has_queued: Bool = false,
+  has_played: Bool = false,
+  is_ready: Bool = false,
+}
+
+data Model {
+  round_time: Int,
+  now: Int = 0,
+  round_due: Int? = none,
+  rounds: Int = 0,
+  players: Map<Who, Player> = Map(),
+}
+
+type Deed = join | queue | ready | again | drop | quit | resume
+type Event = one(Who, Deed) | all_but(Who, Deed) | pause(Ticks)
+type Events = List<Event> where it.size <= 24
+
+// Time passes ten seconds at a time, so that things often fall due together.
+type Ticks = Int where 1 <= it <= 13
+
+fn Model.is_awaited(self, player: Player) -> Bool {
+  player.whereabouts is :lost(at) and @now < at + 120
+}
+
+fn Model.may_start_afresh(self) -> Bool {
+  @rounds == 16 and not @players.any((_, player) => @is_awaited(player))
+}
+
+fn Model.start_afresh(edit self) {
+  @rounds = 0
+  @players.retain((_, player) => player.whereabouts is :here)
+  for _, edit player in @players { player = Player {} }
+}
+
+fn Model.act(edit self, who: Who, deed: Deed) {
+  is_here = @players.get(who)?.whereabouts == :here
+  if is_here == (deed is :join | :resume) { return }
+  match deed {
+    :join => {
+      if @may_start_afresh() { @start_afresh() }
+      if @rounds < 16 and not @players.has(who) { @players[who] = Player {} }
+    }
+    :resume => if @players.has(who) {
+      @players[who] = Player { ..@players[who], whereabouts: :here, is_ready: false }
+    }
+    :queue => @players[who].has_queued = true
+    :ready => if @rounds < 16 {
+      @players[who].is_ready = true
+      if @round_due is none { @round_due = @now + @round_time }
+    }
+    :again => if @may_start_afresh() { @start_afresh() }
+    :drop | :quit => if @players[who].has_played {
+      @players[who].whereabouts = if deed is :drop and @rounds < 16 { :lost(@now) } else { :gone }
+    } else {
+      @players.swap_remove(who)
+    }
+  }
+
+  if @rounds == 0 and not @players.any((_, player) => player.is_ready) { @round_due = none }
+  @play_if_due()
+}
+
+fn Model.play_if_due(edit self) {
+  counted = @players.values().filter(player => player.whereabouts is :here or @is_awaited(player))
+  are_all_ready = not counted.is_empty() and counted.all(player => player.is_ready)
+  is_time_up = @round_due is some(due) and due <= @now
+  if not are_all_ready and not is_time_up { return }
+
+  @rounds += 1
+  @round_due = if @rounds < 16 { @now + @round_time } else { none }
+  for _, edit player in @players {
+    player.is_ready = false
+    player.has_played = player.has_queued
+  }
+}
+
+fn Game.do_deed(edit self, who: Who, deed: Deed) {
+  own = @night.crews.keys().first_where(letter => @night.crews[letter].name == who.name)
+  @act(match deed {
+    :join => :join(who)
+    :queue => :queue_crate(who)
+    :ready => :ready(who)
+    :again => :again(who)
+    :drop | :quit => :depart(who)
+    :resume => :resume(who, own else return)
+  })
+}
+
+fn Model.expect_like(self, game: Game) {
+  expect game.night.reports.size == @rounds
+  expect game.night.crews.map((_, own) => "{own.name}").sorted()
+    == @players.map((who, _) => "{who.name}").sorted()
+  expect game.time_left() == @round_due.map(due => Duration.from_seconds(due - @now))
+}
+
+fn Model.follow(edit self, edit game: Game, event: Event) {
+  match event {
+    :one(who, deed) => {
+      @act(who, deed)
+      game.do_deed(who, deed)
+      @expect_like(game)
+    }
+    :all_but(left_out, deed) => for who in Who.all {
+      if who != left_out { @follow(edit game, :one(who, deed)) }
+    }
+    :pause(ticks) => for _ in 0..ticks {
+      _ = tasks.sleep(10s)
+      @now += 10
+      @play_if_due()
+
+      // As on the server, the game is woken only when it has asked to be.
+      if game.deadline is some(at) and at <= Clock.monotonic() { game.play_if_time_is_up() }
+      @expect_like(game)
+    }
+  }
+}
+
+type Pace = quick | usual | slow
+type Stage = dusk | early | late | last_round
+
+test "however players come and go, the street waits for just those that it should" (
+  pace: Pace,
+  stage: Stage,
+  events: Events,
+) {
+  set_time_limit(120s)
+  seconds = match pace {
+    :quick => 20
+    :usual => 60
+    :slow => 600
+  }
+
+  var model = Model { round_time: seconds }
+  var game = Game.new(1, Settings { round_time: Duration.from_seconds(seconds), residents: 0 })
+  for deed in [Deed.join, :queue] { model.follow(edit game, :all_but(:cy, deed)) }
+  for _ in 0..match stage {
+    :dusk => 0
+    :early => 1
+    :late => 14
+    :last_round => 15
+  } {
+    model.follow(edit game, :all_but(:cy, :ready))
+  }
+
+  for event in events + [Event.pause(13), :one(:cy, :join)] { model.follow(edit game, event) }
+}
+
 // ## Seeds
 
 // Ann gives `orders`, plays the night out, and starts another.
