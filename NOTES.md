@@ -9,9 +9,6 @@ SPEC.md is a short brief, so these are decisions that the owner may want to chan
 - **Is there one street, or many?** One for each server. Anyone who can reach the server may
   watch, or take a free place.
 - **Should anything outlive the server?** Nothing is saved, so stopping the server ends the night.
-- **Should the night wait for a player who has lost their connection?** It doesn't. A rival who's
-  left alone can play every remaining round in a moment and say `again`, which ends the absent
-  player's crew and key. A grace period, or a least time for each round, would stop that.
 - **Should a quiet connection keep its place?** It's closed after an hour without a line, so with
   rounds of four minutes or more, nobody can sit through a whole night in silence.
 - **Should connections be encrypted?** They aren't, so that any plain client works. Someone who can
@@ -28,14 +25,24 @@ SPEC.md is a short brief, so these are decisions that the owner may want to chan
 8. A command that's refused changes nothing.
 9. Nothing that other visitors type can get me disconnected while I have a crew and keep reading.
 10. A crew that has played a record is never removed before dawn.
+11. If my connection drops in the night after my crew has played, I have two minutes to come back to
+    that same night, and nobody can rush a round that I'm not ready for in that time.
+12. A player who stays away holds nobody up for more than two minutes, and never stops the clock.
 
 ## Other rules
 - The first round's clock starts when a player says `ready`, and stops if every ready player
   leaves or resumes. After that round it runs until dawn, even if no crew is left.
 - `ready` is for whichever round is next, so one that arrives just after a timed round counts for
   the following one.
-- Nobody waits for a player who's away. Their crew plays out its queue and keeps its place until
-  dawn.
+- The street waits two minutes for a player whose crew has played tonight, if their connection ends
+  before dawn in any way but `quit`. `resume` ends the wait, and a later drop begins a new one.
+- An awaited player counts as a connected one does, and is listed as `Lion (away)`. Their `ready`
+  stands for its round, so that round plays early once nobody else is waited for, even if nobody is
+  connected.
+- When a wait runs out, the round plays at once if everyone who still counts is ready. An absent
+  player's crew plays out its queue, and its key works until the next night begins.
+- If dawn comes during a wait, `again` and a newcomer's `join` are refused. The refusal names
+  everyone who's awaited, and gives the seconds until the last wait ends.
 - A crew that hasn't played a record tonight packs up as soon as its player leaves, however they
   leave, even after dawn. Its place, name and door are free, and its key is dead.
 - `resume` takes a crew from any connection that still has it, and its player has to say `ready`

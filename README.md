@@ -60,6 +60,10 @@ record that reaches them, and goes to the best one. If none scores 4, they wande
 
 So open with a weak version to bait an answer that you can top, and save something for the end.
 
+If you lose your connection after your crew has played, the street waits two minutes for you to
+`resume`. The clock still runs, but nobody can play a round early that you aren't ready for, or
+start another night. Nobody waits after `quit`, or for a connection that ends after dawn.
+
 A crew that hasn't played a record tonight packs up as soon as its player leaves. One that has keeps
 its place until dawn, so someone determined can still fill the street, by playing one record with
 each of several crews.
@@ -86,7 +90,8 @@ each of several crews.
 **The players**
 - Until dawn, nothing that a visitor types changes another player's crew, and nor does their
   leaving, or the clock. The most that each can do is have it play one round as its player set it
-  up. That holds while its player is away too, but then a rival can play round after round to dawn.
+  up. That holds while its player is away too, but once the street has stopped waiting for them, a
+  rival can play round after round to dawn.
 - No visitor can make a round play early while another connected player isn't ready, or shorten or
   stretch the time on a running clock.
 - Before the first round, the clock runs just while a player is ready. Then it runs until dawn.

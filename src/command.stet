@@ -24,7 +24,7 @@ pub type Command =
 // A line that isn't a command. `advice` is what to tell the player.
 pub data BadCommand { advice: Text }
 
-// Quitting is the connection's business, and never reaches the game.
+// Quitting is the connection's business, and reaches the game only as a departure.
 pub fn is_quit(line: Str) -> Bool { line.trim().equals_no_case_ascii("quit") }
 
 pub fn parse(line: Str) -> Command fails BadCommand {

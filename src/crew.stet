@@ -32,6 +32,7 @@ pub type Refusal =
   | not_played_yet
   | night_is_over
   | night_is_not_over
+  | awaiting(names: List<Name>, time_left: Duration)
 
 pub type Crew {
   pub readonly name: Name,

@@ -18,6 +18,9 @@ import ./views
 // More than six players need, and far too few to put anyone behind with their mail.
 const mention_limit = BucketLimit { n: 1, per: 1s, burst: 60 }
 
+// How long the street waits for a player who has lost their connection.
+const grace_period = 2m
+
 pub type Audience = everyone | only(VisitorId)
 
 // If `is_last` is set, the connection ends after the message.
@@ -25,7 +28,18 @@ pub data Message { to: Audience, text: Text, is_last: Bool = false }
 
 // A player's hold on a crew. `visitor` is none while the player is away, and `key` lets them back
 // in.
-data Seat { key: Text, visitor: VisitorId?, is_ready: Bool = false }
+data Seat {
+  key: Text,
+  visitor: VisitorId?,
+  is_ready: Bool = false,
+  awaited_until: MonotonicTime? = none,  // Set while the street waits for them to come back.
+}
+
+// Whether the player has a say in when a round plays.
+fn Seat.counts(self) -> Bool { @visitor is not none or @awaited_until is not none }
+
+// A connection is `lost` if it ends in any way but `quit`.
+pub type Departure = quit | lost
 
 // There's always room for at least one player.
 pub type Residents = Int where 0 <= it <= 5
@@ -39,7 +53,7 @@ pub type Game {
   residents_rng: random.Rng,
   night: Night,
   seats: Map<Letter, Seat> = Map(),
-  pub readonly deadline: MonotonicTime? = none,  // When the round plays, ready or not.
+  deadline: MonotonicTime? = none,  // When the round plays, ready or not.
   messages: List<Message> = [],
   mentions: Bucket,
 }
@@ -53,6 +67,9 @@ pub type Game {
 
   // No place is held for a player who's away, unless their crew has played tonight.
   claim every letter, seat in @seats { seat.visitor is not none or @night.crews[letter].has_played }
+
+  // Only a player who's away is awaited.
+  claim every _, seat in @seats { seat.visitor is none or seat.awaited_until is none }
 
   // Before the first round, the clock runs just while a player is ready. Then it runs until dawn,
   // when there's nothing left to be ready for.
@@ -147,6 +164,7 @@ fn Game.run(edit self, visitor: VisitorId, parsed: Command) fails Refusal {
     :again => {
       _ = @own_letter(visitor)
       if not @night.is_over() { fail Refusal.night_is_not_over }
+      @check_nobody_is_awaited()
       @start_another_night()
     }
     :look => @tell(visitor, @look())
@@ -195,6 +213,8 @@ fn Game.join(edit self, visitor: VisitorId, name: Name) fails Refusal {
   if @letter_of(visitor) is not none { fail Refusal.already_joined }
   if not @night.is_over() { return @add_crew(visitor, name) }
 
+  @check_nobody_is_awaited()
+
   // The next night may have no room, or a crew of that name, and then this one has to stay.
   var next = copy self
   next.start_another_night()
@@ -239,8 +259,7 @@ fn Game.resume(edit self, visitor: VisitorId, key: Str) fails Refusal {
     @tell(former, "Your crew has been resumed from another connection. You're now watching.\n")
   }
 
-  @seats[letter].visitor = visitor
-  @seats[letter].is_ready = false
+  @seats[letter] = Seat { key: @seats[letter].key, visitor }
   if not @night.has_begun() and not @seats.any((_, seat) => seat.is_ready) { @deadline = none }
   @mention(visitor, "{@night.crews[letter].name}'s selector is back.\n")
   @show_seat(visitor)
@@ -284,7 +303,7 @@ fn Game.give_order(edit self, visitor: VisitorId, order: Order) -> Letter fails 
 }
 
 // A crew that hasn't played tonight leaves with its player. One that has plays on without them.
-pub fn Game.depart(edit self, visitor: VisitorId) {
+pub fn Game.depart(edit self, visitor: VisitorId, departure: Departure) {
   claim @has_respected_others(old self, visitor)
   claim every letter, seat in old @seats {
     seat.visitor == visitor or @has_kept_seat(old self, letter)
@@ -302,15 +321,35 @@ pub fn Game.depart(edit self, visitor: VisitorId) {
   name = @night.crews[letter].name
   if @night.crews[letter].has_played {
     @seats[letter].visitor = none
+    if departure is :lost and not @night.is_over() {
+      @seats[letter].awaited_until = Clock.monotonic() + grace_period
+    }
+
     @mention(visitor, "{name}'s selector has stepped away.\n")
   } else {
     @seats.retain((each, _) => each != letter)
     @night.withdraw(letter)
+    prove every each, seat in @seats { each != letter and (old @seats).get(each) == seat }
     if not @night.has_begun() and not @seats.any((_, seat) => seat.is_ready) { @deadline = none }
     @mention(visitor, "{name} packs up and leaves.\n")
   }
 
   @play_if_all_are_ready()
+}
+
+// Another night would end the crew of a player who may still come back to this one.
+fn Game.check_nobody_is_awaited(self) fails Refusal {
+  last_end = @wait_ends().max() else return
+  names = @awaited().map(letter => @night.crews[letter].name)
+  fail Refusal.awaiting(names, last_end - Clock.monotonic())
+}
+
+fn Game.awaited(self) -> List<Letter> {
+  @seats.keys().filter(letter => @seats[letter].awaited_until is not none)
+}
+
+fn Game.wait_ends(self) -> List<MonotonicTime> {
+  @seats.filter_map((_, seat) => seat.awaited_until)
 }
 
 // ## Rounds
@@ -339,18 +378,35 @@ fn Settings.next_deadline(self) -> MonotonicTime { Clock.monotonic() + @round_ti
 
 fn Game.time_left(self) -> Duration? { @deadline.map(deadline => deadline - Clock.monotonic()) }
 
-fn Game.waiting_text(self) -> Text { views.waiting_for(@night, @unready(), @time_left()) }
+fn Game.waiting_text(self) -> Text {
+  views.waiting_for(@night, @unready(), @awaited(), @time_left())
+}
 
-pub fn Game.play_if_time_is_up(edit self) {
+// When `keep_time` next has something to do.
+pub fn Game.next_alarm(self) -> MonotonicTime? {
+  var times = @wait_ends()
+  if @deadline is some(deadline) { times.push(deadline) }
+  times.min()
+}
+
+// Ends each wait whose time is up, and plays the round if it's now due.
+pub fn Game.keep_time(edit self, now: MonotonicTime) {
   claim every letter, _ in old @seats { @has_left_alone(old self, letter) }
   claim @has_kept_every_seat(old self)
 
-  if @time_left() is some(left) and left <= 0s { @play_round() }
+  for _, edit seat in @seats {
+    if seat.awaited_until is some(end) and end <= now { seat.awaited_until = none }
+  }
+
+  if @deadline is some(deadline) and deadline <= now {
+    @play_round()
+  } else {
+    @play_if_all_are_ready()
+  }
 }
 
-// Nobody waits for a player who's away.
 fn Game.unready(self) -> List<Letter> {
-  @seats.keys().filter(letter => @seats[letter].visitor is not none and not @seats[letter].is_ready)
+  @seats.keys().filter(letter => @seats[letter].counts() and not @seats[letter].is_ready)
 }
 
 fn Game.play_if_all_are_ready(edit self) {
@@ -360,7 +416,7 @@ fn Game.play_if_all_are_ready(edit self) {
     @has_left_alone(old self, letter) and @has_waited_for(old self, letter)
   }
 
-  is_wanted = @seats.any((_, seat) => seat.visitor is not none and seat.is_ready)
+  is_wanted = @seats.any((_, seat) => seat.counts() and seat.is_ready)
   if is_wanted and @unready().is_empty() { @play_round() }
 }
 

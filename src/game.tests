@@ -11,7 +11,7 @@ type Action =
   | queue_crate(Who)
   | ready(Who)
   | again(Who)
-  | depart(Who)
+  | depart(Who, Departure)
   | resume(Who, Letter)
   | look_around(Who)
   | type_in(Who, Text)
@@ -42,13 +42,13 @@ fn Game.act(edit self, action: Action) {
     }
     :ready(who) => @handle(id_of(who), "ready")
     :again(who) => @handle(id_of(who), "again")
-    :depart(who) => @depart(id_of(who))
+    :depart(who, departure) => @depart(id_of(who), departure)
     :resume(who, letter) => @handle(id_of(who), "resume {@seats.get(letter)?.key else "none"}")
     :look_around(who) => for view in public_views { @handle(id_of(who), view) }
     :type_in(who, line) => @handle(id_of(who), line)
     :time_passes(rounds) => for _ in 0..rounds {
       _ = tasks.sleep(60s)
-      @play_if_time_is_up()
+      @keep_time(Clock.monotonic())
     }
   }
 }
@@ -201,7 +201,8 @@ fn Game.do_deed(edit self, who: Who, deed: Deed) {
     :queue => :queue_crate(who)
     :ready => :ready(who)
     :again => :again(who)
-    :drop | :quit => :depart(who)
+    :drop => :depart(who, :lost)
+    :quit => :depart(who, :quit)
     :resume => :resume(who, own else return)
   })
 }
@@ -229,7 +230,10 @@ fn Model.follow(edit self, edit game: Game, event: Event) {
       @play_if_due()
 
       // As on the server, the game is woken only when it has asked to be.
-      if game.deadline is some(at) and at <= Clock.monotonic() { game.play_if_time_is_up() }
+      if game.next_alarm() is some(at) and at <= Clock.monotonic() {
+        game.keep_time(Clock.monotonic())
+      }
+
       @expect_like(game)
     }
   }
@@ -290,7 +294,7 @@ test "whatever visitors do, each night's crowd depends on the seed alone" (
   var busy = game_with_ann(seed), quiet = game_with_ann(seed), nights = 1
 
   // This reaches another night from wherever the actions leave off.
-  ending = Who.all.map(who => Action.depart(who))
+  ending = Who.all.map(who => Action.depart(who, :quit))
     + [Action.join(:ann), :ready(:ann), :time_passes(16), :again(:ann), :join(:ann)]
   for action in actions + ending {
     busy.act(action)
@@ -308,7 +312,7 @@ test "whatever visitors do, each night's crowd depends on the seed alone" (
 // ## Pests
 
 // What a visitor can do without another player's key.
-type Prank = join | resume | ready | again | depart | order(Order) | type_in(Text)
+type Prank = join | resume | ready | again | depart(Departure) | order(Order) | type_in(Text)
 type Pranks = List<Prank> where it.size <= 4
 type RoundsPlayed = Int where 0 <= it <= 16
 
@@ -318,7 +322,7 @@ fn Game.play_prank(edit self, who: Who, prank: Prank) {
     :resume => :resume(who, :d)  // Ann is crew C, and Bo brought this one.
     :ready => :ready(who)
     :again => :again(who)
-    :depart => :depart(who)
+    :depart(departure) => :depart(who, departure)
     :order(order) => :order(who, order)
     :type_in(line) => :type_in(who, line)
   })
@@ -452,7 +456,7 @@ fn Worlds.act(edit self, action: Action) {
   :time_passes(rounds) = action else return @in_both(game => game.act(action))
   for _ in 0..rounds {
     _ = tasks.sleep(60s)
-    @in_both(game => game.play_if_time_is_up())
+    @in_both(game => game.keep_time(Clock.monotonic()))
   }
 }
 
@@ -490,7 +494,9 @@ test "no command tells a rival or a visitor a crew's next record, or whether it 
 
   other: QueueChanges = each([:clear], [:clear, :queue(7)], [:clear, :fill(0)])
   worlds.take_step(:in_secret([:clear, :queue(0), :queue(3)], other))
-  worlds.act(each(Action.look_around(:ann), :ready(:ann), :depart(:ann)))
+  worlds.act(
+    each(Action.look_around(:ann), :ready(:ann), :depart(:ann, :lost), :depart(:ann, :quit))
+  )
   for who in [Who.bo, :cy] {
     for line in probes {
       var trial = copy worlds

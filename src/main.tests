@@ -98,11 +98,10 @@ test "players who are ready at once play just one round" with scenarios {
   })
 }
 
-test "nobody waits for a player who has gone, and their queue plays on" with scenarios {
+test "nobody waits for a player who has quit, and their queue plays on" with scenarios {
   with_server(() => {
     _ = send("a", "join Lion\n") + send("b", "join Thunder\ncrate heavy\nqueue 4 10\nready\n")
-    _ = send("a", "ready\nready\n")
-    close("b")
+    _ = send("a", "ready\nready\n") + send("b", "quit\n")
     expect receive("a").contains("Thunder plays \"Rent Day Reckoning\"")
   })
 }
@@ -184,8 +183,7 @@ test "the night runs to dawn even with no crews, and nobody wins with no points"
 test "a crew that joins in mid-night starts with nothing, and can't have an absent crew's name"
     with scenarios {
   with_server(() => {
-    _ = begin_night_as_lion("a")
-    close("a")
+    _ = begin_night_as_lion("a") + send("a", "quit\n")
     expect send("b", "join Lion\n").ends_with("Another crew has that name.\n")
     expect send("b", "join Thunder\n")
       .contains("Thunder (B): door 10, aimed wide, sweetheart crate, $0.")
@@ -472,6 +470,77 @@ test "no new night begins while a dropped player is awaited, but a drop after da
     close("lion")
     expect send("tiger", "again\n").contains("A new night")
     expect crews_on_street() == ["Tiger"]
+  })
+}
+
+test "a wait begins however a connection ends, and again at each drop" with scenarios {
+  with_lion_and_tiger(resume => {
+    first = drop("lion")
+    _ = send("tiger", "ready\n")
+    wait_until(100s, since: first)
+    _ = send("lion-again", resume)
+    expect send("lion-again", "x".repeat(300) + "\n") == "That line is too long.\n"
+    second = checkpoint().at
+
+    wait_until(118s, since: second)
+    expect not receive("tiger").contains("round 2 of 16")
+    wait_until(120s, since: second)
+    expect receive("tiger").contains("round 2 of 16")
+  })
+}
+
+test "the clock plays rounds during a wait" with scenarios {
+  with_server(() => {
+    _ = begin_night_as_lion("a") + send("b", "join Thunder\n")
+    close("a")
+    wait(1m)
+    expect receive("b").contains("Lion plays \"Slip the Trap\"")
+    expect send("b", "ready\n").contains("Waiting for Lion (away).")
+  })
+}
+
+test "after dawn a newcomer waits for the last of the players who were lost" with scenarios {
+  with_lion_and_tiger(_ => {
+    for round in 2..=15 { play_together(round) }
+    _ = send("lion", "ready\n") + send("echo", "join Echo\n") + send("tiger", "ready\n")
+    first = drop("lion")
+    wait_until(20s, since: first)
+    close("tiger")
+    expect send("echo", "ready\n").contains("The sun is up.")
+
+    for (elapsed, words) in [
+      (30.5s, "Lion, Tiger to come back. Try again in 110s."),
+      (130.5s, "Tiger to come back. Try again in 10s."),
+    ] {
+      wait_until(elapsed, since: first)
+      expect send("newcomer", "join Thunder\n").ends_with("waiting for {words}\n")
+    }
+
+    wait_until(140.5s, since: first)
+    expect send("newcomer", "join Thunder\n").contains("A new night")
+    expect crews_on_street() == ["Echo", "Thunder"]
+  })
+}
+
+test "a drop that races with a rival's rush never costs a round" with scenarios {
+  with_lion_and_tiger(resume => {
+    simulate(only: [], () => {
+      _ = tasks.all(
+        () => close("lion"),
+        () => send("tiger", "ready\n".repeat(15) + "again\n"),
+        () => send("lion-again", resume),
+      )
+    })
+
+    expect send("lion-again", "look\n").contains("Next: round 2 at")
+    expect send("lion-again", "ready\n").contains("round 2 of 16")
+  })
+}
+
+test "help says how long the street waits, and for whom" with scenarios {
+  with_server(() => {
+    expect send("a", "help\n")
+      .contains("the street waits two minutes for a lost connection,\nand not for `quit`.\n")
   })
 }
 

@@ -115,6 +115,10 @@ fn Night.room_at(self, door: Door) -> Int {
 pub fn Night.withdraw(edit self, letter: Letter) {
   proved require @crews.get(letter) is some(own) and not own.has_played
 
+  claim every each: Letter {
+    @crews.get(each) == if each == letter { none } else { (old @crews).get(each) }
+  }
+
   @crews.retain((each, _) => each != letter)
 }
 

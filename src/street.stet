@@ -7,7 +7,7 @@ import ./game { Game, Message }
 import ./mail { Mail, Outbox, VisitorId }
 
 const output_added = tasks.Notify.new()
-const deadline_changed = tasks.Notify.new()
+const alarm_changed = tasks.Notify.new()
 
 pub shared port Shared = SharedState<Street>
 
@@ -25,7 +25,7 @@ pub fn play(change: pure fn(edit Game) allowing clock.Rerunnable) {
   shared_state.change(Shared, (street, tx) => {
     var next = copy street.game.value
     change(edit next)
-    if next.deadline != street.game.deadline { tx.wake_all(deadline_changed) }
+    if next.next_alarm() != street.game.next_alarm() { tx.wake_all(alarm_changed) }
     for message in next.take_messages() { street.deliver(edit tx, message) }
     street.game = Frozen.of(next)
   })
@@ -44,21 +44,22 @@ fn Street.deliver(edit self, edit tx: Tx, message: Message) {
   }
 }
 
-// Plays each round whose time is up, until the server stops.
+// Plays each round and ends each wait whose time is up, until the server stops.
 pub fn keep_time() {
   while not tasks.is_canceled() {
-    deadline = current_deadline()
-    time_left = deadline.map(at => at - Clock.monotonic()) else forever
-    _ = deadline_changed.wait_until(time_left, () => current_deadline() != deadline)
-    play(game => game.play_if_time_is_up())
+    alarm = next_alarm()
+    time_left = alarm.map(at => at - Clock.monotonic()) else forever
+    _ = alarm_changed.wait_until(time_left, () => next_alarm() != alarm)
+    play(game => game.keep_time(Clock.monotonic()))
   }
 }
 
-fn current_deadline() -> MonotonicTime? {
-  shared_state.read(Shared, street => street.game.deadline)
+fn next_alarm() -> MonotonicTime? {
+  shared_state.read(Shared, street => street.game.next_alarm())
 }
 
-// However a connection ends, even in a panic, its Visit is dropped and the visitor departs.
+// However a connection ends, even in a panic, its Visit is dropped and the visitor departs. One
+// who typed `quit` has given up their seat already.
 pub unique type Visit { pub readonly id: VisitorId } cleanup depart(id)
 
 pub fn arrive() -> Visit {
@@ -66,7 +67,7 @@ pub fn arrive() -> Visit {
 }
 
 fn depart(id: VisitorId) {
-  play(game => game.depart(id))  // This comes first, since the game may still write to them.
+  play(game => game.depart(id, :lost))  // This comes first, since the game may write to them.
   shared_state.change(Shared, (street, _) => street.mail.remove_visitor(id))
 }
 

@@ -34,7 +34,11 @@ pub fn handle_connection(edit connection: listener.Connection) {
 
     // People make typing mistakes, so a line that isn't a command doesn't close the connection.
     line = bytes.utf8_lossy()
-    if command.is_quit(line) { return connection.send("Walk good.\n") }
+    if command.is_quit(line) {
+      street.play(game => game.depart(visit.id, :quit))
+      return connection.send("Walk good.\n")
+    }
+
     if not line.is_blank() { street.play(game => game.handle(visit.id, line)) }
   }
 }

@@ -44,6 +44,9 @@ pub const help = """
     records         your records, and how each stands with those in earshot
     help, quit
 
+  Once your crew has played, the street waits two minutes for a lost connection,
+  and not for `quit`.
+
   """
 
 pub fn first_steps(key: Str) -> Text {
@@ -72,6 +75,8 @@ pub fn refusal(reason: Refusal) -> Text {
     :not_played_yet => "That round hasn't been played yet."
     :night_is_over => "The night is over. Type `again` for another."
     :night_is_not_over => "This night isn't over yet."
+    :awaiting(names, left) =>
+      "The street is waiting for {names.join(", ")} to come back. Try again in {in_seconds(left)}."
   }
 }
 
@@ -157,9 +162,17 @@ fn record_cells(record: Record) -> List<Text> {
   ]
 }
 
-pub fn waiting_for(tonight: Night, letters: [Letter], time_left: Duration?) -> Text {
-  names = letters.map(letter => report.name_of(tonight, letter)).join(", ")
-  "Waiting for {names}. {when_it_plays(time_left)}\n"
+pub fn waiting_for(
+  tonight: Night,
+  letters: [Letter],
+  away: [Letter],
+  time_left: Duration?,
+) -> Text {
+  names = letters.map(letter => {
+    report.name_of(tonight, letter) + if away.has(letter) { " (away)" } else { "" }
+  })
+
+  "Waiting for {names.join(", ")}. {when_it_plays(time_left)}\n"
 }
 
 pub fn round_call(round: Round, time_left: Duration?) -> Text {
@@ -169,8 +182,10 @@ pub fn round_call(round: Round, time_left: Duration?) -> Text {
 
 fn when_it_plays(time_left: Duration?) -> Text {
   left = time_left else return "The clock starts when a player says `ready`."
-  "It plays in {max(left.ms(), 0).ceil_div(1000)}s, or when all are `ready`."
+  "It plays in {in_seconds(left)}, or when all are `ready`."
 }
+
+fn in_seconds(left: Duration) -> Text { "{max(left.ms(), 0).ceil_div(1000)}s" }
 
 pub fn purchase(tonight: Night, buyer: Letter, record: Record) -> Text {
   "{report.name_of(tonight, buyer)} buys {report.quoted(record)} from the studio.\n"
