@@ -112,7 +112,8 @@ fn Game.mention(edit self, visitor: VisitorId, take text: Text) {
 }
 
 pub fn Game.handle(edit self, visitor: VisitorId, line: Str) {
-  claim (old @night).is_over() or @has_respected_others(old self, visitor)
+  claim (old self).may_end()
+    or @has_respected_others(old self, visitor) and @has_kept_played_crews(old self)
 
   // A line that isn't a command, or is refused, changes nothing, and only its sender hears of it.
   claim command.parse(line) returns _ or @has_only_told(old self, visitor)
@@ -126,13 +127,14 @@ fn Game.run(edit self, visitor: VisitorId, parsed: Command) fails Refusal {
   // A command that's refused changes nothing, and tells nobody anything.
   claim if fails { identical(self, old self) }
 
-  // Only a player's `again` or a newcomer starts another night, and only after dawn.
-  spec may_start_afresh = (old @night).is_over()
+  // Only a player's `again` or a newcomer starts another night, and only once this one may end.
+  spec may_start_afresh = (old self).may_end()
     and (parsed is :join(_) or parsed is :again and (old self).letter_of(visitor) is not none)
   claim may_start_afresh or not (old @night).is_over() or identical(@night, old @night)
 
   // Otherwise, nobody can touch another player's crew, or take their seat without its key.
   claim may_start_afresh or @has_respected_others(old self, visitor)
+  claim may_start_afresh or @has_kept_played_crews(old self)
   claim may_start_afresh or every letter, seat in old @seats {
     parsed == :resume(seat.key) or @has_kept_seat(old self, letter)
   }
@@ -303,15 +305,32 @@ fn Game.give_order(edit self, visitor: VisitorId, order: Order) -> Letter fails 
 }
 
 // A crew that hasn't played tonight leaves with its player. One that has plays on without them.
-pub fn Game.depart(edit self, visitor: VisitorId, departure: Departure) {
+pub fn Game.depart(edit self, visitor: VisitorId, departure: Departure, now: MonotonicTime) {
   claim @has_respected_others(old self, visitor)
   claim every letter, seat in old @seats {
     seat.visitor == visitor or @has_kept_seat(old self, letter)
   }
 
+  claim @has_kept_played_crews(old self)
+  claim not @is_held_up() or (old self).letter_of(visitor) is none
+
   // Their own crew stays just if it has played.
   claim if (old self).letter_of(visitor) is some(own) {
     @night.crews.has(own) == (old @night).crews[own].has_played
+  }
+
+  // If they were lost in the night, it isn't rushed, and they're awaited for two minutes.
+  // Otherwise nobody waits for them.
+  claim every letter, was in old @seats {
+    if was.visitor == visitor and (old @night).crews[letter].has_played {
+      @seats.get(letter) is some(seat)
+        and seat.key == was.key
+        and if departure is :lost and not (old @night).is_over() {
+          @has_waited_for(old self, letter) and seat.awaited_until == now + 2m
+        } else {
+          seat.awaited_until is none
+        }
+    }
   }
 
   // Mail for a visitor who has gone would have nowhere to go.
@@ -322,7 +341,7 @@ pub fn Game.depart(edit self, visitor: VisitorId, departure: Departure) {
   if @night.crews[letter].has_played {
     @seats[letter].visitor = none
     if departure is :lost and not @night.is_over() {
-      @seats[letter].awaited_until = Clock.monotonic() + grace_period
+      @seats[letter].awaited_until = now + grace_period
     }
 
     @mention(visitor, "{name}'s selector has stepped away.\n")
@@ -339,6 +358,8 @@ pub fn Game.depart(edit self, visitor: VisitorId, departure: Departure) {
 
 // Another night would end the crew of a player who may still come back to this one.
 fn Game.check_nobody_is_awaited(self) fails Refusal {
+  claim succeeds == every _, seat in @seats { seat.awaited_until is none }
+
   last_end = @wait_ends().max() else return
   names = @awaited().map(letter => @night.crews[letter].name)
   fail Refusal.awaiting(names, last_end - Clock.monotonic())
@@ -356,7 +377,7 @@ fn Game.wait_ends(self) -> List<MonotonicTime> {
 
 fn Game.get_ready(edit self, visitor: VisitorId) fails Refusal {
   claim @has_respected_others(old self, visitor)
-  claim @has_kept_every_seat(old self)
+  claim @has_kept_every_seat(old self) and @has_kept_played_crews(old self)
   claim fails == ((old @night).is_over() or (old self).letter_of(visitor) is none)
   claim if fails { identical(self, old self) }
 
@@ -384,6 +405,11 @@ fn Game.waiting_text(self) -> Text {
 
 // When `keep_time` next has something to do.
 pub fn Game.next_alarm(self) -> MonotonicTime? {
+  claim if @deadline is some(deadline) { result is some(alarm) and alarm <= deadline }
+  claim every _, seat in @seats {
+    if seat.awaited_until is some(end) { result is some(alarm) and alarm <= end }
+  }
+
   var times = @wait_ends()
   if @deadline is some(deadline) { times.push(deadline) }
   times.min()
@@ -392,7 +418,26 @@ pub fn Game.next_alarm(self) -> MonotonicTime? {
 // Ends each wait whose time is up, and plays the round if it's now due.
 pub fn Game.keep_time(edit self, now: MonotonicTime) {
   claim every letter, _ in old @seats { @has_left_alone(old self, letter) }
-  claim @has_kept_every_seat(old self)
+  claim @has_kept_played_crews(old self)
+  claim not @is_held_up()
+
+  // A wait ends just when its time is up, and no seat changes hands.
+  claim every letter: Letter { @seats.has(letter) == (old @seats).has(letter) }
+  claim every letter, was in old @seats {
+    @seats.get(letter) is some(seat)
+      and seat.key == was.key
+      and seat.visitor == was.visitor
+      and seat.awaited_until
+        == if was.awaited_until is some(end) and now < end { end } else { none }
+  }
+
+  // A round plays if its time is up, and otherwise never before a player who counts is ready.
+  claim if old @deadline is some(deadline) and deadline <= now {
+    @rounds_played() == (old self).rounds_played() + 1
+  } else {
+    @has_kept_the_deadline(old self)
+      and every letter, seat in @seats { not seat.has_a_say() or @has_waited_for(old self, letter) }
+  }
 
   for _, edit seat in @seats {
     if seat.awaited_until is some(end) and end <= now { seat.awaited_until = none }
@@ -410,7 +455,8 @@ fn Game.unready(self) -> List<Letter> {
 }
 
 fn Game.play_if_all_are_ready(edit self) {
-  claim @has_kept_every_seat(old self)
+  claim @has_kept_every_seat(old self) and @has_kept_played_crews(old self)
+  claim not @is_held_up()
   claim @rounds_played() != (old self).rounds_played() or @deadline == old @deadline
   claim every letter, _ in old @seats {
     @has_left_alone(old self, letter) and @has_waited_for(old self, letter)
@@ -424,9 +470,11 @@ fn Game.play_round(edit self) {
   claim @rounds_played() == (old self).rounds_played() + 1
   claim every _, seat in @seats { not seat.is_ready }
   claim every letter, _ in old @seats { @has_left_alone(old self, letter) }
-  claim @has_kept_every_seat(old self)
+  claim @has_kept_every_seat(old self) and @has_kept_played_crews(old self)
 
   for letter in @night.crews.keys() {
+    invariant @has_kept_played_crews(old self)
+
     // The residents' orders leave each player's crew as it was set up.
     invariant every each, _ in @seats { @night.crews.get(each) == (old @night).crews.get(each) }
 
@@ -452,7 +500,7 @@ fn Game.show_street(edit self) {
 
 // The players who are still here keep their crews' names, and start afresh with a new crowd.
 fn Game.start_another_night(edit self) {
-  proved require @night.is_over()
+  proved require @may_end()
 
   // Nobody gains a seat, and no player who's still here loses theirs, or its key or its name.
   claim every _, seat in @seats {
@@ -500,6 +548,27 @@ fn Game.start_another_night(edit self) {
 
 spec fn Game.rounds_played(self) -> Int { @night.reports.size }
 
+spec fn Seat.has_a_say(self) -> Bool { not (@visitor is none and @awaited_until is none) }
+
+// Whether the sun is up, and nobody is awaited.
+spec fn Game.may_end(self) -> Bool {
+  @night.is_over() and every _, seat in @seats { seat.awaited_until is none }
+}
+
+// Whether a ready player is kept waiting, though everyone who has a say is ready.
+spec fn Game.is_held_up(self) -> Bool {
+  (any _, seat in @seats { seat.has_a_say() and seat.is_ready })
+    and every _, seat in @seats { seat.is_ready or not seat.has_a_say() }
+}
+
+// Whether each crew that had played `before`, resident or not, is still on the street.
+spec fn Game.has_kept_played_crews(self, before: Game) -> Bool {
+  every letter, was in before.night.crews {
+    not was.has_played
+      or @night.crews.get(letter) is some(now) and now.has_played and now.name == was.name
+  }
+}
+
 // Whether a crew is just as it was `before`, or has played one round as it was set up then.
 spec fn Game.has_left_alone(self, before: Game, letter: Letter) -> Bool {
   before.night.crews.get(letter) is some(was)
@@ -511,12 +580,13 @@ spec fn Game.has_left_alone(self, before: Game, letter: Letter) -> Bool {
     }
 }
 
-// Whether a seat has the same key and the same holder as `before`.
+// Whether a seat has the same key, the same holder and the same wait as `before`.
 spec fn Game.has_kept_seat(self, before: Game, letter: Letter) -> Bool {
   before.seats.get(letter) is some(was)
     and @seats.get(letter) is some(now)
     and now.key == was.key
     and now.visitor == was.visitor
+    and now.awaited_until == was.awaited_until
 }
 
 spec fn Game.has_kept_every_seat(self, before: Game) -> Bool {
@@ -526,12 +596,12 @@ spec fn Game.has_kept_every_seat(self, before: Game) -> Bool {
 }
 
 // Whether a player who wasn't ready `before` still isn't, and has had no round played while they
-// were here.
+// had a say.
 spec fn Game.has_waited_for(self, before: Game, letter: Letter) -> Bool {
   before.seats.get(letter) is some(was)
     and @seats.get(letter) is some(now)
     and (was.is_ready
-      or not now.is_ready and (@rounds_played() == before.rounds_played() or was.visitor is none))
+      or not now.is_ready and (@rounds_played() == before.rounds_played() or not was.has_a_say()))
 }
 
 // Whether the clock, if it ran `before` and runs still for the same round, has the same deadline.

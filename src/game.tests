@@ -42,7 +42,7 @@ fn Game.act(edit self, action: Action) {
     }
     :ready(who) => @handle(id_of(who), "ready")
     :again(who) => @handle(id_of(who), "again")
-    :depart(who, departure) => @depart(id_of(who), departure)
+    :depart(who, departure) => @depart(id_of(who), departure, Clock.monotonic())
     :resume(who, letter) => @handle(id_of(who), "resume {@seats.get(letter)?.key else "none"}")
     :look_around(who) => for view in public_views { @handle(id_of(who), view) }
     :type_in(who, line) => @handle(id_of(who), line)

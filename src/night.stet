@@ -149,6 +149,9 @@ pub fn Night.obey(edit self, letter: Letter, order: Order) fails Refusal {
       and @crews[letter].cash == (old @crews)[letter].cash
   }
 
+  claim @crews[letter].name == (old @crews)[letter].name
+  claim @crews[letter].has_played == (old @crews)[letter].has_played
+
   // Spending costs no points, and no order earns any.
   claim @crews[letter].points == (old @crews)[letter].points
 

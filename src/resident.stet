@@ -19,6 +19,8 @@ pub fn prepare(edit tonight: Night, letter: Letter, edit rng: random.Rng) {
     other == letter or tonight.crews.get(other) == (old tonight).crews.get(other)
   }
 
+  claim tonight.crews.get(letter)?.name == (old tonight).crews.get(letter)?.name
+  claim tonight.crews.get(letter)?.has_played == (old tonight).crews.get(letter)?.has_played
   claim tonight.reports == (old tonight).reports
 
   // Trying the round on a copy of the night would show it the rivals' next records.

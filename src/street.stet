@@ -67,7 +67,8 @@ pub fn arrive() -> Visit {
 }
 
 fn depart(id: VisitorId) {
-  play(game => game.depart(id, :lost))  // This comes first, since the game may write to them.
+  // This comes first, since the game may still write to them.
+  play(game => game.depart(id, :lost, Clock.monotonic()))
   shared_state.change(Shared, (street, _) => street.mail.remove_visitor(id))
 }
 

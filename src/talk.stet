@@ -35,7 +35,7 @@ pub fn handle_connection(edit connection: listener.Connection) {
     // People make typing mistakes, so a line that isn't a command doesn't close the connection.
     line = bytes.utf8_lossy()
     if command.is_quit(line) {
-      street.play(game => game.depart(visit.id, :quit))
+      street.play(game => game.depart(visit.id, :quit, Clock.monotonic()))
       return connection.send("Walk good.\n")
     }
 
