@@ -115,8 +115,8 @@ from inside src/crew.stet, or a guess that's made by comparing or trying orders 
 - Reading commands, and that a valid one is accepted, apart from what's proved above of buying.
 - The records' strengths, how dancers walk, the last tie-break, the gap between stacks and the cost
   of moving one, the map and the other views, that a round plays when its time is up and no sooner,
-  how the residents play, and players who act at once or stop reading. No test checks the limit of
-  5,000 connections.
+  how the residents play, players who act at once or stop reading, and the limit of 5,000
+  connections.
 
 The rules for a name, and the ranges of doors and rounds, are checked as each command is read. It
 isn't proved that the server never panics. A panic in a command would end that connection, and one

@@ -637,3 +637,21 @@ test "a shutdown doesn't wait for an idle client" with scenarios {
     expect elapsed_ms < 1000
   })
 }
+
+test "the server takes 5,000 connections, and turns the next away" with scenarios {
+  set_time_limit(120s)
+  with_server(() => {
+    expect send("lion", "join Lion\n").contains("Lion (A): door")
+    for i in 0..4999 {
+      expect send("watcher-{i}", "crates\n").contains("roots and dub")
+    }
+
+    reply = write_bytes("one-more", "", 1s)
+    expect reply.bytes() == "The street is packed. Try again later.\n" and reply.is_closed()
+
+    expect send("lion", "aim west\n").contains("Lion (A): door 18, aimed west")
+    for i in 0..4999 {
+      expect send("watcher-{i}", "crates\n").contains("roots and dub")
+    }
+  })
+}
