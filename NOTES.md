@@ -1,18 +1,9 @@
 # Notes
 
 ## Open questions
-SPEC.md is a short brief, so these are decisions that the owner may want to change.
-
-- **How is the contest won?** The brief doesn't say. Here it's on points, which a crew earns for
-  each of its dancers in each round. Spending takings costs no points.
-- **How soon does an answer have to follow?** Here, in the very next round.
-- **Is there one street, or many?** One for each server. Anyone who can reach the server may
-  watch, or take a free place.
-- **Should anything outlive the server?** Nothing is saved, so stopping the server ends the night.
-- **Should a quiet connection keep its place?** It's closed after an hour without a line, so with
-  rounds of four minutes or more, nobody can sit through a whole night in silence.
-- **Should connections be encrypted?** They aren't, so that any plain client works. Someone who can
-  watch the network could take a crew's key.
+- **Should a full server keep a connection free for an awaited player?** It doesn't. If someone
+  else takes the last of the 5,000 while they're away, they're turned away like any newcomer, and
+  their two minutes run on. That's an exception to rule 11.
 
 ## Rules that must always hold
 1. A dancer reacts only to music that reaches the place where they stand.
@@ -30,6 +21,8 @@ SPEC.md is a short brief, so these are decisions that the owner may want to chan
 12. A player who stays away holds nobody up for more than two minutes, and never stops the clock.
 
 ## Other rules
+- Anyone who can reach the server may watch, or take a free place on its one street.
+- Nothing is saved, so stopping the server ends the night.
 - The first round's clock starts when a player says `ready`, and stops if every ready player
   leaves or resumes. After that round it runs until dawn, even if no crew is left.
 - `ready` is for whichever round is next, so one that arrives just after a timed round counts for
@@ -60,7 +53,8 @@ SPEC.md is a short brief, so these are decisions that the owner may want to chan
   or else the one that they're facing.
 - The report counts as a move any change of crew, including to or from wandering. Where several
   reasons hold, it gives one.
-- Crews that tie on points share the win. Nobody wins with no points.
+- Spending takings costs no points. Crews that tie on points share the win.
+  Nobody wins with no points.
 - After dawn the reports stay until a player says `again` or a newcomer joins. The next night has a
   new crowd and a full studio. Players who are still connected keep only their names and keys.
 - Joins, departures, resumes and `ready`s are announced up to 60 at once, and then one a second.

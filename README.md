@@ -62,7 +62,8 @@ So open with a weak version to bait an answer that you can top, and save somethi
 
 If you lose your connection after your crew has played, the street waits two minutes for you to
 `resume`. The clock still runs, but nobody can play a round early that you aren't ready for, or
-start another night. Nobody waits after `quit`, or for a connection that ends after dawn.
+start another night. Nobody waits after `quit`, or for a connection that ends after dawn. A server
+that has all of its 5,000 connections keeps none free for you.
 
 A crew that hasn't played a record tonight packs up as soon as its player leaves. One that has keeps
 its place until dawn, so someone determined can still fill the street, by playing one record with
@@ -92,31 +93,41 @@ each of several crews.
   leaving, or the clock. The most that each can do is have it play one round as its player set it
   up. That holds while its player is away too, but once the street has stopped waiting for them, a
   rival can play round after round to dawn.
-- No visitor can make a round play early while another connected player isn't ready, or shorten or
-  stretch the time on a running clock.
-- Before the first round, the clock runs just while a player is ready. Then it runs until dawn.
-- `resume` takes a seat only with its key, and nobody holds two seats. Only after dawn can a join or
-  a player's `again` start another night, and each connected player then keeps their name and key.
+- No visitor can make a round play early while another player who's connected or awaited isn't
+  ready, or shorten or stretch the time on a running clock.
+- Before the first round, the clock runs just while a player is ready. Then it runs until dawn,
+  whoever is away.
+- A player is awaited just if they were lost before dawn with a crew that has played, and then for
+  two minutes. Nothing but their key can end the wait sooner. Once the game is told that the time is
+  up, the wait ends, and the round plays if that leaves everyone ready.
+- A crew that has played is never removed before dawn, and one that hasn't leaves with its player.
+- `resume` takes a seat only with its key, and nobody holds two seats. Only after dawn, and with
+  nobody awaited, can a join or a player's `again` start another night. Each connected player then
+  keeps their name and key.
 - A command that's refused or mistyped changes nothing, and only its sender hears of it.
 - Outside a crew's own code, its queue is read only to play the round, or for a message that's
   addressed to its player alone. So no view, refusal or resident reads a rival's queue.
 
-The claims about players are about the game, given which visitor sent each line. They stop at the
-messages that it addresses. The one about queues limits who may read them, and doesn't cover a leak
-from inside src/crew.stet, or a guess that's made by comparing or trying orders on a copy of a crew.
+The claims about players are about the game, given which visitor sent each line, how each one left
+and what time it is. They stop at the messages that it addresses. The one about queues limits who
+may read them, and doesn't cover a leak from inside src/crew.stet, or a guess that's made by
+comparing or trying orders on a copy of a crew.
 
 ## What's only tested
 - That nothing sent to others depends on a queue or a key. Two games that differ only in those are
   played side by side, and what everyone else is sent, and what the residents choose, must match.
 - The words of a report. Tests read them as a player would, and check each against what happened.
 - That a line is credited to the connection that sent it, and a message reaches just its addressee.
+- That the server tells `quit` from a lost connection, and wakes the game when a round or a wait is
+  due. That a dropped player's `ready` stands, and that `again` and `join` work once a wait is over.
+  Drawn comings and goings are also checked against a plain model of who is waited for.
+- That a crew that has packed up leaves its name and door free, and that no report refers to it.
 - That other visitors can't flood a player with messages until they're dropped for falling behind.
 - That a seed gives the same crowds, however the nights are played.
 - Reading commands, and that a valid one is accepted, apart from what's proved above of buying.
 - The records' strengths, how dancers walk, the last tie-break, the gap between stacks and the cost
-  of moving one, the map and the other views, that a round plays when its time is up and no sooner,
-  how the residents play, players who act at once or stop reading, and the limit of 5,000
-  connections.
+  of moving one, the map and the other views, that each round gets its whole time, how the
+  residents play, players who act at once or stop reading, and the limit of 5,000 connections.
 
 The rules for a name, and the ranges of doors and rounds, are checked as each command is read. It
 isn't proved that the server never panics. A panic in a command would end that connection, and one
