@@ -53,8 +53,8 @@
   or else the one that they're facing.
 - The report counts as a move any change of crew, including to or from wandering. Where several
   reasons hold, it gives one.
-- Spending takings costs no points. Crews that tie on points share the win.
-  Nobody wins with no points.
+- Spending takings costs no points. Crews that tie on points share the win. Nobody wins with no
+  points.
 - After dawn the reports stay until a player says `again` or a newcomer joins. The next night has a
   new crowd and a full studio. Players who are still connected keep only their names and keys.
 - Joins, departures, resumes and `ready`s are announced up to 60 at once, and then one a second.

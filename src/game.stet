@@ -548,6 +548,7 @@ fn Game.start_another_night(edit self) {
 
 spec fn Game.rounds_played(self) -> Int { @night.reports.size }
 
+// This is kept apart from `Seat.counts`, so that a slip there shows.
 spec fn Seat.has_a_say(self) -> Bool { not (@visitor is none and @awaited_until is none) }
 
 // Whether the sun is up, and nobody is awaited.
