@@ -1,9 +1,7 @@
 # Notes
 
 ## Open questions
-- **Should a full server keep a connection free for an awaited player?** It doesn't. If someone
-  else takes the last of the 5,000 while they're away, they're turned away like any newcomer, and
-  their two minutes run on. That's an exception to rule 11.
+None.
 
 ## Rules that must always hold
 1. A dancer reacts only to music that reaches the place where they stand.
@@ -17,8 +15,15 @@
 9. Nothing that other visitors type can get me disconnected while I have a crew and keep reading.
 10. A crew that has played a record is never removed before dawn.
 11. If my connection drops in the night after my crew has played, I have two minutes to come back to
-    that same night, and nobody can rush a round that I'm not ready for in that time.
+    that same night, and nobody can rush a round that I'm not ready for in that time. The limit is
+    that a full server keeps no connection free for me: I'm turned away, and the two minutes run on.
 12. A player who stays away holds nobody up for more than two minutes, and never stops the clock.
+13. Until I play my special, nothing that anyone else is sent, and nothing that a resident does,
+    depends on its riddim, its style or whom it names.
+14. A call-out sways only the named rival's dancers, only where they can hear it, and only the first
+    time that they do.
+15. Only I can play my special, never in the round that I cut it for, and I pay just its price and
+    never more than I have.
 
 ## Other rules
 - Anyone who can reach the server may watch, or take a free place on its one street.
@@ -53,6 +58,18 @@
   or else the one that they're facing.
 - The report counts as a move any change of crew, including to or from wandering. Where several
   reasons hold, it gives one.
+- A dancer whom a call-out sways, and who goes to that crew, has it as their reason, unless they
+  also took it as an answer. Then the answer is the reason. An answer also comes before "couldn't
+  hear their crew". Otherwise, one who leaves one answer for another is given what set them apart.
+- A dancer who first hears a special while they aren't with its rival is never swayed by its call-out.
+- A `cut` that's wrong in several ways is refused for the first of these: it's too late, the crew has
+  three, the rival isn't another crew that's ahead, and the price.
+- `records` counts nobody under `answer` for a special that's being pressed. A special counts as
+  played, and its player's reminders stop, even if nobody heard it.
+- From round 7 to round 15, a resident that's behind cuts a special in about half of the rounds in
+  which it may, before it buys anything. It names a leader, takes the style with the most fans net of
+  those who dislike it, and draws the riddim. It favours playing a special by how many dancers in
+  earshot the call-out would sway, but never aims for one, since its aim is public.
 - Spending takings costs no points. Crews that tie on points share the win. Nobody wins with no
   points.
 - After dawn the reports stay until a player says `again` or a newcomer joins. The next night has a
