@@ -86,6 +86,7 @@ pub fn move_of(person: Dancer, plays: [Play]) -> Move? {
     (some(left), some(new)) => why_switch(person, person.pull_of(left), person.pull_of(new))
     (some(left), none) => why_leave(person.pull_of(left))
     (none, some(new)) if person.crew is none => why_join(person, person.pull_of(new))
+    (none, some(new)) if person.pull_of(new).excitement.answer > 0 => answered(person, new)
     (none, _) => :lost_the_sound
   }
 

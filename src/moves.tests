@@ -40,6 +40,12 @@ test "a dancer walks off from silence, a repeat or a style that they dislike" {
   expect reason_after_opener([played(2, :a, 10, :tamarind_jump)]) == :dislikes_style(:tamarind_jump)
 }
 
+test "a dancer who can't hear their crew, and goes to an answer, went for the answer" {
+  own: List<Play> = each([], [played(2, :a, 30, :slip_away)])
+  expect reason_after_opener(own + [played(2, :b, 12, :wave_to_me)]) == :answered(opener)
+  expect reason_after_opener(own + [played(2, :b, 12, :rent_day)]) == :lost_the_sound
+}
+
 test "a dancer tires of one crew in the end" {
   var pearl = pearl_at(10)
   for round, record in [Record.last_boat, :slip_away, :switch_dem, :hard_shell] {

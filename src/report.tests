@@ -121,7 +121,11 @@ fn true_words(tonight: Night, plays: [Play], person: Dancer, to: Letter?) -> Lis
   former = heard.first_where(play => play.crew == person.crew)
   chosen = heard.first_where(play => play.crew == to)
   var words = List<Text>()
-  if person.crew is not none and former is none { words.push("couldn't hear their crew") }
+  is_answer = chosen is some(new) and person.memory.any(original => new.answers(original))
+  if person.crew is not none and former is none and not is_answer {
+    words.push("couldn't hear their crew")
+  }
+
   if person.rounds_with_crew >= 4 { words.push("restless after so long with one crew") }
   if chosen is some(new) { words.append(draws(tonight, person, new)) }
   if former is some(left) { words.append(drawbacks(person, left)) }
