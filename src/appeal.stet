@@ -38,8 +38,8 @@ pub fn excitement(tastes: Tastes, memory: [Play], play: Play) -> Excitement {
   claim (result.answer > 0) == any heard in memory {
     heard.crew != play.crew
       and heard.round == play.round - 1
-      and heard.record.riddim == play.record.riddim
-      and heard.record.strength < play.record.strength
+      and heard.record.riddim() == play.record.riddim()
+      and heard.record.strength() < play.record.strength()
   }
 
   // A record is stale to those who remember it, and to nobody else.
@@ -48,10 +48,10 @@ pub fn excitement(tastes: Tastes, memory: [Play], play: Play) -> Excitement {
 
   record = play.record
   Excitement {
-    strength: record.strength,
-    love: if record.style == tastes.loves { style_points } else { 0 },
-    dislike: if record.style == tastes.dislikes { style_points } else { 0 },
-    riddim: if record.riddim == tastes.riddim { riddim_points } else { 0 },
+    strength: record.strength(),
+    love: if record.style() == tastes.loves { style_points } else { 0 },
+    dislike: if record.style() == tastes.dislikes { style_points } else { 0 },
+    riddim: if record.riddim() == tastes.riddim { riddim_points } else { 0 },
     answer: if original_of(memory, play) is not none { answer_points } else { 0 },
     staleness: repeat_points * times_heard(memory, record),
   }

@@ -1,12 +1,14 @@
+import ./helpers { dropped, warning }
+import ./records { Listed, Special }
 import ./sound { Letter, Round, Stack }
 
 const roots_fan = Tastes { loves: :roots, dislikes: :ska, riddim: :zinc }
 
-fn played(round: Round, crew: Letter, record: Record) -> Play {
-  Play { round, crew, stack: Stack { door: 1, aim: :wide }, record }
+fn played(round: Round, crew: Letter, record: Listed) -> Play {
+  Play { round, crew, stack: Stack { door: 1, aim: :wide }, record: :listed(record) }
 }
 
-fn total_for(memory: [Play], record: Record) -> Int {
+fn total_for(memory: [Play], record: Listed) -> Int {
   excitement(roots_fan, memory, played(3, :b, record)).total()
 }
 
@@ -28,4 +30,19 @@ test "each earlier hearing costs four, whichever crew played it" {
   first = played(1, :a, :seed_and_shell)
   expect total_for([first], :seed_and_shell) == 2
   expect total_for([first, played(2, :b, :seed_and_shell)], :seed_and_shell) == -2
+}
+
+test "a special answers, and is answered, as a record of strength nine" {
+  play = dropped(2, 1, warning)
+  expect excitement(roots_fan, [played(1, :a, :kiss_them_bye)], play).total() == 9 + 6
+  expect excitement(roots_fan, [played(1, :a, :overboard)], play).total() == 9
+  expect excitement(roots_fan, [play], played(3, :a, :overboard)).total() == 10 + 6
+  expect excitement(roots_fan, [play], played(3, :a, :kiss_them_bye)).total() == 8
+}
+
+test "a special goes stale, but not from hearing another of the same riddim and style" {
+  play = dropped(2, 1, warning)
+  expect excitement(roots_fan, [dropped(1, 1, warning)], play).total() == 9 - 4
+  other = each(Special { ..warning, crew: :c }, Special { ..warning, cut: :second })
+  expect excitement(roots_fan, [dropped(1, 1, other)], play).total() == 9
 }

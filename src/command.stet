@@ -1,7 +1,7 @@
 // Turns a player's line into a command.
 import ./crew { Name }
 import ./night { Order }
-import ./records { Crate, Record }
+import ./records { Crate, Listed, Record }
 import ./sound { Aim, Door, Round }
 
 pub type Command =
@@ -44,7 +44,7 @@ pub fn parse(line: Str) -> Command fails BadCommand {
     ["next", number] => :order(:next(parse_record(number)))
     ["clear"] => :order(:clear)
     ["studio"] => :studio
-    ["buy", number] => :order(:buy(parse_record(number)))
+    ["buy", number] => :order(:buy(parse_listed(number)))
     ["ready"] => :ready
     ["again"] => :again
     ["look"] => :look
@@ -78,8 +78,10 @@ fn parse_door(word: Str) -> Door { parse_number(word, "Doors", sound.last_door) 
 
 fn parse_round(word: Str) -> Round { parse_number(word, "Rounds", sound.last_round) }
 
-fn parse_record(word: Str) -> Record {
-  Record.all[parse_number(word, "Records", Record.all.size) - 1]
+fn parse_record(word: Str) -> Record { :listed(parse_listed(word)) }
+
+fn parse_listed(word: Str) -> Listed {
+  Listed.all[parse_number(word, "Records", Listed.all.size) - 1]
 }
 
 fn parse_number(word: Str, things: Str, last: Int) -> Int {

@@ -1,6 +1,6 @@
 test "commands ignore case and spacing, but a name keeps its capitals" {
   expect parse("  JOIN  McLion ") == :join("McLion")
-  expect parse("Queue 1  36") == :order(:queue([:tamarind_jump, :hard_shell]))
+  expect parse("Queue 1  36") == :order(:queue([:listed(:tamarind_jump), :listed(:hard_shell)]))
   expect parse("stack 36") == :order(:stack(36))
 }
 

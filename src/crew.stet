@@ -1,5 +1,5 @@
 // One crew: its stack, its records and what it has earned.
-import ./records { Crate, Record }
+import ./records { Crate, Listed, Record }
 import ./sound { Aim, Door, Stack }
 
 pub const max_name_size = 12
@@ -25,9 +25,9 @@ pub type Refusal =
   | crate_is_open
   | not_yours(Record)
   | queue_full
-  | not_for_sale(Record)
-  | sold(Record, owner: Name)
-  | too_dear(Record)
+  | not_for_sale(Listed)
+  | sold(Listed, owner: Name)
+  | too_dear(Listed)
   | no_such_dancer
   | not_played_yet
   | night_is_over
@@ -38,7 +38,7 @@ pub type Crew {
   pub readonly name: Name,
   pub readonly stack: Stack,
   pub readonly crate: Crate,
-  pub readonly exclusives: List<Record> = [],
+  pub readonly exclusives: List<Listed> = [],
   queue: List<Record> = [],  // Private, so that main.stet's claims can say who reads it.
   pub readonly has_played: Bool = false,  // Until it has, it can change its stack and crate freely.
   pub readonly is_carrying: Bool = false,  // Whether it loses this round to moving its stack.
@@ -46,7 +46,9 @@ pub type Crew {
   pub readonly cash: Size = 0,
   pub readonly points: Size = 0,
 }
-  claim every record in @queue { @crate.holds(record) or @exclusives.has(record) }
+  claim every record in @queue {
+    record is :listed(listed) and (@crate.holds(listed) or @exclusives.has(listed))
+  }
 
   // Every dollar that it has taken is either in hand, or was the price of one of its exclusives.
   claim @takings == @cash + @exclusives.sum(record => record.price)
@@ -55,9 +57,13 @@ pub fn Crew.new(name: Name, door: Door, crate: Crate) -> Crew {
   Crew { name, stack: Stack { door, aim: :wide }, crate }
 }
 
-pub fn Crew.owns(self, record: Record) -> Bool { @crate.holds(record) or @exclusives.has(record) }
+pub fn Crew.owns(self, record: Record) -> Bool {
+  record is :listed(listed) and (@crate.holds(listed) or @exclusives.has(listed))
+}
 
-pub fn Crew.records(self) -> List<Record> { Record.all.filter(record => @owns(record)) }
+pub fn Crew.records(self) -> List<Record> {
+  Listed.all.map(listed => Record.listed(listed)).filter(record => @owns(record))
+}
 
 pub fn Crew.queued(self) -> [Record] { @queue }
 
@@ -70,11 +76,14 @@ pub fn Crew.move_stack(edit self, door: Door) {
 
 pub fn Crew.choose_crate(edit self, crate: Crate) fails Refusal {
   if @has_played { fail Refusal.crate_is_open }
-  @queue.retain(record => crate.holds(record) or @exclusives.has(record))
+  @queue.retain(record => {
+    record is not :listed(listed) or crate.holds(listed) or @exclusives.has(listed)
+  })
+
   @crate = crate
 }
 
-pub fn Crew.buy(edit self, record: Record) fails Refusal {
+pub fn Crew.buy(edit self, record: Listed) fails Refusal {
   if record.price > @cash { fail Refusal.too_dear(record) }
   @cash -= record.price
   @exclusives.push(record)

@@ -5,57 +5,60 @@ fn crew_with(queue: [Record]) -> Crew {
 }
 
 test "records play in the order queued, and then the stack is silent" {
-  var crew = crew_with([:rent_day, :moth_echo, :rent_day]), heard = List<Record?>()
+  var crew = crew_with([:listed(:rent_day), :listed(:moth_echo), :listed(:rent_day)])
+  var heard = List<Record?>()
   for _ in 0..4 {
     heard.push(crew.next_record())
     crew.finish_round(0, 1)
   }
 
-  expect heard == [:rent_day, :moth_echo, :rent_day, none]
+  expect heard == [:listed(:rent_day), :listed(:moth_echo), :listed(:rent_day), none]
 }
 
 test "a record played next jumps the queue, and isn't queued twice" {
-  var crew = crew_with([:rent_day, :moth_echo])
-  crew.play_next(:moth_echo)
-  crew.play_next(:old_root)
-  expect crew.queue == [:old_root, :moth_echo, :rent_day]
+  var crew = crew_with([:listed(:rent_day), :listed(:moth_echo)])
+  crew.play_next(:listed(:moth_echo))
+  crew.play_next(:listed(:old_root))
+  expect crew.queue == [:listed(:old_root), :listed(:moth_echo), :listed(:rent_day)]
 }
 
 test "one record from another crate spoils the whole request" {
   var crew = crew_with([])
-  expect crew.enqueue([:rent_day, :last_boat]) fails :not_yours(:last_boat)
-  expect crew.play_next(:last_boat) fails :not_yours(:last_boat)
+  expect crew.enqueue([:listed(:rent_day), :listed(:last_boat)]) fails :not_yours(
+    :listed(:last_boat)
+  )
+  expect crew.play_next(:listed(:last_boat)) fails :not_yours(:listed(:last_boat))
   expect crew.queue.is_empty()
 }
 
 test "the queue holds a whole night and no more, and can still be reordered" {
-  var crew = crew_with(List.filled(15, Record.rent_day) + [Record.old_root])
-  expect crew.enqueue([:moth_echo]) fails :queue_full
-  expect crew.play_next(:moth_echo) fails :queue_full
-  crew.play_next(:old_root)
-  expect crew.next_record() == :old_root and crew.queue.size == 16
+  var crew = crew_with(List.filled(15, Record.listed(:rent_day)) + [Record.listed(:old_root)])
+  expect crew.enqueue([:listed(:moth_echo)]) fails :queue_full
+  expect crew.play_next(:listed(:moth_echo)) fails :queue_full
+  crew.play_next(:listed(:old_root))
+  expect crew.next_record() == :listed(:old_root) and crew.queue.size == 16
 }
 
 test "a crate can be changed until its first record plays" {
-  var crew = crew_with([:rent_day, :moth_echo])
+  var crew = crew_with([:listed(:rent_day), :listed(:moth_echo)])
   crew.choose_crate(:rough)
-  expect crew.queue == [:moth_echo]
+  expect crew.queue == [:listed(:moth_echo)]
   crew.finish_round(0, 1)
   expect crew.choose_crate(:heavy) fails :crate_is_open
 }
 
 test "once a crew has played, moving its stack costs it one round and no records" {
-  var crew = crew_with([:rent_day, :moth_echo])
+  var crew = crew_with([:listed(:rent_day), :listed(:moth_echo)])
   crew.move_stack(20)
-  expect crew.next_record() == :rent_day
+  expect crew.next_record() == :listed(:rent_day)
   crew.finish_round(0, 1)
 
   crew.move_stack(20)
-  expect crew.next_record() == :moth_echo
+  expect crew.next_record() == :listed(:moth_echo)
   crew.move_stack(30)
   expect crew.next_record() is none
   crew.finish_round(0, 1)
-  expect crew.next_record() == :moth_echo
+  expect crew.next_record() == :listed(:moth_echo)
 }
 
 test "a name is two to twelve letters or digits" {

@@ -48,15 +48,15 @@ spec fn Dancer.score(self, play: Play) -> Int {
   is_answer = any heard in @memory {
     heard.crew != play.crew
       and heard.round == play.round - 1
-      and heard.record.riddim == record.riddim
-      and heard.record.strength < record.strength
+      and heard.record.riddim() == record.riddim()
+      and heard.record.strength() < record.strength()
   }
 
-  record.strength
+  record.strength()
     + (if is_answer { 6 } else { 0 })
-    + (if record.style == @tastes.loves { 4 } else { 0 })
-    - (if record.style == @tastes.dislikes { 4 } else { 0 })
-    + (if record.riddim == @tastes.riddim { 2 } else { 0 })
+    + (if record.style() == @tastes.loves { 4 } else { 0 })
+    - (if record.style() == @tastes.dislikes { 4 } else { 0 })
+    + (if record.riddim() == @tastes.riddim { 2 } else { 0 })
     - 4 * @memory.count(heard => heard.record == record)
     - (play.stack.door - @door).abs() / 3
     + (if @crew == play.crew { 2 - (@rounds_with_crew - 1) } else { 0 })

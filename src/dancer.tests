@@ -1,5 +1,5 @@
 import ./helpers { pearl_at, played }
-import ./records { Record }
+import ./records { Listed }
 
 test "a dancer walks toward a record that they like, and remembers it" {
   play = played(1, :a, 17, :rent_day)
@@ -40,7 +40,7 @@ test "every three doors to a stack cost it a point, either way" {
 
 test "a dancer's own crew gains two after one round, and one less for each round after that" {
   var pearl = pearl_at(10), gains = List<Int>()
-  for at, record in [Record.rent_day, :deep_crossing, :bitter_season, :old_root, :rust_chamber] {
+  for at, record in [Listed.rent_day, :deep_crossing, :bitter_season, :old_root, :rust_chamber] {
     pearl = pearl.after([played(at + 1, :a, 10, record)])
     own = played(at + 2, :a, 10, :sly_darling)
     gains.push(pearl.pull_of(own).total() - pearl.pull_of(Play { ..own, crew: :b }).total())

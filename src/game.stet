@@ -120,7 +120,7 @@ pub fn Game.handle(edit self, visitor: VisitorId, line: Str) {
   claim if Game.run failed _ { @has_only_told(old self, visitor) }
 
   parsed = command.parse(line) catch e { return @tell(visitor, "{e.advice}\n") }
-  @run(visitor, parsed) catch refusal { @tell(visitor, "{views.refusal(refusal)}\n") }
+  @run(visitor, parsed) catch refusal { @tell(visitor, "{views.refusal(@night, refusal)}\n") }
 }
 
 fn Game.run(edit self, visitor: VisitorId, parsed: Command) fails Refusal {

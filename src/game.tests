@@ -92,7 +92,7 @@ fn seen_by_bo(seed: Int, secret: [Record]) -> List<Text> {
   game.act(:order(:ann, :crate(:heavy)))
   _ = game.take_messages()
 
-  game.act(:order(:ann, :queue([Record.rent_day] + secret)))
+  game.act(:order(:ann, :queue([Record.listed(:rent_day)] + secret)))
   for action in [Action.ready(:ann), :look_around(:bo), :ready(:bo), :look_around(:bo)] {
     game.act(action)
   }
@@ -102,7 +102,7 @@ fn seen_by_bo(seed: Int, secret: [Record]) -> List<Text> {
 }
 
 test "neither a rival nor a resident can tell what's in a queue" (seed: Int) {
-  expect seen_by_bo(seed, []) == seen_by_bo(seed, [:moth_echo, :deep_crossing])
+  expect seen_by_bo(seed, []) == seen_by_bo(seed, [:listed(:moth_echo), :listed(:deep_crossing)])
 }
 
 test "a key is 32 hex digits that the seed doesn't give away" (seed: Int) {
@@ -380,7 +380,7 @@ const probes: List<Text> = [
   "help", "crates", "crates heavy", "join Zed", "join ann", "resume 0", "records", "studio",
   "crate heavy", "stack 26", "stack 36", "aim east", "clear", "ready", "again", "look", "crowd",
   "dancers", "dancer pearl", "dancer nobody", "report", "report 1", "report 16", "nonsense",
-] + Record.all.flat_map(record => ["queue", "next", "buy"].map(verb => "{verb} {record.number()}"))
+] + ["queue", "next", "buy"].flat_map(verb => List.filled_by(48, at => "{verb} {at + 1}"))
 
 fn Worlds.new(seed: Int) -> Worlds {
   var worlds = Worlds { first: game_with_ann(seed), second: game_with_ann(seed) }

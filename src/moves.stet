@@ -36,13 +36,14 @@ spec fn is_true(reason: Reason, person: Dancer, plays: [Play], to: Letter?) -> B
     :answered(original) => person.memory.has(original) and any play in plays {
       to == play.crew and play.answers(original) and play.stack.reaches(person.door)
     }
-    :loves_style(record) => hears(person, plays, to, record) and record.style == person.tastes.loves
+    :loves_style(record) =>
+      hears(person, plays, to, record) and record.style() == person.tastes.loves
     :loves_riddim(record) =>
-      hears(person, plays, to, record) and record.riddim == person.tastes.riddim
+      hears(person, plays, to, record) and record.riddim() == person.tastes.riddim
     :stronger(new, former) => hears(person, plays, to, new)
       and hears(person, plays, from, former)
-      and new.strength > former.strength
-    :good_tune(record) => hears(person, plays, to, record) and record.strength >= 4
+      and new.strength() > former.strength()
+    :good_tune(record) => hears(person, plays, to, record) and record.strength() >= 4
     :nearer => any new in plays {
       to == new.crew and new.stack.reaches(person.door) and any former in plays {
         from == former.crew
@@ -56,8 +57,8 @@ spec fn is_true(reason: Reason, person: Dancer, plays: [Play], to: Letter?) -> B
     :heard_before(record) => hears(person, plays, from, record)
       and any heard in person.memory { heard.record == record }
     :dislikes_style(record) =>
-      hears(person, plays, from, record) and record.style == person.tastes.dislikes
-    :too_weak(record) => hears(person, plays, from, record) and record.strength < 4
+      hears(person, plays, from, record) and record.style() == person.tastes.dislikes
+    :too_weak(record) => hears(person, plays, from, record) and record.strength() < 4
     :too_far => any play in plays {
       from == play.crew
         and play.stack.reaches(person.door)

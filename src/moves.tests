@@ -1,4 +1,5 @@
 import ./helpers { pearl_at, played }
+import ./records { Listed }
 
 const opener = played(1, :a, 10, :last_boat)
 
@@ -14,9 +15,9 @@ test "a dancer who stays put, or keeps wandering, makes no move" {
 
 test "a wanderer is drawn in by a style, a riddim or just a good tune" {
   (record, reason) = each(
-    (Record.rent_day, Reason.loves_style(:rent_day)),
-    (Record.leaky_heart, Reason.loves_riddim(:leaky_heart)),
-    (Record.last_boat, Reason.good_tune(:last_boat)),
+    (Listed.rent_day, Reason.loves_style(:listed(:rent_day))),
+    (Listed.leaky_heart, Reason.loves_riddim(:listed(:leaky_heart))),
+    (Listed.last_boat, Reason.good_tune(:listed(:last_boat))),
   )
   expect move_of(pearl_at(10), [played(1, :c, 10, record)])
     == Move { name: "Pearl", from: none, to: :c, reason }
@@ -24,11 +25,11 @@ test "a wanderer is drawn in by a style, a riddim or just a good tune" {
 
 test "a dancer switches crews for the weightiest reason" {
   (own, rival, reason) = each(
-    (Record.slip_away, Record.deep_crossing, Reason.answered(opener)),
-    (Record.last_boat, Record.bitter_season, Reason.heard_before(:last_boat)),
-    (Record.quick_foot, Record.bitter_season, Reason.loves_style(:bitter_season)),
-    (Record.fowl_coop, Record.slip_away, Reason.dislikes_style(:fowl_coop)),
-    (Record.moth_echo, Record.slip_away, Reason.stronger(:slip_away, :moth_echo)),
+    (Listed.slip_away, Listed.deep_crossing, Reason.answered(opener)),
+    (Listed.last_boat, Listed.bitter_season, Reason.heard_before(:listed(:last_boat))),
+    (Listed.quick_foot, Listed.bitter_season, Reason.loves_style(:listed(:bitter_season))),
+    (Listed.fowl_coop, Listed.slip_away, Reason.dislikes_style(:listed(:fowl_coop))),
+    (Listed.moth_echo, Listed.slip_away, Reason.stronger(:listed(:slip_away), :listed(:moth_echo))),
   )
   expect reason_after_opener([played(2, :a, 10, own), played(2, :b, 12, rival)]) == reason
 }
@@ -36,8 +37,9 @@ test "a dancer switches crews for the weightiest reason" {
 test "a dancer walks off from silence, a repeat or a style that they dislike" {
   expect reason_after_opener([]) == :lost_the_sound
   expect reason_after_opener([played(2, :a, 30, :slip_away)]) == :lost_the_sound
-  expect reason_after_opener([played(2, :a, 10, :last_boat)]) == :heard_before(:last_boat)
-  expect reason_after_opener([played(2, :a, 10, :tamarind_jump)]) == :dislikes_style(:tamarind_jump)
+  expect reason_after_opener([played(2, :a, 10, :last_boat)]) == :heard_before(:listed(:last_boat))
+  expect reason_after_opener([played(2, :a, 10, :tamarind_jump)])
+    == :dislikes_style(:listed(:tamarind_jump))
 }
 
 test "a dancer who can't hear their crew, and goes to an answer, went for the answer" {
@@ -48,10 +50,10 @@ test "a dancer who can't hear their crew, and goes to an answer, went for the an
 
 test "a dancer tires of one crew in the end" {
   var pearl = pearl_at(10)
-  for round, record in [Record.last_boat, :slip_away, :switch_dem, :hard_shell] {
+  for round, record in [Listed.last_boat, :slip_away, :switch_dem, :hard_shell] {
     pearl = pearl.after([played(round + 1, :a, 10, record)])
   }
 
   expect move_of(pearl, [played(5, :a, 10, :too_bright)])?.reason == :restless
-  expect move_of(pearl, [played(5, :a, 10, :moth_echo)])?.reason == :too_weak(:moth_echo)
+  expect move_of(pearl, [played(5, :a, 10, :moth_echo)])?.reason == :too_weak(:listed(:moth_echo))
 }

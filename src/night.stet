@@ -2,7 +2,7 @@
 import ./crew { Crew, Name, Refusal }
 import ./dancer { Dancer }
 import ./moves { Move }
-import ./records { Crate, Record }
+import ./records { Crate, Listed, Record }
 import ./sound { Aim, Door, Letter, Play, Round, last_door, last_round }
 
 pub const least_gap = 3            // Stacks stand at least this many doors apart.
@@ -18,7 +18,7 @@ pub type Order =
   | queue(List<Record>)
   | next(Record)
   | clear
-  | buy(Record)
+  | buy(Listed)
 
 pub data Report { round: Round, plays: List<Play>, moves: List<Move> }
 
@@ -67,7 +67,7 @@ pub fn Night.leaders(self) -> List<Letter> {
   })
 }
 
-pub fn Night.buyer_of(self, record: Record) -> Letter? {
+pub fn Night.buyer_of(self, record: Listed) -> Letter? {
   Letter.all.first_where(letter => @crews.get(letter) is some(own) and own.exclusives.has(record))
 }
 
@@ -178,7 +178,7 @@ fn Night.check_room_for(self, letter: Letter, door: Door) fails Refusal {
   }
 }
 
-fn Night.check_for_sale(self, record: Record) fails Refusal {
+fn Night.check_for_sale(self, record: Listed) fails Refusal {
   if not record.is_exclusive() { fail Refusal.not_for_sale(record) }
   if @buyer_of(record) is some(buyer) { fail Refusal.sold(record, @crews[buyer].name) }
 }
@@ -267,7 +267,7 @@ pub fn Night.play_round(edit self) {
   claim @reports.last() is some(report) and every play in report.plays {
     (old @crews).get(play.crew) is some(own)
       and play.stack == own.stack
-      and (play.record.price == 0 or own.exclusives.has(play.record))
+      and (play.record is not :listed(listed) or listed.price == 0 or own.exclusives.has(listed))
   }
 
   round: Round = @reports.size + 1

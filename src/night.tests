@@ -26,12 +26,12 @@ test "stacks keep their distance, wherever the earlier crews stand" (doors: [Doo
 test "an answer wins the dancers who heard the original, and their dollars" {
   var night = Night.new([pearl_at(18), pearl_at(19), pearl_at(36)])
   (first, second) = (night.join("Lion"), night.join("Thunder"))
-  night.obey(first, :queue([:last_boat, :slip_away]))
+  night.obey(first, :queue([:listed(:last_boat), :listed(:slip_away)]))
   night.play_round()
   expect night.crowd_of(first) == 2 and night.crowd_of(none) == 1
 
   night.obey(second, :aim(:east))
-  night.obey(second, :next(:wave_to_me))
+  night.obey(second, :next(:listed(:wave_to_me)))
   night.play_round()
   expect night.crowd_of(second) == 2
   expect night.reports[1].moves.map(move => move.reason)
@@ -45,7 +45,7 @@ test "the last four rounds count double, and dawn comes after the sixteenth" {
   night.obey(letter, :crate(:heavy))
   for _ in 0..11 { night.play_round() }
   night.obey(letter, :stack(night.dancers[0].door))
-  night.obey(letter, :queue([:rent_day, :deep_crossing]))
+  night.obey(letter, :queue([:listed(:rent_day), :listed(:deep_crossing)]))
   for _ in 11..16 { night.play_round() }
   expect night.crews[letter].takings == 2 and night.crews[letter].points == 3
   expect night.next_round() is none
@@ -57,7 +57,7 @@ fn night_with_takings() -> Night {
   for name in ["Lion", "Thunder"] {
     letter = night.join("{name}")
     night.obey(letter, :crate(:heavy))
-    night.obey(letter, :next(:rent_day))
+    night.obey(letter, :next(:listed(:rent_day)))
   }
 
   night.play_round()
@@ -66,16 +66,16 @@ fn night_with_takings() -> Night {
 
 test "an exclusive is sold once, and only its buyer can play it" {
   var night = night_with_takings()
-  expect night.obey(:a, :next(:oil_run_out)) fails :not_yours(:oil_run_out)
+  expect night.obey(:a, :next(:listed(:oil_run_out))) fails :not_yours(:listed(:oil_run_out))
   night.obey(:a, :buy(:oil_run_out))
   expect night.crews[:a].cash == 0 and night.crews[:a].points == 40
   expect night.obey(:a, :buy(:oil_run_out)) fails :sold(:oil_run_out, "Lion")
   expect night.obey(:b, :buy(:oil_run_out)) fails :sold(:oil_run_out, "Lion")
-  expect night.obey(:b, :next(:oil_run_out)) fails :not_yours(:oil_run_out)
+  expect night.obey(:b, :next(:listed(:oil_run_out))) fails :not_yours(:listed(:oil_run_out))
 
-  night.obey(:a, :next(:oil_run_out))
+  night.obey(:a, :next(:listed(:oil_run_out)))
   night.play_round()
-  expect night.reports[1].plays.map(play => play.record) == [:oil_run_out]
+  expect night.reports[1].plays.map(play => play.record) == [:listed(:oil_run_out)]
 }
 
 test "the studio gives no credit, and sells only exclusives" {

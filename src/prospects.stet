@@ -19,7 +19,7 @@ pub fn of(tonight: Night, letter: Letter) -> List<Prospect> {
     play = tonight.next_round().map(round => Play { round, crew: letter, stack: own.stack, record })
     Prospect {
       record,
-      fans: listeners.count(person => person.tastes.loves == record.style),
+      fans: listeners.count(person => person.tastes.loves == record.style()),
       remember: listeners.count(person => appeal.times_heard(person.memory, record) > 0),
       impressed: listeners.count(person => {
         play is some(answer) and appeal.original_of(person.memory, answer) is not none

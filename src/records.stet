@@ -1,4 +1,5 @@
 // Every record on the street, and the crates that they come in. All of them are invented.
+import ./sound { Letter }
 
 pub type Style = ska | rocksteady | lovers | roots | dub | dancehall
 pub type Riddim = tamarind | zinc | ferry | lantern | mongoose | almond
@@ -7,7 +8,7 @@ pub type Strength = Int where 1 <= it <= 10
 // In the crates, each riddim has one version in each style, and each style has one record of each
 // strength from 2 to 7, so that no crate is better than another. The records with a price are the
 // studio's exclusives.
-pub table Record | title: Str | singer: Str | riddim: Riddim | style: Style | strength: Strength
+pub table Listed | title: Str | singer: Str | riddim: Riddim | style: Style | strength: Strength
     | price: Size = 0 {
   tamarind_jump  | "Tamarind Jump"      | "The Wharf Rats"   | :tamarind | :ska        | 2
   sour_and_sweet | "Sour and Sweet"     | "The Verandahs"    | :tamarind | :rocksteady | 3
@@ -59,14 +60,56 @@ pub table Record | title: Str | singer: Str | riddim: Riddim | style: Style | st
   only_our_sound | "Only Our Sound"     | "Odette Marsh"     | :almond   | :lovers     | 10 | 80
 }
 
-// Players know a record by this number.
-pub fn Record.number(self) -> Int { Int(self) + 1 }
+pub fn Listed.is_exclusive(self) -> Bool { @price > 0 }
 
-pub fn Record.is_exclusive(self) -> Bool { @price > 0 }
+pub const special_strength: Strength = 9
+
+// The specials that a crew may cut in a night, in order. `verb` is the middle of the title.
+pub table Cut | verb: Str | price: Size {
+  first       | "Warns"   | 20
+  second      | "Floors"  | 40
+  third       | "Buries"  | 60
+}
+
+// A one-off record that `crew` has cut to call out `rival`. No two have the same crew and cut.
+pub data Special { crew: Letter, cut: Cut, riddim: Riddim, style: Style, rival: Letter }
+
+pub type Record = listed(Listed) | special(Special)
+
+// Players know a record by this number. Each crew's own specials follow the listed records.
+pub fn Record.number(self) -> Int {
+  match self {
+    :listed(listed) => Int(listed) + 1
+    :special(special) => special.cut.number()
+  }
+}
+
+pub fn Cut.number(self) -> Int { Listed.all.size + Int(self) + 1 }
+
+pub fn Record.riddim(self) -> Riddim {
+  match self {
+    :listed(listed) => listed.riddim
+    :special(special) => special.riddim
+  }
+}
+
+pub fn Record.style(self) -> Style {
+  match self {
+    :listed(listed) => listed.style
+    :special(special) => special.style
+  }
+}
+
+pub fn Record.strength(self) -> Strength {
+  match self {
+    :listed(listed) => listed.strength
+    :special(_) => special_strength
+  }
+}
 
 // Whether this is a stronger version of the other's riddim.
 pub fn Record.tops(self, other: Record) -> Bool {
-  @riddim == other.riddim and @strength > other.strength
+  @riddim() == other.riddim() and @strength() > other.strength()
 }
 
 // Each style is in two crates, so a rival may wear out a record before you play it.
@@ -79,8 +122,8 @@ pub table Crate | styles: [Style; 2] {
   jumpup        | [:dancehall, :ska]
 }
 
-pub fn Crate.holds(self, record: Record) -> Bool {
+pub fn Crate.holds(self, record: Listed) -> Bool {
   not record.is_exclusive() and @styles.has(record.style)
 }
 
-pub fn Crate.records(self) -> List<Record> { Record.all.filter(record => @holds(record)) }
+pub fn Crate.records(self) -> List<Listed> { Listed.all.filter(record => @holds(record)) }

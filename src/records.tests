@@ -6,5 +6,5 @@ test "every crate has two versions of each riddim, and two records of each stren
 }
 
 test "no two records share a title" {
-  expect Set.of(Record.all.map(record => "{record.title}")).size == Record.all.size
+  expect Set.of(Listed.all.map(record => "{record.title}")).size == Listed.all.size
 }

@@ -45,13 +45,18 @@ fn opening(tonight: Night, report: Report) -> Text {
 
 fn play_text(tonight: Night, play: Play) -> Text {
   record = play.record
-  verb = if record.is_exclusive() { "drops its EXCLUSIVE" } else { "plays" }
-  var text = "{name_of(tonight, play.crew)} {verb} {quoted(record)} "
-    + "({record.riddim.name} riddim, {record.style.name}, strength {record.strength})\n"
+  verb = match record {
+    :listed(listed) => if listed.is_exclusive() { "drops its EXCLUSIVE" } else { "plays" }
+    :special(_) => "drops its SPECIAL"
+  }
+
+  var text = "{name_of(tonight, play.crew)} {verb} {quoted(tonight, record)} "
+    + "({record.riddim().name} riddim, {record.style().name}, strength {record.strength()})\n"
   if play.round == 1 { return text }
   for original in tonight.reports[play.round - 2].plays {
     if play.answers(original) {
-      text.add("  ...an ANSWER to {name_of(tonight, original.crew)}'s {quoted(original.record)}!\n")
+      rival = name_of(tonight, original.crew)
+      text.add("  ...an ANSWER to {rival}'s {quoted(tonight, original.record)}!\n")
     }
   }
 
@@ -84,17 +89,16 @@ pub fn move_text(tonight: Night, move: Move) -> Text {
 
 fn reason_text(tonight: Night, reason: Reason) -> Text {
   match reason {
-    :answered(original) =>
-      "heard {name_of(tonight, original.crew)}'s {quoted(original.record)}, then the answer"
-    :loves_style(record) => "love {record.style.name}"
-    :loves_riddim(record) => "love the {record.riddim.name} riddim"
-    :stronger(new, former) => "{quoted(new)} is stronger than {quoted(former)}"
-    :good_tune(record) => "liked the sound of {quoted(record)}"
+    :answered(original) => "heard {name_of(tonight, original.crew)}'s {quoted(tonight, original.record)}, then the answer"
+    :loves_style(record) => "love {record.style().name}"
+    :loves_riddim(record) => "love the {record.riddim().name} riddim"
+    :stronger(new, former) => "{quoted(tonight, new)} is stronger than {quoted(tonight, former)}"
+    :good_tune(record) => "liked the sound of {quoted(tonight, record)}"
     :nearer => "it was nearer"
     :lost_the_sound => "couldn't hear their crew"
-    :heard_before(record) => "had heard {quoted(record)} already"
-    :dislikes_style(record) => "can't stand {record.style.name}"
-    :too_weak(record) => "{quoted(record)} was too weak"
+    :heard_before(record) => "had heard {quoted(tonight, record)} already"
+    :dislikes_style(record) => "can't stand {record.style().name}"
+    :too_weak(record) => "{quoted(tonight, record)} was too weak"
     :too_far => "it wasn't worth the walk"
     :restless => "restless after so long with one crew"
   }
@@ -104,7 +108,16 @@ pub fn name_of(tonight: Night, letter: Letter?) -> Text {
   tonight.crews[letter else return no_crew_name].name
 }
 
-pub fn quoted(record: Record) -> Text { "\"{record.title}\"" }
+// Both of a special's crews have scored, so they've played, and they stay until dawn.
+pub fn title_of(tonight: Night, record: Record) -> Text {
+  match record {
+    :listed(listed) => listed.title
+    :special(special) =>
+      "{name_of(tonight, special.crew)} {special.cut.verb} {name_of(tonight, special.rival)}"
+  }
+}
+
+pub fn quoted(tonight: Night, record: Record) -> Text { "\"{title_of(tonight, record)}\"" }
 
 pub fn scores(tonight: Night) -> Text {
   var rows: List<List<Text>> = [["", "crew", "dancers", "points", "cash"]]

@@ -1,7 +1,7 @@
 import random
 import ./crowd
 import ./dancer { Dancer, Habits }
-import ./helpers { pearl_at, played }
+import ./helpers { dropped, pearl_at, played, warning }
 import ./sound { Aim, last_door }
 
 test time_of {
@@ -19,15 +19,18 @@ test "each reason has its own words" {
       Reason.answered(played(1, :b, 10, :last_boat)),
       `heard Thunder's "Last Boat Home", then the answer`,
     ),
-    (Reason.loves_style(:rent_day), "love roots"),
-    (Reason.loves_riddim(:rent_day), "love the zinc riddim"),
-    (Reason.stronger(:slip_away, :moth_echo), `"Slip the Trap" is stronger than "Moth Echo"`),
-    (Reason.good_tune(:last_boat), `liked the sound of "Last Boat Home"`),
+    (Reason.loves_style(:listed(:rent_day)), "love roots"),
+    (Reason.loves_riddim(:listed(:rent_day)), "love the zinc riddim"),
+    (
+      Reason.stronger(:listed(:slip_away), :listed(:moth_echo)),
+      `"Slip the Trap" is stronger than "Moth Echo"`,
+    ),
+    (Reason.good_tune(:listed(:last_boat)), `liked the sound of "Last Boat Home"`),
     (Reason.nearer, "it was nearer"),
     (Reason.lost_the_sound, "couldn't hear their crew"),
-    (Reason.heard_before(:last_boat), `had heard "Last Boat Home" already`),
-    (Reason.dislikes_style(:fowl_coop), "can't stand ska"),
-    (Reason.too_weak(:moth_echo), `"Moth Echo" was too weak`),
+    (Reason.heard_before(:listed(:last_boat)), `had heard "Last Boat Home" already`),
+    (Reason.dislikes_style(:listed(:fowl_coop)), "can't stand ska"),
+    (Reason.too_weak(:listed(:moth_echo)), `"Moth Echo" was too weak`),
     (Reason.too_far, "it wasn't worth the walk"),
     (Reason.restless, "restless after so long with one crew"),
   )
@@ -37,10 +40,10 @@ test "each reason has its own words" {
 test "a report shows the plays, an answer, and who it moved" {
   var tonight = Night.new([pearl_at(18), pearl_at(19)])
   (first, second) = (tonight.join("Lion"), tonight.join("Thunder"))
-  tonight.obey(first, :queue([:last_boat, :slip_away]))
+  tonight.obey(first, :queue([:listed(:last_boat), :listed(:slip_away)]))
   tonight.play_round()
   tonight.obey(second, :aim(:east))
-  tonight.obey(second, :next(:wave_to_me))
+  tonight.obey(second, :next(:listed(:wave_to_me)))
   tonight.play_round()
   expect full(tonight, tonight.reports[1]) == """
 
@@ -54,6 +57,13 @@ test "a report shows the plays, an answer, and who it moved" {
 
     """
   expect dawn(tonight).contains("Lion and Thunder share the crown!")
+}
+
+test "a report announces a special, with its crew and its rival in the title" {
+  var tonight = Night.new([])
+  _ = (tonight.join("Tiger"), tonight.join("Lion"))
+  expect play_text(tonight, dropped(1, 10, warning))
+    == "Lion drops its SPECIAL \"Lion Warns Tiger\" (ferry riddim, dub, strength 9)\n"
 }
 
 test "the full report names just the dancers who changed crews" (seed: Int) {
@@ -128,11 +138,13 @@ fn true_words(tonight: Night, plays: [Play], person: Dancer, to: Letter?) -> Lis
 
   if person.rounds_with_crew >= 4 { words.push("restless after so long with one crew") }
   if chosen is some(new) { words.append(draws(tonight, person, new)) }
-  if former is some(left) { words.append(drawbacks(person, left)) }
+  if former is some(left) { words.append(drawbacks(tonight, person, left)) }
   if former is some(left) and chosen is some(new) {
     if doors_to(person, new) < doors_to(person, left) { words.push("it was nearer") }
-    if new.record.strength > left.record.strength {
-      words.push("\"{new.record.title}\" is stronger than \"{left.record.title}\"")
+    if new.record.strength() > left.record.strength() {
+      words.push(
+        "\"{title(tonight, new.record)}\" is stronger than \"{title(tonight, left.record)}\""
+      )
     }
   }
 
@@ -144,26 +156,42 @@ fn draws(tonight: Night, person: Dancer, play: Play) -> List<Text> {
   var words = List<Text>()
   for original in person.memory.filter(heard => play.answers(heard)) {
     rival = tonight.crews[original.crew].name
-    words.push("heard {rival}'s \"{original.record.title}\", then the answer")
+    words.push("heard {rival}'s \"{title(tonight, original.record)}\", then the answer")
   }
 
-  if record.style == person.tastes.loves { words.push("love {record.style.name}") }
-  if record.riddim == person.tastes.riddim { words.push("love the {record.riddim.name} riddim") }
-  if record.strength >= 4 { words.push("liked the sound of \"{record.title}\"") }
+  if record.style() == person.tastes.loves { words.push("love {record.style().name}") }
+  if record.riddim() == person.tastes.riddim {
+    words.push("love the {record.riddim().name} riddim")
+  }
+
+  if record.strength() >= 4 {
+    words.push("liked the sound of \"{title(tonight, record)}\"")
+  }
+
   words
 }
 
-fn drawbacks(person: Dancer, play: Play) -> List<Text> {
+fn drawbacks(tonight: Night, person: Dancer, play: Play) -> List<Text> {
   record = play.record
   var words = List<Text>()
   if person.memory.any(heard => heard.record == record) {
-    words.push("had heard \"{record.title}\" already")
+    words.push("had heard \"{title(tonight, record)}\" already")
   }
 
-  if record.style == person.tastes.dislikes { words.push("can't stand {record.style.name}") }
-  if record.strength < 4 { words.push("\"{record.title}\" was too weak") }
+  if record.style() == person.tastes.dislikes { words.push("can't stand {record.style().name}") }
+  if record.strength() < 4 { words.push("\"{title(tonight, record)}\" was too weak") }
   if doors_to(person, play) >= 3 { words.push("it wasn't worth the walk") }
   words
+}
+
+fn title(tonight: Night, record: Record) -> Text {
+  match record {
+    :listed(listed) => listed.title
+    :special(special) => {
+      verb = ["Warns", "Floors", "Buries"][record.number() - 49]
+      "{tonight.crews[special.crew].name} {verb} {tonight.crews[special.rival].name}"
+    }
+  }
 }
 
 fn doors_to(person: Dancer, play: Play) -> Int { (play.stack.door - person.door).abs() }
@@ -232,13 +260,18 @@ test "such nights have every kind of reason, apart from the two about distance" 
 // Dancers soon reach their crew's stack, so random play almost never gives these reasons.
 test "a slow walker gives up on a distant stack, or takes a nearer one" {
   (own, rival, reason) = each(
-    (Record.burrow_version, Record.sly_darling, Reason.too_far),
-    (Record.seed_and_shell, Record.trim_the_wick, Reason.nearer),
+    (Record.listed(:burrow_version), Record.listed(:sly_darling), Reason.too_far),
+    (Record.listed(:seed_and_shell), Record.listed(:trim_the_wick), Reason.nearer),
   )
   pearl = Dancer.new("Pearl", pearl_at(18).tastes, Habits { pace: 3, spot: 0 }, 18, :east)
   var tonight = Night.new([pearl])
   (lion, thunder) = (tonight.join("Lion"), tonight.join("Thunder"))
-  for order in [night.Order.crate(:heavy), :stack(30), :aim(:west), :queue([:rent_day, own])] {
+  for order in [
+    night.Order.crate(:heavy),
+    :stack(30),
+    :aim(:west),
+    :queue([:listed(:rent_day), own]),
+  ] {
     tonight.obey(lion, order)
   }
 

@@ -4,7 +4,7 @@ import random
 import ./crew { Name }
 import ./night { Night, Order }
 import ./prospects { Prospect }
-import ./records { Record }
+import ./records { Listed }
 import ./sound { Aim, Letter, Stack }
 
 pub const names: List<Name> = ["Ironwood", "Duchess", "Nightjar", "Voltage", "Seabreeze"]
@@ -47,16 +47,16 @@ fn best_aim(tonight: Night, letter: Letter) -> Aim {
 }
 
 // It buys in about one round of three, which leaves the players a chance at the studio.
-fn wanted_exclusive(tonight: Night, letter: Letter, edit rng: random.Rng) -> Record? {
+fn wanted_exclusive(tonight: Night, letter: Letter, edit rng: random.Rng) -> Listed? {
   if rng.below(3) > 0 { return none }
   cash = tonight.crews[letter].cash
-  rng.choice(Record.all.filter(record => {
+  rng.choice(Listed.all.filter(record => {
     record.is_exclusive() and record.price <= cash and tonight.buyer_of(record) is none
   }))
 }
 
 fn worth(prospect: Prospect) -> Int {
-  20 * Int(prospect.record.strength)
+  20 * Int(prospect.record.strength())
     + 4 * prospect.fans
     + 6 * prospect.impressed
     - 5 * prospect.remember

@@ -89,7 +89,7 @@ pub fn story(tonight: Night, person: Dancer) -> Text {
   for past in tonight.reports {
     heard = person.memory
       .filter(play => play.round == past.round)
-      .map(play => "{name_of(tonight, play.crew)}'s {quoted(play.record)}")
+      .map(play => "{name_of(tonight, play.crew)}'s {quoted(tonight, play.record)}")
     what = if heard.is_empty() { "nothing" } else { heard.join(", ") }
     text.add("{time_of(past.round).pad_start(7)}  heard {what}\n")
     if past.moves.first_where(move => move.name == person.name) is some(move) {

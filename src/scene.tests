@@ -3,7 +3,7 @@ import ./helpers { pearl_at }
 test "the map piles dancers above their doors, and has room for a stack at each end" {
   var tonight = Night.new([pearl_at(1), pearl_at(2), pearl_at(3), pearl_at(16)])
   (west, east, _) = (tonight.join("Lion"), tonight.join("Thunder"), tonight.join("Echo"))
-  for order in [night.Order.stack(1), :aim(:west), :queue([:last_boat])] {
+  for order in [night.Order.stack(1), :aim(:west), :queue([:listed(:last_boat)])] {
     tonight.obey(west, order)
   }
 
@@ -20,7 +20,7 @@ test "the map piles dancers above their doors, and has room for a stack at each 
 test "a dancer's story has what they heard and why they moved" {
   var tonight = Night.new([pearl_at(18)])
   letter = tonight.join("Lion")
-  tonight.obey(letter, :queue([:last_boat, :last_boat]))
+  tonight.obey(letter, :queue([:listed(:last_boat), :listed(:last_boat)]))
   for _ in 0..3 { tonight.play_round() }
   expect story(tonight, tonight.dancers[0]) == """
     Pearl is at door 26, wandering.

@@ -44,8 +44,8 @@ pub fn Play.answers(self, original: Play) -> Bool {
   claim result
     == (original.round == @round - 1
       and original.crew != @crew
-      and original.record.riddim == @record.riddim
-      and original.record.strength < @record.strength)
+      and original.record.riddim() == @record.riddim()
+      and original.record.strength() < @record.strength())
 
   @round == original.round + 1 and @crew != original.crew and @record.tops(original.record)
 }

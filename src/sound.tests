@@ -11,13 +11,13 @@ test "a stack's sound ends where its aim says, and at the ends of the street" {
 
 test "an answer is a rival's stronger version of the riddim, in the very next round" {
   stack = Stack { door: 1, aim: :wide }
-  original = Play { round: 2, crew: :a, stack, record: :save_me_a_seat }
-  answer = Play { round: 3, crew: :b, stack, record: :bitter_season }
+  original = Play { round: 2, crew: :a, stack, record: :listed(:save_me_a_seat) }
+  answer = Play { round: 3, crew: :b, stack, record: :listed(:bitter_season) }
   expect answer.answers(original)
   expect not Play { ..answer, round: 2 }.answers(original)
   expect not Play { ..answer, round: 4 }.answers(original)
   expect not Play { ..answer, crew: :a }.answers(original)
-  expect not Play { ..answer, record: :save_me_a_seat }.answers(original)
-  expect not Play { ..answer, record: :tamarind_jump }.answers(original)
-  expect not Play { ..answer, record: :rust_chamber }.answers(original)
+  expect not Play { ..answer, record: :listed(:save_me_a_seat) }.answers(original)
+  expect not Play { ..answer, record: :listed(:tamarind_jump) }.answers(original)
+  expect not Play { ..answer, record: :listed(:rust_chamber) }.answers(original)
 }

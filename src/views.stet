@@ -3,7 +3,7 @@ import unicode
 import ./crew { Refusal }
 import ./night { Night }
 import ./prospects
-import ./records { Crate, Record }
+import ./records { Crate, Listed, Record }
 import ./report
 import ./sound { Letter, Round }
 
@@ -58,7 +58,7 @@ pub fn first_steps(key: Str) -> Text {
     """
 }
 
-pub fn refusal(reason: Refusal) -> Text {
+pub fn refusal(tonight: Night, reason: Refusal) -> Text {
   match reason {
     :no_crew => "You need a crew for that. Try `join NAME`."
     :already_joined => "You already have a crew."
@@ -66,11 +66,13 @@ pub fn refusal(reason: Refusal) -> Text {
     :name_taken => "Another crew has that name."
     :too_close(neighbour) => "That's too close to {neighbour}. Stay {night.least_gap} doors away."
     :crate_is_open => "You've played from your crate, so it's yours till dawn."
-    :not_yours(record) => "You don't have {numbered(record)}. Try `records`."
+    :not_yours(record) => "You don't have {numbered(tonight, record)}. Try `records`."
     :queue_full => "A queue holds {crew.max_queue_size} records at most."
-    :not_for_sale(record) => "{numbered(record)} isn't an exclusive. Try `studio`."
-    :sold(record, owner) => "{owner} has the only copy of {numbered(record)}."
-    :too_dear(record) => "{numbered(record)} costs ${record.price}, which is more than you have."
+    :not_for_sale(record) =>
+      "{numbered(tonight, :listed(record))} isn't an exclusive. Try `studio`."
+    :sold(record, owner) => "{owner} has the only copy of {numbered(tonight, :listed(record))}."
+    :too_dear(record) =>
+      "{numbered(tonight, :listed(record))} costs ${record.price}, which is more than you have."
     :no_such_dancer => "Nobody here has that name. Try `dancers`."
     :not_played_yet => "That round hasn't been played yet."
     :night_is_over => "The night is over. Type `again` for another."
@@ -80,13 +82,15 @@ pub fn refusal(reason: Refusal) -> Text {
   }
 }
 
-fn numbered(record: Record) -> Text { "{record.number()} \"{record.title}\"" }
+fn numbered(tonight: Night, record: Record) -> Text {
+  "{record.number()} {report.quoted(tonight, record)}"
+}
 
 // Only for the crew's own player, since it shows the queue.
 pub fn status(tonight: Night, letter: Letter) -> Text {
   own = tonight.crews[letter]
   next = match own.next_record() {
-    some(record) => numbered(record)
+    some(record) => numbered(tonight, record)
     none => if own.is_carrying { "silence, while you carry the stack" } else { "silence" }
   }
 
@@ -99,7 +103,13 @@ pub fn own_records(tonight: Night, letter: Letter) -> Text {
   var rows: List<List<Text>> = [record_headings() + ["fans", "heard", "answer"]]
   for each in prospects.of(tonight, letter) {
     counts = [each.fans, each.remember, each.impressed]
-    rows.push(record_cells(each.record) + counts.map(n => if n == 0 { "-" } else { "{n}" }))
+    cells = match each.record {
+      :listed(listed) => listed_cells(listed)
+      :special(_) =>
+        record_cells(each.record, report.title_of(tonight, each.record), tonight.crews[letter].name)
+    }
+
+    rows.push(cells + counts.map(n => if n == 0 { "-" } else { "{n}" }))
   }
 
   unicode.format_table(rows, [:right])
@@ -114,7 +124,7 @@ pub fn answers(tonight: Night, letter: Letter) -> Text {
     .sorted_by(each => each.remember - each.impressed)
   var text = ""
   for each in open.first_items(2) {
-    text.add("You can answer with {numbered(each.record)}: ")
+    text.add("You can answer with {numbered(tonight, each.record)}: ")
     text.add("{each.impressed} in earshot heard the original")
     text.add(if each.remember > 0 { ", but {each.remember} know yours.\n" } else { ".\n" })
   }
@@ -132,18 +142,18 @@ pub fn crates() -> Text {
 }
 
 pub fn crate(chosen: Crate) -> Text {
-  unicode.format_table([record_headings()] + chosen.records().map(record_cells), [:right])
+  unicode.format_table([record_headings()] + chosen.records().map(listed_cells), [:right])
 }
 
 pub fn studio(tonight: Night) -> Text {
   var rows: List<List<Text>> = [record_headings() + ["price"]]
-  for record in Record.all.filter(each => each.is_exclusive()) {
+  for record in Listed.all.filter(each => each.is_exclusive()) {
     price = match tonight.buyer_of(record) {
       some(buyer) => "sold to {report.name_of(tonight, buyer)}"
       none => "${record.price}"
     }
 
-    rows.push(record_cells(record) + [price])
+    rows.push(listed_cells(record) + [price])
   }
 
   unicode.format_table(rows, [:right])
@@ -151,14 +161,18 @@ pub fn studio(tonight: Night) -> Text {
 
 fn record_headings() -> List<Text> { ["no.", "title", "singer", "riddim", "style", "strength"] }
 
-fn record_cells(record: Record) -> List<Text> {
+fn listed_cells(listed: Listed) -> List<Text> {
+  record_cells(:listed(listed), listed.title, listed.singer)
+}
+
+fn record_cells(record: Record, title: Str, singer: Str) -> List<Text> {
   [
     "{record.number()}",
-    record.title,
-    record.singer,
-    record.riddim.name,
-    record.style.name,
-    "{record.strength}",
+    title,
+    singer,
+    record.riddim().name,
+    record.style().name,
+    "{record.strength()}",
   ]
 }
 
@@ -187,6 +201,6 @@ fn when_it_plays(time_left: Duration?) -> Text {
 
 fn in_seconds(left: Duration) -> Text { "{max(left.ms(), 0).ceil_div(1000)}s" }
 
-pub fn purchase(tonight: Night, buyer: Letter, record: Record) -> Text {
-  "{report.name_of(tonight, buyer)} buys {report.quoted(record)} from the studio.\n"
+pub fn purchase(tonight: Night, buyer: Letter, record: Listed) -> Text {
+  "{report.name_of(tonight, buyer)} buys {report.quoted(tonight, :listed(record))} from the studio.\n"
 }
