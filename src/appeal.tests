@@ -9,7 +9,7 @@ fn played(round: Round, crew: Letter, record: Listed) -> Play {
 }
 
 fn total_for(memory: [Play], record: Listed) -> Int {
-  excitement(roots_fan, memory, played(3, :b, record)).total()
+  excitement(roots_fan, none, memory, played(3, :b, record)).total()
 }
 
 test "tastes add to a record's strength, or take from it" {
@@ -34,15 +34,15 @@ test "each earlier hearing costs four, whichever crew played it" {
 
 test "a special answers, and is answered, as a record of strength nine" {
   play = dropped(2, 1, warning)
-  expect excitement(roots_fan, [played(1, :a, :kiss_them_bye)], play).total() == 9 + 6
-  expect excitement(roots_fan, [played(1, :a, :overboard)], play).total() == 9
-  expect excitement(roots_fan, [play], played(3, :a, :overboard)).total() == 10 + 6
-  expect excitement(roots_fan, [play], played(3, :a, :kiss_them_bye)).total() == 8
+  expect excitement(roots_fan, none, [played(1, :a, :kiss_them_bye)], play).total() == 9 + 6
+  expect excitement(roots_fan, none, [played(1, :a, :overboard)], play).total() == 9
+  expect excitement(roots_fan, none, [play], played(3, :a, :overboard)).total() == 10 + 6
+  expect excitement(roots_fan, none, [play], played(3, :a, :kiss_them_bye)).total() == 8
 }
 
 test "a special goes stale, but not from hearing another of the same riddim and style" {
   play = dropped(2, 1, warning)
-  expect excitement(roots_fan, [dropped(1, 1, warning)], play).total() == 9 - 4
+  expect excitement(roots_fan, none, [dropped(1, 1, warning)], play).total() == 9 - 4
   other = each(Special { ..warning, crew: :c }, Special { ..warning, cut: :second })
-  expect excitement(roots_fan, [dropped(1, 1, other)], play).total() == 9
+  expect excitement(roots_fan, none, [dropped(1, 1, other)], play).total() == 9
 }

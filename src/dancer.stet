@@ -52,8 +52,13 @@ spec fn Dancer.score(self, play: Play) -> Int {
       and heard.record.strength() < record.strength()
   }
 
+  is_called_out = record is :special(special)
+    and @crew == special.rival
+    and every heard in @memory { heard.record != record }
+
   record.strength()
     + (if is_answer { 6 } else { 0 })
+    + (if is_called_out { 4 } else { 0 })
     + (if record.style() == @tastes.loves { 4 } else { 0 })
     - (if record.style() == @tastes.dislikes { 4 } else { 0 })
     + (if record.riddim() == @tastes.riddim { 2 } else { 0 })
@@ -67,11 +72,11 @@ pub fn Dancer.pull_of(self, play: Play) -> Pull {
 
   // They judge by their own tastes and their own memory.
   claim result.total()
-    == appeal.excitement(@tastes, @memory, play).total() - result.walk + result.loyalty
+    == appeal.excitement(@tastes, @crew, @memory, play).total() - result.walk + result.loyalty
 
   Pull {
     play,
-    excitement: appeal.excitement(@tastes, @memory, play),
+    excitement: appeal.excitement(@tastes, @crew, @memory, play),
     walk: play.stack.distance_to(@door) / doors_per_point,
     loyalty: if @crew == play.crew { welcome - @rounds_with_crew } else { 0 },
   }

@@ -1,4 +1,4 @@
-import ./helpers { pearl_at, played }
+import ./helpers { dropped, pearl_at, played, warning }
 import ./records { Listed }
 
 test "a dancer walks toward a record that they like, and remembers it" {
@@ -69,4 +69,18 @@ test "a wanderer turns round at the end of the street" {
   }
 
   expect doors == [34, 36, 32, 28]
+}
+
+test "a call-out is worth four to its rival's dancers, and nothing to anyone else" {
+  play = dropped(2, 10, warning)
+  expect pearl_at(10).pull_of(play).excitement.total() == 9
+  (crew, total) = each((Letter.a, 13), (Letter.b, 9), (Letter.c, 9))
+  pearl = pearl_at(10).after([played(1, crew, 10, :rent_day)])
+  expect pearl.pull_of(play).excitement.total() == total
+}
+
+test "a call-out is spent on a dancer who has heard it, even before they joined its rival" {
+  (door, total) = each((14, 9 - 4), (30, 9 + 4))
+  pearl = pearl_at(10).after([played(1, :a, 10, :rent_day), dropped(1, door, warning)])
+  expect pearl.crew == :a and pearl.pull_of(dropped(2, 10, warning)).total() == total
 }

@@ -7,6 +7,7 @@ import ./sound { Letter, Play }
 pub type Reason =
   // Something drew them to the new crew.
   | answered(original: Play)
+  | called_out(rival: Letter)
   | loves_style(Record)
   | loves_riddim(Record)
   | stronger(new: Record, former: Record)
@@ -29,12 +30,22 @@ spec fn hears(person: Dancer, plays: [Play], crew: Letter?, record: Record) -> B
   }
 }
 
+// Whether `play` is of a special that names this dancer's crew, and that they've never heard.
+spec fn calls_out(play: Play, person: Dancer) -> Bool {
+  play.record is :special(special)
+    and person.crew == special.rival
+    and every heard in person.memory { heard.record != play.record }
+}
+
 // What has to be so, of a dancer as the round began, for the report to give `reason`.
 spec fn is_true(reason: Reason, person: Dancer, plays: [Play], to: Letter?) -> Bool {
   from = person.crew
   match reason {
     :answered(original) => person.memory.has(original) and any play in plays {
       to == play.crew and play.answers(original) and play.stack.reaches(person.door)
+    }
+    :called_out(rival) => from == rival and any play in plays {
+      to == play.crew and play.stack.reaches(person.door) and calls_out(play, person)
     }
     :loves_style(record) =>
       hears(person, plays, to, record) and record.style() == person.tastes.loves
@@ -78,12 +89,31 @@ pub fn move_of(person: Dancer, plays: [Play]) -> Move? {
 
   claim if result is some(move) { is_true(move.reason, person, plays, move.to) }
 
+  // A call-out gives way only to an answer, and an answer is never put down to a lost sound.
+  claim if result is some(move)
+      and person.choose(sound.audible_at(person.door, plays)) is some(new) {
+    is_answer = any original in person.memory { new.answers(original) }
+    if calls_out(new, person) {
+      if is_answer { move.reason is :answered(_) } else { move.reason is :called_out(_) }
+    } else {
+      not (is_answer and move.reason is :lost_the_sound)
+    }
+  }
+
   heard = sound.audible_at(person.door, plays)
   chosen = person.choose(heard)
   if chosen?.crew == person.crew { return none }
 
   former = heard.first_where(play => person.crew == play.crew)
   reason: Reason = match (former, chosen) {
+    (_, some(new))
+      if person.crew is some(own)
+        and person.pull_of(new).excitement.call_out > 0 => if person.pull_of(new).excitement.answer
+            > 0 {
+              answered(person, new)
+            } else {
+              :called_out(own)
+            }
     (some(left), some(new)) => why_switch(person, person.pull_of(left), person.pull_of(new))
     (some(left), none) => why_leave(person.pull_of(left))
     (none, some(new)) if person.crew is none => why_join(person, person.pull_of(new))

@@ -1,5 +1,5 @@
-import ./helpers { pearl_at, played }
-import ./records { Listed }
+import ./helpers { dropped, pearl_at, played, warning }
+import ./records { Listed, Special }
 
 const opener = played(1, :a, 10, :last_boat)
 
@@ -46,6 +46,26 @@ test "a dancer who can't hear their crew, and goes to an answer, went for the an
   own: List<Play> = each([], [played(2, :a, 30, :slip_away)])
   expect reason_after_opener(own + [played(2, :b, 12, :wave_to_me)]) == :answered(opener)
   expect reason_after_opener(own + [played(2, :b, 12, :rent_day)]) == :lost_the_sound
+}
+
+test "a call-out is the reason unless it's also an answer, whatever their own crew does" {
+  own: List<Play> = each([], [played(2, :a, 10, :last_boat)], [played(2, :a, 10, :slip_away)])
+  call_out = dropped(2, 12, Special { ..warning, riddim: :zinc, style: :roots })
+  expect reason_after_opener(own + [call_out]) == :called_out(:a)
+  expect reason_after_opener(own + [dropped(2, 12, warning)]) == :answered(opener)
+}
+
+test "a call-out that's an answer is reported as one, even if their own crew answers too" {
+  original = played(1, :c, 14, :bilge_water)
+  pearl = pearl_at(10).after([played(1, :a, 10, :slip_away), original])
+  expect move_of(pearl, [played(2, :a, 10, :last_boat), dropped(2, 12, warning)])?.reason
+    == :answered(original)
+}
+
+test "a special that names another crew draws a dancer like any record" {
+  special = dropped(2, 12, Special { ..warning, riddim: :almond, rival: :c })
+  expect reason_after_opener([played(2, :a, 10, :moth_echo), special])
+    == :stronger(special.record, :listed(:moth_echo))
 }
 
 test "a dancer tires of one crew in the end" {

@@ -90,6 +90,7 @@ pub fn move_text(tonight: Night, move: Move) -> Text {
 fn reason_text(tonight: Night, reason: Reason) -> Text {
   match reason {
     :answered(original) => "heard {name_of(tonight, original.crew)}'s {quoted(tonight, original.record)}, then the answer"
+    :called_out(rival) => "heard {name_of(tonight, rival)} called out"
     :loves_style(record) => "love {record.style().name}"
     :loves_riddim(record) => "love the {record.riddim().name} riddim"
     :stronger(new, former) => "{quoted(tonight, new)} is stronger than {quoted(tonight, former)}"

@@ -19,6 +19,7 @@ test "each reason has its own words" {
       Reason.answered(played(1, :b, 10, :last_boat)),
       `heard Thunder's "Last Boat Home", then the answer`,
     ),
+    (Reason.called_out(:b), "heard Thunder called out"),
     (Reason.loves_style(:listed(:rent_day)), "love roots"),
     (Reason.loves_riddim(:listed(:rent_day)), "love the zinc riddim"),
     (
