@@ -1,7 +1,7 @@
 // Turns a player's line into a command.
 import ./crew { Name }
 import ./night { Order }
-import ./records { Crate, Listed, Record }
+import ./records { Crate, Listed, Selection }
 import ./sound { Aim, Door, Round }
 
 pub type Command =
@@ -78,7 +78,7 @@ fn parse_door(word: Str) -> Door { parse_number(word, "Doors", sound.last_door) 
 
 fn parse_round(word: Str) -> Round { parse_number(word, "Rounds", sound.last_round) }
 
-fn parse_record(word: Str) -> Record { :listed(parse_listed(word)) }
+fn parse_record(word: Str) -> Selection { :listed(parse_listed(word)) }
 
 fn parse_listed(word: Str) -> Listed {
   Listed.all[parse_number(word, "Records", Listed.all.size) - 1]

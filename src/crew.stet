@@ -1,5 +1,5 @@
 // One crew: its stack, its records and what it has earned.
-import ./records { Crate, Listed, Record }
+import ./records { Crate, Cut, Listed, Record, Selection, Special }
 import ./sound { Aim, Door, Stack }
 
 pub const max_name_size = 12
@@ -23,11 +23,19 @@ pub type Refusal =
   | name_taken
   | too_close(neighbour: Name)
   | crate_is_open
-  | not_yours(Record)
+  | not_yours(Listed)
   | queue_full
   | not_for_sale(Listed)
   | sold(Listed, owner: Name)
   | too_dear(Listed)
+  | too_late_to_cut
+  | no_cuts_left
+  | no_such_crew
+  | own_crew
+  | not_ahead(rival: Name)
+  | cut_too_dear(Cut)
+  | not_cut(Cut)
+  | being_pressed(Cut)
   | no_such_dancer
   | not_played_yet
   | night_is_over
@@ -39,33 +47,48 @@ pub type Crew {
   pub readonly stack: Stack,
   pub readonly crate: Crate,
   pub readonly exclusives: List<Listed> = [],
-  queue: List<Record> = [],  // Private, so that main.stet's claims can say who reads it.
+  queue: List<Selection> = [],  // Private, so that main.stet's claims can say who reads it.
+  specials: List<Special> = [],  // Private for the same reason.
+  pub readonly pressed: Size = 0,  // How many of its specials were cut before the latest round.
   pub readonly has_played: Bool = false,  // Until it has, it can change its stack and crate freely.
   pub readonly is_carrying: Bool = false,  // Whether it loses this round to moving its stack.
   pub readonly takings: Size = 0,  // All the dollars that it has taken tonight.
   pub readonly cash: Size = 0,
   pub readonly points: Size = 0,
 }
-  claim every record in @queue {
-    record is :listed(listed) and (@crate.holds(listed) or @exclusives.has(listed))
+  claim every selection in @queue {
+    match selection {
+      :listed(listed) => @crate.holds(listed) or @exclusives.has(listed)
+      :special(cut) => Int(cut) < @pressed
+    }
   }
 
-  // Every dollar that it has taken is either in hand, or was the price of one of its exclusives.
-  claim @takings == @cash + @exclusives.sum(record => record.price)
+  claim @pressed <= @specials.size and every at, special in @specials { Int(special.cut) == at }
+
+  // Every dollar that it has taken is in hand, or was the price of an exclusive or a special.
+  claim @takings
+    == @cash + @exclusives.sum(record => record.price) + @specials.sum(special => special.cut.price)
 
 pub fn Crew.new(name: Name, door: Door, crate: Crate) -> Crew {
   Crew { name, stack: Stack { door, aim: :wide }, crate }
 }
 
-pub fn Crew.owns(self, record: Record) -> Bool {
-  record is :listed(listed) and (@crate.holds(listed) or @exclusives.has(listed))
-}
+pub fn Crew.owns(self, record: Listed) -> Bool { @crate.holds(record) or @exclusives.has(record) }
 
+// This includes its specials, even those that are secret or still being pressed.
 pub fn Crew.records(self) -> List<Record> {
-  Listed.all.map(listed => Record.listed(listed)).filter(record => @owns(record))
+  Listed.all.filter(listed => @owns(listed)).map(listed => Record.listed(listed))
+    + @specials.map(special => Record.special(special))
 }
 
-pub fn Crew.queued(self) -> [Record] { @queue }
+pub fn Crew.can_play(self, selection: Selection) -> Bool {
+  match selection {
+    :listed(listed) => @owns(listed)
+    :special(cut) => Int(cut) < @pressed
+  }
+}
+
+pub fn Crew.queued(self) -> [Selection] { @queue }
 
 pub fn Crew.aim(edit self, aim: Aim) { @stack.aim = aim }
 
@@ -89,21 +112,35 @@ pub fn Crew.buy(edit self, record: Listed) fails Refusal {
   @exclusives.push(record)
 }
 
+// The special that it would cut next, or none if it has cut them all.
+pub fn Crew.next_cut(self) -> Cut? { Cut.all.get(@specials.size) }
+
+pub fn Crew.cut(edit self, special: Special) fails Refusal {
+  proved require @next_cut() == special.cut
+
+  if special.cut.price > @cash { fail Refusal.cut_too_dear(special.cut) }
+  @cash -= special.cut.price
+  @specials.push(special)
+}
+
 // Adds all of `records` to the end of the queue, or none of them.
-pub fn Crew.enqueue(edit self, records: [Record]) fails Refusal {
+pub fn Crew.enqueue(edit self, records: [Selection]) fails Refusal {
   @check_can_queue(records)
   @queue.extend(records)
 }
 
 // Puts `record` at the front of the queue, moving it up if it's already there.
-pub fn Crew.play_next(edit self, record: Record) fails Refusal {
+pub fn Crew.play_next(edit self, record: Selection) fails Refusal {
   if @queue.find(record) is some(at) { @queue.remove(at) } else { @check_can_queue([record]) }
   @queue.insert(0, record)
 }
 
-fn Crew.check_can_queue(self, records: [Record]) fails Refusal {
-  if records.first_where(record => not @owns(record)) is some(record) {
-    fail Refusal.not_yours(record)
+fn Crew.check_can_queue(self, records: [Selection]) fails Refusal {
+  match records.first_where(record => not @can_play(record)) {
+    some(:listed(listed)) => fail Refusal.not_yours(listed)
+    some(:special(cut)) if Int(cut) < @specials.size => fail Refusal.being_pressed(cut)
+    some(:special(cut)) => fail Refusal.not_cut(cut)
+    none => {}
   }
 
   if @queue.size + records.size > max_queue_size { fail Refusal.queue_full }
@@ -113,10 +150,24 @@ pub fn Crew.clear_queue(edit self) { @queue.clear() }
 
 // The record that the crew will play in this round, or none if it will be silent.
 pub fn Crew.next_record(self) -> Record? {
-  claim if result is some(record) { @owns(record) and record == @queue[0] }
+  claim if result is some(record) { @has_ready(record) and record.selection() == @queue[0] }
   claim (result is none) == (@is_carrying or @queue.is_empty())
 
-  if @is_carrying { none } else { @queue.first() }
+  if @is_carrying { return none }
+  match try @queue.first() {
+    :listed(listed) => Record.listed(listed)
+    :special(cut) => Record.special(@specials[Int(cut)])
+  }
+}
+
+pub spec fn Crew.cut_so_far(self) -> [Special] { @specials }
+
+// Whether `record` is the crew's own, and isn't still being pressed.
+pub spec fn Crew.has_ready(self, record: Record) -> Bool {
+  match record {
+    :listed(listed) => @owns(listed)
+    :special(special) => Int(special.cut) < @pressed and @specials.get(Int(special.cut)) == special
+  }
 }
 
 // Whether this is the crew `before`, changed only by playing one round as it was set up.
@@ -126,6 +177,8 @@ pub spec fn Crew.has_played_on_from(self, before: Crew) -> Bool {
     and @stack == before.stack
     and @crate == before.crate
     and @exclusives == before.exclusives
+    and @specials == before.specials
+    and @pressed == @specials.size
     and @queue == (if is_silent { before.queue[..] } else { before.queue[1..] })
     and @has_played == (before.has_played or not is_silent)
     and not @is_carrying
@@ -144,6 +197,7 @@ pub fn Crew.finish_round(edit self, crowd: Size, points_per_dancer: Size) {
   }
 
   @is_carrying = false
+  @pressed = @specials.size
   @takings += crowd
   @cash += crowd
   @points += crowd * points_per_dancer

@@ -1,4 +1,4 @@
-fn crew_with(queue: [Record]) -> Crew {
+fn crew_with(queue: [Selection]) -> Crew {
   var crew = Crew.new("Lion", 10, :heavy)
   crew.enqueue(queue)
   crew
@@ -24,15 +24,13 @@ test "a record played next jumps the queue, and isn't queued twice" {
 
 test "one record from another crate spoils the whole request" {
   var crew = crew_with([])
-  expect crew.enqueue([:listed(:rent_day), :listed(:last_boat)]) fails :not_yours(
-    :listed(:last_boat)
-  )
-  expect crew.play_next(:listed(:last_boat)) fails :not_yours(:listed(:last_boat))
+  expect crew.enqueue([:listed(:rent_day), :listed(:last_boat)]) fails :not_yours(:last_boat)
+  expect crew.play_next(:listed(:last_boat)) fails :not_yours(:last_boat)
   expect crew.queue.is_empty()
 }
 
 test "the queue holds a whole night and no more, and can still be reordered" {
-  var crew = crew_with(List.filled(15, Record.listed(:rent_day)) + [Record.listed(:old_root)])
+  var crew = crew_with(List.filled(15, Selection.listed(:rent_day)) + [Selection.listed(:old_root)])
   expect crew.enqueue([:listed(:moth_echo)]) fails :queue_full
   expect crew.play_next(:listed(:moth_echo)) fails :queue_full
   crew.play_next(:listed(:old_root))

@@ -1,7 +1,7 @@
 import tasks
 import ./dancer { Dancer }
 import ./mail { Mail }
-import ./records { Record }
+import ./records { Selection }
 
 type Who = ann | bo | cy
 
@@ -38,7 +38,7 @@ fn Game.act(edit self, action: Action) {
     :join(who) => @handle(id_of(who), "join {who.name}")
     :order(who, order) => @run(id_of(who), :order(order)) catch _ {}
     :queue_crate(who) => if @letter_of(id_of(who)) is some(letter) {
-      @act(:order(who, :queue(@night.crews[letter].records())))
+      @act(:order(who, :queue(@night.crews[letter].records().map(record => record.selection()))))
     }
     :ready(who) => @handle(id_of(who), "ready")
     :again(who) => @handle(id_of(who), "again")
@@ -85,14 +85,14 @@ test "whatever visitors do, the street stays in order" (seed: Int, actions: Acti
 }
 
 // All that Bo is sent while Ann queues `secret` behind her next record and a round is played.
-fn seen_by_bo(seed: Int, secret: [Record]) -> List<Text> {
+fn seen_by_bo(seed: Int, secret: [Selection]) -> List<Text> {
   var game = game_with_ann(seed)
   game.act(:join(:bo))
   game.act(:order(:ann, :clear))
   game.act(:order(:ann, :crate(:heavy)))
   _ = game.take_messages()
 
-  game.act(:order(:ann, :queue([Record.listed(:rent_day)] + secret)))
+  game.act(:order(:ann, :queue([Selection.listed(:rent_day)] + secret)))
   for action in [Action.ready(:ann), :look_around(:bo), :ready(:bo), :look_around(:bo)] {
     game.act(action)
   }

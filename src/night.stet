@@ -2,7 +2,7 @@
 import ./crew { Crew, Name, Refusal }
 import ./dancer { Dancer }
 import ./moves { Move }
-import ./records { Crate, Listed, Record }
+import ./records { Crate, Listed, Riddim, Selection, Special, Style }
 import ./sound { Aim, Door, Letter, Play, Round, last_door, last_round }
 
 pub const least_gap = 3            // Stacks stand at least this many doors apart.
@@ -15,10 +15,11 @@ pub type Order =
   | stack(Door)
   | aim(Aim)
   | crate(Crate)
-  | queue(List<Record>)
-  | next(Record)
+  | queue(List<Selection>)
+  | next(Selection)
   | clear
   | buy(Listed)
+  | cut(Riddim, Style, rival: Text)
 
 pub data Report { round: Round, plays: List<Play>, moves: List<Move> }
 
@@ -70,6 +71,15 @@ pub fn Night.leaders(self) -> List<Letter> {
 pub fn Night.buyer_of(self, record: Listed) -> Letter? {
   Letter.all.first_where(letter => @crews.get(letter) is some(own) and own.exclusives.has(record))
 }
+
+fn Night.crew_named(self, name: Str) -> Letter? {
+  Letter.all.first_where(letter => {
+    @crews.get(letter) is some(own) and own.name.equals_no_case_ascii(name)
+  })
+}
+
+// A special that was cut for the last round would never be pressed in time.
+pub fn Night.has_time_to_press(self) -> Bool { @reports.size + 1 < last_round }
 
 // ## Crews
 
@@ -146,7 +156,20 @@ pub fn Night.obey(edit self, letter: Letter, order: Order) fails Refusal {
       and @crews[letter].cash == (old @crews)[letter].cash - record.price
   } else {
     @crews[letter].exclusives == (old @crews)[letter].exclusives
-      and @crews[letter].cash == (old @crews)[letter].cash
+      and (succeeds and order is :cut(_, _, _) or @crews[letter].cash == (old @crews)[letter].cash)
+  }
+
+  // A special costs just its price, and is the one that was asked for. No other order changes them.
+  claim if succeeds and order is :cut(riddim, style, name) {
+    before = (old @crews)[letter]
+    @crews[letter].cut_so_far().last() is some(special)
+      and @crews[letter].cut_so_far() == before.cut_so_far() + [special]
+      and special.riddim == riddim
+      and special.style == style
+      and (old self).crew_named(name) == special.rival
+      and @crews[letter].cash == before.cash - 20 * (before.cut_so_far().size + 1)
+  } else {
+    @crews[letter].cut_so_far() == (old @crews)[letter].cut_so_far()
   }
 
   claim @crews[letter].name == (old @crews)[letter].name
@@ -158,15 +181,18 @@ pub fn Night.obey(edit self, letter: Letter, order: Order) fails Refusal {
   if @is_over() { fail Refusal.night_is_over }
   if order is :stack(door) { @check_room_for(letter, door) }
   if order is :buy(record) { @check_for_sale(record) }
-  edit own = @crews[letter]
   match order {
-    :stack(door) => own.move_stack(door)
-    :aim(aim) => own.aim(aim)
-    :crate(crate) => own.choose_crate(crate)
-    :queue(records) => own.enqueue(records)
-    :next(record) => own.play_next(record)
-    :clear => own.clear_queue()
-    :buy(record) => own.buy(record)
+    :stack(door) => @crews[letter].move_stack(door)
+    :aim(aim) => @crews[letter].aim(aim)
+    :crate(crate) => @crews[letter].choose_crate(crate)
+    :queue(records) => @crews[letter].enqueue(records)
+    :next(record) => @crews[letter].play_next(record)
+    :clear => @crews[letter].clear_queue()
+    :buy(record) => @crews[letter].buy(record)
+    :cut(riddim, style, rival) => {
+      special = @next_special(letter, riddim, style, rival)
+      @crews[letter].cut(special)
+    }
   }
 }
 
@@ -181,6 +207,17 @@ fn Night.check_room_for(self, letter: Letter, door: Door) fails Refusal {
 fn Night.check_for_sale(self, record: Listed) fails Refusal {
   if not record.is_exclusive() { fail Refusal.not_for_sale(record) }
   if @buyer_of(record) is some(buyer) { fail Refusal.sold(record, @crews[buyer].name) }
+}
+
+// The special that a crew may cut against the crew called `name`, if it can pay.
+fn Night.next_special(self, letter: Letter, riddim: Riddim, style: Style, name: Str) -> Special
+    fails Refusal {
+  if not @has_time_to_press() { fail Refusal.too_late_to_cut }
+  cut = @crews[letter].next_cut() else fail Refusal.no_cuts_left
+  rival = @crew_named(name) else fail Refusal.no_such_crew
+  if rival == letter { fail Refusal.own_crew }
+  if @crews[rival].points <= @crews[letter].points { fail Refusal.not_ahead(@crews[rival].name) }
+  Special { crew: letter, cut, riddim, style, rival }
 }
 
 // ## Rounds
@@ -205,7 +242,7 @@ spec fn Night.plays_next_records(self, plays: [Play], round: Int) -> Bool {
 // What each stack sounds like in this round. A silent stack has no play.
 fn Night.plays(self, round: Round) -> List<Play> {
   claim every play in result {
-    @crews.get(play.crew) is some(own) and play.stack == own.stack and own.owns(play.record)
+    @crews.get(play.crew) is some(own) and play.stack == own.stack and own.has_ready(play.record)
   }
 
   claim @plays_next_records(result, round)

@@ -66,12 +66,12 @@ fn night_with_takings() -> Night {
 
 test "an exclusive is sold once, and only its buyer can play it" {
   var night = night_with_takings()
-  expect night.obey(:a, :next(:listed(:oil_run_out))) fails :not_yours(:listed(:oil_run_out))
+  expect night.obey(:a, :next(:listed(:oil_run_out))) fails :not_yours(:oil_run_out)
   night.obey(:a, :buy(:oil_run_out))
   expect night.crews[:a].cash == 0 and night.crews[:a].points == 40
   expect night.obey(:a, :buy(:oil_run_out)) fails :sold(:oil_run_out, "Lion")
   expect night.obey(:b, :buy(:oil_run_out)) fails :sold(:oil_run_out, "Lion")
-  expect night.obey(:b, :next(:listed(:oil_run_out))) fails :not_yours(:listed(:oil_run_out))
+  expect night.obey(:b, :next(:listed(:oil_run_out))) fails :not_yours(:oil_run_out)
 
   night.obey(:a, :next(:listed(:oil_run_out)))
   night.play_round()
@@ -83,4 +83,67 @@ test "the studio gives no credit, and sells only exclusives" {
   expect night.obey(:a, :buy(:overboard)) fails :too_dear(:overboard)
   expect night.obey(:a, :buy(:last_boat)) fails :not_for_sale(:last_boat)
   expect night.crews[:a].cash == 40
+}
+
+// After `rounds`, Lion and Thunder each have `cash` dollars and as many points, and Echo has one
+// more.
+fn night_led_by_echo(cash: Size, rounds: Round) -> Night {
+  var night = Night.new(
+    List.filled(cash, pearl_at(18))
+      + List.filled(cash, pearl_at(10))
+      + List.filled(cash + 1, pearl_at(26))
+  )
+  for name in ["Lion", "Thunder", "Echo"] {
+    letter = night.join("{name}")
+    night.obey(letter, :crate(:heavy))
+    night.obey(letter, :next(:listed(:rent_day)))
+  }
+
+  for _ in 0..rounds { night.play_round() }
+  night
+}
+
+test "a crew cuts three specials after round 14 and no more, and after round 15 it's too late" {
+  var night = night_led_by_echo(200, 14)
+  for cash in [180, 140, 80] {
+    night.obey(:a, :cut(:ferry, :dub, "Echo"))
+    expect night.crews[:a].cash == cash and night.crews[:a].points == 200
+  }
+
+  specials = night.crews[:a].records()[12..].map(record => record.selection())
+  expect specials.map(special => special.number()) == [49, 50, 51]
+  expect night.obey(:a, :cut(:ferry, :dub, "Echo")) fails :no_cuts_left
+  expect night.obey(:a, :queue(specials)) fails :being_pressed(:first)
+
+  night.play_round()
+  night.obey(:a, :queue(specials))
+  expect night.crews[:a].queued() == specials
+  expect night.obey(:b, :cut(:ferry, :dub, "Echo")) fails :too_late_to_cut
+  expect night.crews[:b].cash == 200
+}
+
+test "a special names another crew with more points, and the studio gives no credit for one" {
+  var night = night_led_by_echo(20, 1), poorer = night_led_by_echo(19, 1)
+  expect night.obey(:a, :cut(:ferry, :dub, "Nobody")) fails :no_such_crew
+  expect night.obey(:a, :cut(:ferry, :dub, "Lion")) fails :own_crew
+  expect night.obey(:a, :cut(:ferry, :dub, "Thunder")) fails :not_ahead("Thunder")
+  expect night.obey(:c, :cut(:ferry, :dub, "Lion")) fails :not_ahead("Lion")
+  expect poorer.obey(:a, :cut(:ferry, :dub, "Echo")) fails :cut_too_dear(:first)
+  night.obey(:a, :cut(:ferry, :dub, "ECHO"))
+  expect night.crews[:a].cash == 0
+}
+
+test "each special takes its own round to press, and only its crew can play it" {
+  var night = night_led_by_echo(60, 1)
+  night.obey(:a, :cut(:ferry, :dub, "Echo"))
+  night.play_round()
+  night.obey(:a, :cut(:zinc, :ska, "Echo"))
+  expect night.obey(:a, :next(:special(:second))) fails :being_pressed(:second)
+  expect night.obey(:a, :next(:special(:third))) fails :not_cut(:third)
+  expect night.obey(:b, :next(:special(:first))) fails :not_cut(:first)
+
+  night.obey(:a, :next(:special(:first)))
+  night.play_round()
+  expect night.reports[2].plays.map(play => play.record)
+    == [:special(Special { crew: :a, cut: :first, riddim: :ferry, style: :dub, rival: :c })]
 }

@@ -76,15 +76,27 @@ pub data Special { crew: Letter, cut: Cut, riddim: Riddim, style: Style, rival: 
 
 pub type Record = listed(Listed) | special(Special)
 
+// How a crew refers to a record. It has no way to refer to another crew's special.
+pub type Selection = listed(Listed) | special(Cut)
+
 // Players know a record by this number. Each crew's own specials follow the listed records.
-pub fn Record.number(self) -> Int {
+pub fn Selection.number(self) -> Int {
   match self {
     :listed(listed) => Int(listed) + 1
-    :special(special) => special.cut.number()
+    :special(cut) => cut.number()
   }
 }
 
 pub fn Cut.number(self) -> Int { Listed.all.size + Int(self) + 1 }
+
+pub fn Record.selection(self) -> Selection {
+  match self {
+    :listed(listed) => :listed(listed)
+    :special(special) => :special(special.cut)
+  }
+}
+
+pub fn Record.number(self) -> Int { @selection().number() }
 
 pub fn Record.riddim(self) -> Riddim {
   match self {

@@ -2,6 +2,7 @@ import random
 import ./crowd
 import ./dancer { Dancer, Habits }
 import ./helpers { dropped, pearl_at, played, warning }
+import ./records { Selection }
 import ./sound { Aim, last_door }
 
 test time_of {
@@ -71,7 +72,7 @@ test "the full report names just the dancers who changed crews" (seed: Int) {
   var tonight = Night.new(crowd.gather(seed))
   for name in ["Lion", "Thunder", "Echo"] {
     letter = tonight.join("{name}")
-    tonight.obey(letter, :queue(tonight.crews[letter].records()))
+    tonight.obey(letter, :queue(tonight.crews[letter].records().map(record => record.selection())))
   }
 
   for round in 0..last_round {
@@ -234,7 +235,7 @@ fn checked_night(seed: Int, crews: Crews) -> Night {
       }
 
       tonight.obey(letter, :aim(Aim.all[rng.below(3)]))
-      tonight.obey(letter, :next(tonight.crews[letter].records()[rng.below(12)]))
+      tonight.obey(letter, :next(tonight.crews[letter].records()[rng.below(12)].selection()))
     }
 
     before = copy tonight.dancers
@@ -261,8 +262,8 @@ test "such nights have every kind of reason, apart from the two about distance" 
 // Dancers soon reach their crew's stack, so random play almost never gives these reasons.
 test "a slow walker gives up on a distant stack, or takes a nearer one" {
   (own, rival, reason) = each(
-    (Record.listed(:burrow_version), Record.listed(:sly_darling), Reason.too_far),
-    (Record.listed(:seed_and_shell), Record.listed(:trim_the_wick), Reason.nearer),
+    (Selection.listed(:burrow_version), Selection.listed(:sly_darling), Reason.too_far),
+    (Selection.listed(:seed_and_shell), Selection.listed(:trim_the_wick), Reason.nearer),
   )
   pearl = Dancer.new("Pearl", pearl_at(18).tastes, Habits { pace: 3, spot: 0 }, 18, :east)
   var tonight = Night.new([pearl])

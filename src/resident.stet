@@ -33,7 +33,7 @@ pub fn prepare(edit tonight: Night, letter: Letter, edit rng: random.Rng) {
 
   options = prospects.of(tonight, letter).map(each => (worth(each) + rng.below(whim), each.record))
   (_, record) = options.max_by(((score, _)) => score) else panic("a crate has records")
-  give(edit tonight, letter, :next(record))
+  give(edit tonight, letter, :next(record.selection()))
 }
 
 fn give(edit tonight: Night, letter: Letter, order: Order) {

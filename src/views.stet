@@ -3,7 +3,7 @@ import unicode
 import ./crew { Refusal }
 import ./night { Night }
 import ./prospects
-import ./records { Crate, Listed, Record }
+import ./records { Crate, Cut, Listed, Record }
 import ./report
 import ./sound { Letter, Round }
 
@@ -66,13 +66,23 @@ pub fn refusal(tonight: Night, reason: Refusal) -> Text {
     :name_taken => "Another crew has that name."
     :too_close(neighbour) => "That's too close to {neighbour}. Stay {night.least_gap} doors away."
     :crate_is_open => "You've played from your crate, so it's yours till dawn."
-    :not_yours(record) => "You don't have {numbered(tonight, record)}. Try `records`."
+    :not_yours(record) => "You don't have {numbered(tonight, :listed(record))}. Try `records`."
     :queue_full => "A queue holds {crew.max_queue_size} records at most."
     :not_for_sale(record) =>
       "{numbered(tonight, :listed(record))} isn't an exclusive. Try `studio`."
     :sold(record, owner) => "{owner} has the only copy of {numbered(tonight, :listed(record))}."
     :too_dear(record) =>
       "{numbered(tonight, :listed(record))} costs ${record.price}, which is more than you have."
+    :too_late_to_cut =>
+      "It's too late to cut a special. Pressing takes a round, and only one is left."
+    :no_cuts_left => "You've cut three specials, which is the limit for a night."
+    :no_such_crew => "No crew here has that name. Try `look`."
+    :own_crew => "You can't call out your own crew. Name one that's ahead of you on points."
+    :not_ahead(rival) => "{rival} isn't ahead of you. A special names a crew with more points."
+    :cut_too_dear(cut) => "Your {cut.name} special costs ${cut.price}, which is more than you have."
+    :not_cut(cut) => "You have no record {cut.number()} until you cut it. Try `studio`."
+    :being_pressed(cut) =>
+      "Your {cut.number()} is still being pressed. Queue it once the coming round has played."
     :no_such_dancer => "Nobody here has that name. Try `dancers`."
     :not_played_yet => "That round hasn't been played yet."
     :night_is_over => "The night is over. Type `again` for another."
