@@ -1,7 +1,7 @@
 // Turns a player's line into a command.
 import ./crew { Name }
 import ./night { Order }
-import ./records { Crate, Listed, Selection }
+import ./records { Crate, Cut, Listed, Riddim, Selection, Style }
 import ./sound { Aim, Door, Round }
 
 pub type Command =
@@ -44,7 +44,8 @@ pub fn parse(line: Str) -> Command fails BadCommand {
     ["next", number] => :order(:next(parse_record(number)))
     ["clear"] => :order(:clear)
     ["studio"] => :studio
-    ["buy", number] => :order(:buy(parse_listed(number)))
+    ["buy", number] => :order(:buy(parse_purchase(number)))
+    ["cut", ..] => :order(parse_cut(words[1..]) else fail BadCommand { advice: cut_form() })
     ["ready"] => :ready
     ["again"] => :again
     ["look"] => :look
@@ -78,10 +79,32 @@ fn parse_door(word: Str) -> Door { parse_number(word, "Doors", sound.last_door) 
 
 fn parse_round(word: Str) -> Round { parse_number(word, "Rounds", sound.last_round) }
 
-fn parse_record(word: Str) -> Selection { :listed(parse_listed(word)) }
+fn parse_record(word: Str) -> Selection {
+  at = parse_number(word, "Records", Listed.all.size + Cut.all.size) - 1
+  if at < Listed.all.size {
+    :listed(Listed.all[at])
+  } else {
+    :special(Cut.all[at - Listed.all.size])
+  }
+}
 
-fn parse_listed(word: Str) -> Listed {
-  Listed.all[parse_number(word, "Records", Listed.all.size) - 1]
+fn parse_purchase(word: Str) -> Listed {
+  :listed(listed) = parse_record(word)
+    else fail BadCommand { advice: "Specials aren't for sale. `studio` says how to cut your own." }
+  listed
+}
+
+fn parse_cut(words: [Str]) -> Order? {
+  [riddim, style, rival] = words else return none
+  Order.cut(try Riddim.from_name(riddim), try Style.from_name(style), rival)
+}
+
+pub fn cut_form() -> Text {
+  """
+    To cut a special, type `cut RIDDIM STYLE RIVAL`.
+    Riddims: {Riddim.all.map(riddim => riddim.name).join(", ")}.
+    Styles: {Style.all.map(style => style.name).join(", ")}.
+    """
 }
 
 fn parse_number(word: Str, things: Str, last: Int) -> Int {

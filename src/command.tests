@@ -1,6 +1,9 @@
 test "commands ignore case and spacing, but a name keeps its capitals" {
   expect parse("  JOIN  McLion ") == :join("McLion")
   expect parse("Queue 1  36") == :order(:queue([:listed(:tamarind_jump), :listed(:hard_shell)]))
+  expect parse("queue 48 49 51")
+    == :order(:queue([:listed(:only_our_sound), :special(:first), :special(:third)]))
+  expect parse("Cut FERRY  dub Tiger") == :order(:cut(:ferry, :dub, "tiger"))
   expect parse("stack 36") == :order(:stack(36))
 }
 
@@ -18,10 +21,28 @@ test "a bad word or a number out of range is refused" {
     "queue 1 x",
     "next 0",
     "next -1",
+    "next 52",
     "next 999",
+    "buy 49",
     "crate",
     "crate soca",
     "clear 1",
   )
   expect parse(line) fails BadCommand { .. }
+}
+
+test "a mistyped cut shows its form, the riddims and the styles" {
+  line =
+    each("cut", "cut ferry dub", "cut dub ferry Tiger", "cut ferry soca Jo", "cut zinc ska Jo 2")
+  advice = """
+    To cut a special, type `cut RIDDIM STYLE RIVAL`.
+    Riddims: tamarind, zinc, ferry, lantern, mongoose, almond.
+    Styles: ska, rocksteady, lovers, roots, dub, dancehall.
+    """
+  _ = parse(line) catch e {
+    expect e.advice == advice
+    return
+  }
+
+  panic("it was accepted")
 }

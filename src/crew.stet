@@ -81,6 +81,8 @@ pub fn Crew.records(self) -> List<Record> {
     + @specials.map(special => Record.special(special))
 }
 
+pub fn Crew.own_specials(self) -> [Special] { @specials }
+
 pub fn Crew.can_play(self, selection: Selection) -> Bool {
   match selection {
     :listed(listed) => @owns(listed)
@@ -159,8 +161,6 @@ pub fn Crew.next_record(self) -> Record? {
     :special(cut) => Record.special(@specials[Int(cut)])
   }
 }
-
-pub spec fn Crew.cut_so_far(self) -> [Special] { @specials }
 
 // Whether `record` is the crew's own, and isn't still being pressed.
 pub spec fn Crew.has_ready(self, record: Record) -> Bool {

@@ -160,6 +160,7 @@ fn Game.run(edit self, visitor: VisitorId, parsed: Command) fails Refusal {
     :order(order) => {
       letter = @give_order(visitor, order)
       if order is :buy(record) { @announce(views.purchase(@night, letter, record)) }
+      if order is :cut(_, _, _) { @tell(visitor, views.newest_special(@night, letter)) }
       @show_status(visitor)
     }
     :ready => @get_ready(visitor)

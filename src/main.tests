@@ -655,3 +655,187 @@ test "the server takes 5,000 connections, and turns the next away" with scenario
     }
   })
 }
+
+// ## Specials
+
+// Two rounds have played, and Lion is behind. `scenario` is given the line that resumes Lion.
+fn with_lion_behind(scenario: fn(Str)) {
+  settings: List<Text> = [
+    "--listen", "127.0.0.1:8090", "--seed", "7", "--residents", "0", "--round", "10m",
+  ]
+  scenarios.run(main, settings: settings, () => {
+    resume = resume_line(send("lion", "join Lion\ncrate heavy\nqueue 4 29 35\n"))
+    _ = send("tiger", "join Tiger\ncrate jumpup\nqueue 6 31 7 36\n")
+    for round in 1..=2 { play_together(round) }
+    expect score_of("Lion").ends_with(" 23 $23") and score_of("Tiger").ends_with(" 44 $44")
+    _ = receive("watcher")
+    scenario(resume)
+  })
+}
+
+// A crew's dancers, points and cash, as `look` gives them to a watcher.
+fn score_of(name: Str) -> Text {
+  _ = receive("onlooker")
+  view = send("onlooker", "look\n")
+  row = view.lines().first_where(line => line.words().get(1) == name) else panic("no such crew")
+  row.words().list()[2..].join(" ")
+}
+
+const warning_in_the_press =
+  "Your special 49 \"Lion Warns Tiger\" (ferry riddim, dub) calls out Tiger. "
+    + "It's being pressed, and can be queued once the coming round has played.\n"
+
+test "a cut that's refused says why, and changes nothing" with scenarios {
+  with_lion_behind(_ => {
+    before = send("lion", "records\n") + send("tiger", "records\n")
+    for (who, line, words) in [
+      ("tiger", "cut ferry dub Lion\n", "Lion isn't ahead of you."),
+      ("watcher", "cut ferry dub Tiger\n", "You need a crew for that."),
+      ("lion", "cut ferry dub Lion\n", "You can't call out your own crew."),
+      ("lion", "cut ferry dub Nobody\n", "No crew here has that name."),
+      ("lion", "cut dub ferry Tiger\n", "To cut a special, type `cut RIDDIM STYLE RIVAL`."),
+      ("lion", "cut\n", "To cut a special, type `cut RIDDIM STYLE RIVAL`."),
+    ] {
+      expect send(who, line).starts_with(words)
+    }
+
+    expect send("lion", "records\n") + send("tiger", "records\n") == before
+    expect receive("watcher") == ""
+  })
+}
+
+test "a special is cut in secret, and nobody can queue it while it's pressed" with scenarios {
+  with_lion_behind(_ => {
+    refusals = "You have no record 49 until you cut it. Try `studio`.\n"
+      + "Specials aren't for sale. `studio` says how to cut your own.\n"
+    expect send("tiger", "queue 49\nbuy 49\n") == refusals
+
+    expect send("lion", "cut FERRY dub tiger\n").starts_with(warning_in_the_press)
+    expect score_of("Lion").ends_with(" 23 $3")
+    expect receive("tiger") == "" and receive("watcher") == ""
+    expect send("lion", "queue 49\nnext 49\n")
+      == "Your 49 is still being pressed. Queue it once the coming round has played.\n".repeat(2)
+    expect send("tiger", "queue 49\nbuy 49\n") == refusals
+  })
+}
+
+// Lion cuts a dub special against Tiger, and round 3 plays.
+fn press_special(riddim: Str) {
+  expect send("lion", "cut {riddim} dub Tiger\n").starts_with("Your special 49")
+  play_together(3)
+}
+
+// Lion plays it in round 4. Returns the full report.
+fn drop_special(aim: Str) -> Text {
+  expect send("lion", "aim {aim}\nqueue 49\n")
+    .ends_with("Up next: 49 \"Lion Warns Tiger\". Queue: 49.\n")
+  play_together(4)
+  send("tiger", "report\n")
+}
+
+test "a special wins the dancers of the rival whom it calls out" with scenarios {
+  with_lion_behind(_ => {
+    press_special("ferry")
+    expect score_of("Lion").ends_with(" 44 $24") and score_of("Tiger") == "16 60 $60"
+    expect send("lion", "cut zinc ska Tiger\n")
+      == "Your second special costs $40, which is more than you have.\n"
+
+    report = drop_special("west")
+    expect report.contains(
+      `Lion drops its SPECIAL "Lion Warns Tiger" (ferry riddim, dub, strength 9)`
+    )
+    expect report.contains("\n  8 Tiger -> Lion: heard Tiger called out\n")
+    expect report.count("called out") == 1
+    wanderers = report.lines().filter(line => line.contains(" street -> Lion: "))
+    expect wanderers.filter_map(line => line[..3].trim().to_int()).sum() == 2
+    expect score_of("Lion") == "27 71 $51" and score_of("Tiger") == "13 73 $73"
+
+    expect send("lion", "cut zinc ska Tiger\n").starts_with(`Your special 50 "Lion Floors Tiger"`)
+    expect score_of("Lion") == "27 71 $11"
+  })
+}
+
+test "a call-out that's aimed away from the rival's dancers sways none of them" with scenarios {
+  with_lion_behind(_ => {
+    press_special("ferry")
+    report = drop_special("east")
+    expect not report.contains("Tiger -> ") and not report.contains("called out")
+    expect score_of("Lion").starts_with("23 ") and score_of("Tiger").starts_with("24 ")
+  })
+}
+
+test "a special that's also an answer is reported as an answer" with scenarios {
+  with_lion_behind(_ => {
+    press_special("zinc")
+    expect drop_special("west")
+      .contains(` 15 Tiger -> Lion: heard Tiger's "Rain on Zinc", then the answer`)
+    expect score_of("Lion") == "38 82 $62" and score_of("Tiger") == "2 62 $62"
+    expect send("lion", "cut zinc ska Tiger\n").starts_with("Tiger isn't ahead of you.")
+  })
+}
+
+// The cells of the row that `records` gives a player for their first special.
+fn row_49(player: Str) -> Text {
+  view = send(player, "records\n")
+  row = view.lines().first_where(line => line.starts_with(" 49 ")) else panic("no such row")
+  row.words().list().join(" ")
+}
+
+test "two crews' specials are different records, however alike they are" with scenarios {
+  with_lion_behind(_ => {
+    press_special("zinc")
+    _ = drop_special("west")
+    expect send("tiger", "cut zinc dub Lion\n").starts_with(`Your special 49 "Tiger Warns Lion"`)
+    expect score_of("Tiger") == "2 62 $42"
+
+    _ = send("lion", "queue 49\n")
+    play_together(5)
+    expect row_49("tiger").starts_with("49 Tiger Warns Lion Tiger zinc dub 9 ")
+    expect row_49("tiger").ends_with(" - -") and not row_49("lion").ends_with(" - -")
+
+    _ = send("tiger", "queue 49\n")
+    play_together(6)
+    report = send("tiger", "report\n")
+    expect report.contains(`Tiger drops its SPECIAL "Tiger Warns Lion"`)
+    expect not report.lower_ascii().contains("answer")
+  })
+}
+
+test "a special outlasts a lost connection, but not the night, and stays secret if it's never played"
+    with scenarios {
+  with_lion_behind(resume => {
+    _ = send("lion", "cut FERRY dub tiger\n")
+    close("lion")
+    expect send("lion", "{resume}records\n").contains(warning_in_the_press)
+
+    var seen = ""
+    for _ in 3..=16 {
+      _ = send("lion", "ready\n")
+      seen += send("tiger", "ready\nrecords\n") + send("watcher", "studio\nlook\nreport\n")
+    }
+
+    expect seen.contains("The sun is up.") and not seen.contains("Warns")
+    expect send("lion", "again\n").contains("A new night")
+    expect not send("lion", "records\n").contains("49")
+    expect send("lion", "queue 49\n").starts_with("You have no record 49")
+    expect send("lion", "cut ferry dub Tiger\n").starts_with("Tiger isn't ahead of you.")
+    expect score_of("Lion") == "0 0 $0" and score_of("Tiger") == "0 0 $0"
+  })
+}
+
+test "help and the studio teach specials" with scenarios {
+  with_server(() => {
+    reply = send("a", each("help\n", "studio\n"))
+    for words in [
+      "cut RIDDIM STYLE RIVAL",
+      "strength 9",
+      "$20",
+      "$40",
+      "$60",
+      "secret",
+      "round 15",
+    ] {
+      expect reply.contains(words)
+    }
+  })
+}

@@ -162,14 +162,14 @@ pub fn Night.obey(edit self, letter: Letter, order: Order) fails Refusal {
   // A special costs just its price, and is the one that was asked for. No other order changes them.
   claim if succeeds and order is :cut(riddim, style, name) {
     before = (old @crews)[letter]
-    @crews[letter].cut_so_far().last() is some(special)
-      and @crews[letter].cut_so_far() == before.cut_so_far() + [special]
+    @crews[letter].own_specials().last() is some(special)
+      and @crews[letter].own_specials() == before.own_specials() + [special]
       and special.riddim == riddim
       and special.style == style
       and (old self).crew_named(name) == special.rival
-      and @crews[letter].cash == before.cash - 20 * (before.cut_so_far().size + 1)
+      and @crews[letter].cash == before.cash - 20 * (before.own_specials().size + 1)
   } else {
-    @crews[letter].cut_so_far() == (old @crews)[letter].cut_so_far()
+    @crews[letter].own_specials() == (old @crews)[letter].own_specials()
   }
 
   claim @crews[letter].name == (old @crews)[letter].name

@@ -22,7 +22,9 @@ pub fn of(tonight: Night, letter: Letter) -> List<Prospect> {
       fans: listeners.count(person => person.tastes.loves == record.style()),
       remember: listeners.count(person => appeal.times_heard(person.memory, record) > 0),
       impressed: listeners.count(person => {
-        play is some(answer) and appeal.original_of(person.memory, answer) is not none
+        own.can_play(record.selection())
+          and play is some(answer)
+          and appeal.original_of(person.memory, answer) is not none
       }),
     }
   })

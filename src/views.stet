@@ -1,9 +1,10 @@
 // The text that players get when they ask about something. Each view ends with a newline.
 import unicode
+import ./command
 import ./crew { Refusal }
 import ./night { Night }
 import ./prospects
-import ./records { Crate, Cut, Listed, Record }
+import ./records { Crate, Cut, Listed, Record, Special }
 import ./report
 import ./sound { Letter, Round }
 
@@ -20,6 +21,11 @@ pub const help = """
   answer: in the very next round, play a stronger record on the same riddim, aimed
   at those who heard the original.
 
+  If you fall behind, cut a special: a secret record of strength 9 that calls out a
+  crew with more points, and sways its dancers the first time that they hear it.
+  You may cut three, for $20, $40 and $60, and they're your records 49, 50 and 51.
+  Pressing takes a round, so the last chance is before round 15 plays.
+
   Setting up
     join NAME       bring a crew onto the street
     resume KEY      take your crew back after losing your connection
@@ -31,8 +37,10 @@ pub const help = """
     queue N ...     add records to your queue, by number
     next N          put a record at the front of your queue
     clear           empty your queue
-    studio          the exclusives, each sold to just one crew
+    studio          the exclusives, each sold to just one crew, and specials
     buy N           buy an exclusive
+    cut RIDDIM STYLE RIVAL
+                    cut a special, as in `cut ferry dub Tiger`
     ready           the round plays when every player is ready, or time is up
     again           after dawn, start another night
   Looking around
@@ -125,6 +133,25 @@ pub fn own_records(tonight: Night, letter: Letter) -> Text {
   unicode.format_table(rows, [:right])
     + "Of the dancers in your earshot, `fans` love the style, `heard` remember the record,\n"
     + "and `answer` heard a rival's weaker version in the last round.\n"
+    + tonight.crews[letter].own_specials().map(special => special_text(tonight, special)).join("")
+}
+
+pub fn newest_special(tonight: Night, letter: Letter) -> Text {
+  special_text(
+    tonight,
+    tonight.crews[letter].own_specials().last() else panic("it has just cut one"),
+  )
+}
+
+fn special_text(tonight: Night, special: Special) -> Text {
+  state = if tonight.crews[special.crew].can_play(:special(special.cut)) {
+    "It's ready to play."
+  } else {
+    "It's being pressed, and can be queued once the coming round has played."
+  }
+
+  "Your special {numbered(tonight, :special(special))} ({special.riddim.name} riddim, "
+    + "{special.style.name}) calls out {report.name_of(tonight, special.rival)}. {state}\n"
 }
 
 // Points out a crew's two most promising answers, if it has any.
@@ -166,7 +193,21 @@ pub fn studio(tonight: Night) -> Text {
     rows.push(listed_cells(record) + [price])
   }
 
-  unicode.format_table(rows, [:right])
+  unicode.format_table(rows, [:right]) + specials_on_offer()
+}
+
+fn specials_on_offer() -> Text {
+  prices = Cut.all.map(cut => "{cut.number()} for ${cut.price}").join(", ")
+  """
+
+    A special is a one-off record of strength {records.special_strength} that names a rival with more points
+    than you. It scores +4 with that rival's dancers, the first time that they hear it.
+    You may cut three a night: {prices}.
+    Each is secret until it plays. Pressing takes a round, so you can't queue it until
+    the coming round has played, or cut one once round 15 has.
+    {command.cut_form()}
+
+    """
 }
 
 fn record_headings() -> List<Text> { ["no.", "title", "singer", "riddim", "style", "strength"] }
