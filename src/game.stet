@@ -495,7 +495,7 @@ fn Game.show_street(edit self) {
   for letter, seat in copy @seats {
     visitor = seat.visitor else continue
     @show_status(visitor)
-    @tell(visitor, views.answers(@night, letter))
+    @tell(visitor, views.answers(@night, letter) + views.call_outs(@night, letter))
   }
 }
 

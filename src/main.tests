@@ -823,6 +823,40 @@ test "a special outlasts a lost connection, but not the night, and stays secret 
   })
 }
 
+// Plays a round, and returns the lines that remind Lion of its specials.
+fn reminders_after_round() -> List<Text> {
+  _ = send("lion", "ready\n")
+  expect not send("tiger", "ready\n").contains("would reach")
+  receive("lion").lines().filter(line => line.contains("would reach")).map(line => "{line}")
+}
+
+test "after each round a player is told whom a special would reach, until they play it"
+    with scenarios {
+  with_lion_behind(_ => {
+    _ = send("lion", "cut ferry dub Tiger\n")
+    for _ in 3..=4 {
+      reminders = reminders_after_round()
+      doors = send("lion", "dancers\n")
+        .lines()
+        .filter(line => line.words().get(2) == "Tiger")
+        .filter_map(line => line[..4].trim().to_int())
+
+      // Lion's stack is at door 18.
+      wide = doors.count(door => 11 <= door <= 25)
+      west = doors.count(door => 6 <= door <= 20)
+      east = doors.count(door => 16 <= door <= 30)
+      expect east < wide < west
+      expect reminders == [
+        "Of Tiger's dancers, your special 49 \"Lion Warns Tiger\" would reach: "
+          + "wide {wide}, west {west}, east {east}.",
+      ]
+    }
+
+    _ = send("lion", "queue 49\n")
+    expect reminders_after_round().is_empty()
+  })
+}
+
 test "help and the studio teach specials" with scenarios {
   with_server(() => {
     reply = send("a", each("help\n", "studio\n"))

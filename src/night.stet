@@ -2,7 +2,7 @@
 import ./crew { Crew, Name, Refusal }
 import ./dancer { Dancer }
 import ./moves { Move }
-import ./records { Crate, Listed, Riddim, Selection, Special, Style }
+import ./records { Crate, Listed, Record, Riddim, Selection, Special, Style }
 import ./sound { Aim, Door, Letter, Play, Round, last_door, last_round }
 
 pub const least_gap = 3            // Stacks stand at least this many doors apart.
@@ -70,6 +70,10 @@ pub fn Night.leaders(self) -> List<Letter> {
 
 pub fn Night.buyer_of(self, record: Listed) -> Letter? {
   Letter.all.first_where(letter => @crews.get(letter) is some(own) and own.exclusives.has(record))
+}
+
+pub fn Night.has_been_played(self, record: Record) -> Bool {
+  @reports.any(report => report.plays.any(play => play.record == record))
 }
 
 fn Night.crew_named(self, name: Str) -> Letter? {

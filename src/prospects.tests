@@ -13,3 +13,16 @@ test "a prospect counts only the dancers whom the crew's stack reaches" {
     Prospect { record: :listed(:wave_to_me), fans: 0, remember: 0, impressed: 2 },
   ]
 }
+
+test "a special is no answer while it's being pressed" {
+  var tonight = Night.new(List.filled(21, pearl_at(18)) + List.filled(20, pearl_at(10)))
+  (lion, thunder) = (tonight.join("Lion"), tonight.join("Thunder"))
+  tonight.obey(lion, :queue([:listed(:last_boat), :listed(:last_boat)]))
+  tonight.obey(thunder, :next(:listed(:slip_away)))
+  tonight.play_round()
+  for order in [night.Order.aim(:east), :cut(:ferry, :dub, "Lion")] { tonight.obey(thunder, order) }
+  expect of(tonight, thunder)[12].impressed == 0
+
+  tonight.play_round()
+  expect of(tonight, thunder)[12].impressed == 21
+}

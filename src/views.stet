@@ -6,7 +6,7 @@ import ./night { Night }
 import ./prospects
 import ./records { Crate, Cut, Listed, Record, Special }
 import ./report
-import ./sound { Letter, Round }
+import ./sound { Aim, Letter, Round, Stack }
 
 pub const welcome = """
   Welcome to Sound System Street, where crews play till dawn for one crowd.
@@ -164,6 +164,25 @@ pub fn answers(tonight: Night, letter: Letter) -> Text {
     text.add("You can answer with {numbered(tonight, each.record)}: ")
     text.add("{each.impressed} in earshot heard the original")
     text.add(if each.remember > 0 { ", but {each.remember} know yours.\n" } else { ".\n" })
+  }
+
+  text
+}
+
+// For each special that a crew has yet to play, how many of its rival's dancers each aim would
+// reach. This is for just after a round, when none is being pressed.
+pub fn call_outs(tonight: Night, letter: Letter) -> Text {
+  own = tonight.crews[letter]
+  var text = ""
+  for special in own.own_specials() {
+    if tonight.has_been_played(:special(special)) { continue }
+    targets = tonight.dancers.filter(person => person.crew == special.rival)
+    reaches = Aim.all.map(aim => {
+      "{aim.name} {targets.count(person => Stack { ..own.stack, aim }.reaches(person.door))}"
+    })
+
+    text.add("Of {report.name_of(tonight, special.rival)}'s dancers, your special ")
+    text.add("{numbered(tonight, :special(special))} would reach: {reaches.join(", ")}.\n")
   }
 
   text
