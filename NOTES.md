@@ -69,7 +69,8 @@ None.
 - From round 7 to round 15, a resident that's behind cuts a special in about half of the rounds in
   which it may, before it buys anything. It names a leader, takes the style with the most fans net of
   those who dislike it, and draws the riddim. It favours playing a special by how many dancers in
-  earshot the call-out would sway, but never aims for one, since its aim is public.
+  earshot the call-out would sway, and until round 13 it saves a new one that would sway nobody. It
+  never aims for one, since its aim is public.
 - Spending takings costs no points. Crews that tie on points share the win. Nobody wins with no
   points.
 - After dawn the reports stay until a player says `again` or a newcomer joins. The next night has a

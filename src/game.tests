@@ -110,6 +110,31 @@ test "a key is 32 hex digits that the seed doesn't give away" (seed: Int) {
   expect first.size == 32 and first != second
 }
 
+test "on most nights a resident plays a special, from round 8 on, against a crew that was ahead" {
+  var nights_with_one = 0
+  for seed in 1..=20 {
+    var game = Game.new(seed, Settings { round_time: 60s, residents: 3 })
+    game.act(:join(:ann))
+    for _ in 0..16 {
+      before = copy game.night.crews
+      game.act(:ready(:ann))
+      for letter, was in before {
+        for special in game.night.crews[letter].own_specials()[was.own_specials().size..] {
+          expect before[special.rival].points > was.points
+        }
+      }
+    }
+
+    first = game.night.reports.first_where(
+      past => report.full(game.night, past).contains("SPECIAL")
+    ) else continue
+    expect first.round >= 8
+    nights_with_one += 1
+  }
+
+  expect nights_with_one > 10
+}
+
 // ## Who is waited for
 // A plain model of when rounds play, when nights end and which crews stay. Its times are in
 // seconds.

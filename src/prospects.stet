@@ -1,4 +1,5 @@
-// How a crew's records stand with the dancers in its earshot. It uses only what anyone can look up.
+// How a crew's records stand with the dancers in its earshot. Apart from the crew's own specials,
+// it uses only what anyone can look up.
 import ./appeal
 import ./night { Night }
 import ./records { Record }
@@ -7,9 +8,10 @@ import ./sound { Letter, Play }
 // Each number counts dancers in earshot.
 pub data Prospect {
   record: Record,
-  fans: Int,       // They love its style.
-  remember: Int,   // They've heard it tonight.
-  impressed: Int,  // They'd take it as an answer in the coming round.
+  fans: Int,            // They love its style.
+  remember: Int,        // They've heard it tonight.
+  impressed: Int,       // They'd take it as an answer in the coming round.
+  called_out: Int = 0,  // It's a special whose call-out would sway them.
 }
 
 pub fn of(tonight: Night, letter: Letter) -> List<Prospect> {
@@ -26,6 +28,7 @@ pub fn of(tonight: Night, letter: Letter) -> List<Prospect> {
           and play is some(answer)
           and appeal.original_of(person.memory, answer) is not none
       }),
+      called_out: listeners.count(person => appeal.is_swayed(person.crew, person.memory, record)),
     }
   })
 }
