@@ -1,7 +1,7 @@
 import tasks
 import ./dancer { Dancer }
 import ./mail { Mail }
-import ./records { Selection }
+import ./records { Riddim, Selection, Style }
 
 type Who = ann | bo | cy
 
@@ -9,6 +9,7 @@ type Action =
   | join(Who)
   | order(Who, Order)
   | queue_crate(Who)
+  | cut(Who, Riddim, Style, rival: Letter)
   | ready(Who)
   | again(Who)
   | depart(Who, Departure)
@@ -40,6 +41,8 @@ fn Game.act(edit self, action: Action) {
     :queue_crate(who) => if @letter_of(id_of(who)) is some(letter) {
       @act(:order(who, :queue(@night.crews[letter].records().map(record => record.selection()))))
     }
+    :cut(who, riddim, style, rival) =>
+      @handle(id_of(who), "cut {riddim} {style} {@night.crews.get(rival)?.name else "nobody"}")
     :ready(who) => @handle(id_of(who), "ready")
     :again(who) => @handle(id_of(who), "again")
     :depart(who, departure) => @depart(id_of(who), departure, Clock.monotonic())
@@ -68,6 +71,9 @@ test "whatever visitors do, the street stays in order" (seed: Int, actions: Acti
     played = Set.of(night.reports.flat_map(past => past.plays.map(play => play.crew)))
     expect played == Set.of(night.crews.keys().filter(letter => night.crews[letter].has_played))
     expect night.dancers.all(person => person.crew is not some(letter) or played.has(letter))
+    for letter, own in night.crews {
+      expect own.own_specials().all(special => played.has(letter) and played.has(special.rival))
+    }
 
     // The clock runs all night, and stops at dawn.
     if night.has_begun() { expect (game.deadline is none) == night.is_over() }
@@ -402,10 +408,35 @@ type Steps = List<Step> where it.size <= 12
 
 // Every command, with every record's number.
 const probes: List<Text> = [
-  "help", "crates", "crates heavy", "join Zed", "join ann", "resume 0", "records", "studio",
-  "crate heavy", "stack 26", "stack 36", "aim east", "clear", "ready", "again", "look", "crowd",
-  "dancers", "dancer pearl", "dancer nobody", "report", "report 1", "report 16", "nonsense",
-] + ["queue", "next", "buy"].flat_map(verb => List.filled_by(48, at => "{verb} {at + 1}"))
+  "help",
+  "crates",
+  "crates heavy",
+  "join Zed",
+  "join ann",
+  "resume 0",
+  "records",
+  "studio",
+  "crate heavy",
+  "stack 26",
+  "stack 36",
+  "aim east",
+  "clear",
+  "ready",
+  "again",
+  "look",
+  "crowd",
+  "dancers",
+  "dancer pearl",
+  "dancer nobody",
+  "report",
+  "report 1",
+  "report 16",
+  "nonsense",
+  "cut",
+  "cut ferry dub ann",
+  "cut ferry dub Ironwood",
+  "cut zinc ska Duchess",
+] + ["queue", "next", "buy"].flat_map(verb => List.filled_by(52, at => "{verb} {at + 1}"))
 
 fn Worlds.new(seed: Int) -> Worlds {
   var worlds = Worlds { first: game_with_ann(seed), second: game_with_ann(seed) }
@@ -542,3 +573,93 @@ test "a resident's choices don't depend on the record that a rival is about to p
 
   expect worlds.first.night.is_over()
 }
+
+// ## Two worlds that differ in a special
+
+// The rival is a position among the crews that are ahead.
+data Secret { riddim: Riddim, style: Style, rival: Pick }
+
+fn Game.cut_in_secret(edit self, letter: Letter, secret: Secret) {
+  ahead = @night.crews.values().filter(other => other.points > @night.crews[letter].points)
+  order = Order.cut(secret.riddim, secret.style, ahead[secret.rival % ahead.size].name)
+  match @seats.get(letter) {
+    some(seat) => @run(seat.visitor else panic("its player is here"), :order(order))
+    none => @night.obey(letter, order)
+  }
+}
+
+// Whether a crew could cut its first special, and would have a choice of rivals.
+fn Game.has_a_choice(self, letter: Letter) -> Bool {
+  own = @night.crews[letter]
+  own.cash >= 20 and @night.crews.count((_, other) => other.points > own.points) >= 2
+}
+
+// Five rounds have been played, on the first seed from `seed` on that leaves this crew a choice.
+fn Worlds.with_secrets(seed: u32, letter: Letter, first: Secret, second: Secret) -> Worlds {
+  for each_seed in Int(seed)..Int(seed) + 100 {
+    var worlds = Worlds.new(each_seed)
+    for action in [Action.queue_crate(:bo), :ready(:ann), :time_passes(5)] { worlds.act(action) }
+    if not worlds.first.has_a_choice(letter) { continue }
+
+    worlds.first.cut_in_secret(letter, first)
+    worlds.second.cut_in_secret(letter, second)
+    worlds.expect_alike()
+    return worlds
+  }
+
+  panic("that crew is never behind")
+}
+
+const one_secret = Secret { riddim: :ferry, style: :dub, rival: 0 }
+const another_secret = Secret { riddim: :zinc, style: :ska, rival: 1 }
+
+test "whatever visitors do, a special shows only when it's played" (
+  seed: u32,
+  first: Secret,
+  second: Secret,
+  actions: Actions,
+) {
+  set_time_limit(120s)
+  var worlds = Worlds.with_secrets(seed, :c, first, second)
+  ending = [
+    Action.time_passes(2),
+    :order(:ann, :next(:special(:first))),
+    :look_around(:bo),
+    :time_passes(1),
+  ]
+  for action in actions + ending { worlds.act(action) }
+}
+
+test "no command tells a rival or a visitor about a special, whether it's pressed, ready or queued" {
+  set_time_limit(120s)
+  var worlds = Worlds.with_secrets(1, :c, one_secret, another_secret)
+  for action in [Action.look_around(:ann), :time_passes(1), :order(:ann, :next(:special(:first)))] {
+    worlds.act(action)
+    for who in [Who.bo, :cy] {
+      for line in probes {
+        var trial = copy worlds
+        trial.in_both(game => game.handle(id_of(who), line))
+      }
+    }
+  }
+
+  expect worlds.first.night.crews[:c].next_record() != worlds.second.night.crews[:c].next_record()
+}
+
+test "a resident's special changes nothing that's sent, or that any resident does, until it plays" (
+  seed: u32,
+) {
+  set_time_limit(120s)
+  var worlds = Worlds.with_secrets(seed, :a, one_secret, another_secret)
+  while not worlds.first.night.is_over() {
+    _ = tasks.sleep(60s)
+    worlds.first.keep_time(Clock.monotonic())
+    worlds.second.keep_time(Clock.monotonic())
+    (first, second) = (worlds.first.latest_plays(), worlds.second.latest_plays())
+    expect first[1..] == second[1..]
+    if [first[0], second[0]].any(play => play.record.number() == 49) { return }
+    expect worlds.first.take_messages() == worlds.second.take_messages()
+  }
+}
+
+fn Game.latest_plays(self) -> List<sound.Play> { @night.reports[@night.reports.size - 1].plays }

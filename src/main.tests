@@ -857,6 +857,23 @@ test "after each round a player is told whom a special would reach, until they p
   })
 }
 
+test "a cut that races with the round is paid for once, and isn't played in the round it was cut for"
+    with scenarios {
+  with_lion_behind(_ => {
+    _ = send("lion", "ready\n")
+    (lion, tiger) = simulate(
+      only: [],
+      () => tasks.all(
+        () => send("lion", "cut ferry dub Tiger\nnext 49\n"),
+        () => send("tiger", "next 49\nready\n"),
+      ),
+    )
+    expect lion.contains(warning_in_the_press)
+    expect tiger.contains("round 3 of 16") and not tiger.contains("Warns")
+    expect score_of("Lion").ends_with(" 44 $24")
+  })
+}
+
 test "help and the studio teach specials" with scenarios {
   with_server(() => {
     reply = send("a", each("help\n", "studio\n"))

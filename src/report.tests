@@ -2,7 +2,7 @@ import random
 import ./crowd
 import ./dancer { Dancer, Habits }
 import ./helpers { dropped, pearl_at, played, warning }
-import ./records { Selection }
+import ./records { Riddim, Selection, Style }
 import ./sound { Aim, last_door }
 
 test time_of {
@@ -134,6 +134,14 @@ fn true_words(tonight: Night, plays: [Play], person: Dancer, to: Letter?) -> Lis
   chosen = heard.first_where(play => play.crew == to)
   var words = List<Text>()
   is_answer = chosen is some(new) and person.memory.any(original => new.answers(original))
+  if chosen is some(new) and is_called_out(person, new.record) {
+    if is_answer {
+      return draws(tonight, person, new).filter(each => each.ends_with("the answer"))
+    }
+
+    return ["heard {place_of(tonight, person)} called out"]
+  }
+
   if person.crew is not none and former is none and not is_answer {
     words.push("couldn't hear their crew")
   }
@@ -151,6 +159,12 @@ fn true_words(tonight: Night, plays: [Play], person: Dancer, to: Letter?) -> Lis
   }
 
   words
+}
+
+fn is_called_out(person: Dancer, record: Record) -> Bool {
+  record is :special(special)
+    and person.crew == special.rival
+    and person.memory.all(heard => heard.record != record)
 }
 
 fn draws(tonight: Night, person: Dancer, play: Play) -> List<Text> {
@@ -224,7 +238,7 @@ fn expect_true_reports(tonight: Night, before: [Dancer]) {
 
 type Crews = Int where 1 <= it <= 6
 
-// Plays a night between crews that aim, move and pick at random, and checks each round's reports.
+// Plays a night between crews that aim, move, cut and pick at random, and checks its reports.
 fn checked_night(seed: Int, crews: Crews) -> Night {
   var tonight = Night.new(crowd.gather(seed)), rng = random.new(seed)
   letters = List.filled_by(crews, number => number).map(number => tonight.join("Crew{number}"))
@@ -235,7 +249,12 @@ fn checked_night(seed: Int, crews: Crews) -> Night {
       }
 
       tonight.obey(letter, :aim(Aim.all[rng.below(3)]))
-      tonight.obey(letter, :next(tonight.crews[letter].records()[rng.below(12)].selection()))
+      rival = tonight.crews[letters[rng.below(crews)]].name
+      cut = night.Order.cut(Riddim.all[rng.below(6)], Style.all[rng.below(6)], rival)
+      tonight.obey(letter, cut) catch _ {}  // Most are refused.
+      own = tonight.crews[letter]
+      choices = own.records().map(record => record.selection()).filter(each => own.can_play(each))
+      tonight.obey(letter, :next(choices[rng.below(choices.size)]))
     }
 
     before = copy tonight.dancers
@@ -256,7 +275,7 @@ test "such nights have every kind of reason, apart from the two about distance" 
     .flat_map(report => report.moves)
     .filter(move => move.reason is not (:nearer | :too_far))
     .map(move => split_at("{move.reason}", "(").0)
-  expect Set.of(kinds).size == 10
+  expect Set.of(kinds).size == 11
 }
 
 // Dancers soon reach their crew's stack, so random play almost never gives these reasons.
