@@ -153,14 +153,15 @@ fn Game.run(edit self, visitor: VisitorId, parsed: Command) fails Refusal {
     :join(name) => @join(visitor, name)
     :resume(key) => @resume(visitor, key)
     :records => {
-      @tell(visitor, views.own_records(@night, @own_letter(visitor)))
+      _ = @own_letter(visitor)
+      @show_own(visitor, :records)
       @show_status(visitor)
     }
     :studio => @tell(visitor, views.studio(@night))
     :order(order) => {
       letter = @give_order(visitor, order)
       if order is :buy(record) { @announce(views.purchase(@night, letter, record)) }
-      if order is :cut(_, _, _) { @tell(visitor, views.newest_special(@night, letter)) }
+      if order is :cut(_, _, _) { @show_own(visitor, :newest_special) }
       @show_status(visitor)
     }
     :ready => @get_ready(visitor)
@@ -290,6 +291,22 @@ fn Game.warn_of_silence(edit self, visitor: VisitorId) {
 
   letter = @letter_of(visitor) else panic("only a player has a stack")
   if @night.crews[letter].next_record() is none { @tell(visitor, "Your stack will be silent.\n") }
+}
+
+type OwnView = records | newest_special | hints
+
+// In the same way, this is the only view of a crew's specials, apart from its next record.
+fn Game.show_own(edit self, visitor: VisitorId, view: OwnView) {
+  claim before Crew.records(own) { (old self).is_run_by(own, visitor) }
+  claim before Crew.own_specials(own) { (old self).is_run_by(own, visitor) }
+  claim @has_only_told(old self, visitor)
+
+  letter = @letter_of(visitor) else panic("only a player has records")
+  @tell(visitor, match view {
+    :records => views.own_records(@night, letter)
+    :newest_special => views.newest_special(@night, letter)
+    :hints => views.answers(@night, letter) + views.call_outs(@night, letter)
+  })
 }
 
 // Returns the crew that took the order.
@@ -492,10 +509,10 @@ fn Game.play_round(edit self) {
 fn Game.show_street(edit self) {
   @announce(@overview() + @what_comes_next())
   if @night.is_over() { return }
-  for letter, seat in copy @seats {
+  for _, seat in copy @seats {
     visitor = seat.visitor else continue
     @show_status(visitor)
-    @tell(visitor, views.answers(@night, letter) + views.call_outs(@night, letter))
+    @show_own(visitor, :hints)
   }
 }
 

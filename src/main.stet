@@ -7,6 +7,7 @@ import server/listener
 import ./crew { Crew }
 import ./game { Game, Residents, Settings }
 import ./night { Night }
+import ./resident
 import ./street { Shared }
 import ./talk
 
@@ -15,6 +16,10 @@ import ./talk
 claim never uses Crew.queued except [Game.show_status]
 claim never uses Crew.next_record except [Game.show_status, Game.warn_of_silence, Night.play_round]
 claim never uses Night.play_round except [Game.play_round]
+
+// Its specials are read only to tell its player, or by the resident that runs it.
+claim never uses Crew.own_specials except [Game.show_own]
+claim never uses Crew.records except [Game.show_own, resident.prepare]
 
 type RoundTime = Duration where it >= 1s, "has to be a second or more"
 

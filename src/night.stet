@@ -35,6 +35,11 @@ pub type Night {
     }
   }
 
+  // Each special bears the letter of the crew that has it, so no two crews have the same one.
+  claim every letter, own in @crews {
+    every special in own.own_specials() { special.crew == letter }
+  }
+
   // Nobody has played before the first round.
   claim not @reports.is_empty() or every _, own in @crews { not own.has_played }
 
@@ -77,6 +82,11 @@ pub fn Night.has_been_played(self, record: Record) -> Bool {
 }
 
 fn Night.crew_named(self, name: Str) -> Letter? {
+  claim match result {
+    some(letter) => @crews.get(letter) is some(own) and own.name.equals_no_case_ascii(name)
+    none => every _, own in @crews { not own.name.equals_no_case_ascii(name) }
+  }
+
   Letter.all.first_where(letter => {
     @crews.get(letter) is some(own) and own.name.equals_no_case_ascii(name)
   })
@@ -161,6 +171,23 @@ pub fn Night.obey(edit self, letter: Letter, order: Order) fails Refusal {
   } else {
     @crews[letter].exclusives == (old @crews)[letter].exclusives
       and (succeeds and order is :cut(_, _, _) or @crews[letter].cash == (old @crews)[letter].cash)
+  }
+
+  // A crew gets a special just when there's time, it has fewer than three, it can pay, and the
+  // rival is ahead.
+  claim if order is :cut(_, _, name) {
+    before = (old @crews)[letter]
+    succeeds
+      == ((old @reports).size < 15
+        and before.own_specials().size < 3
+        and before.cash >= 20 * (before.own_specials().size + 1)
+        and (old self).crew_named(name) is some(rival)
+        and (old @crews)[rival].points > before.points)
+  }
+
+  // Only a round presses a special, so no order makes one playable.
+  claim every special: Special {
+    @crews[letter].has_ready(:special(special)) == (old @crews)[letter].has_ready(:special(special))
   }
 
   // A special costs just its price, and is the one that was asked for. No other order changes them.
@@ -309,6 +336,15 @@ pub fn Night.play_round(edit self) {
     (old @crews).get(play.crew) is some(own)
       and play.stack == own.stack
       and (play.record is not :listed(listed) or listed.price == 0 or own.exclusives.has(listed))
+  }
+
+  // A special is played only by the crew that cut it, and only if an earlier round has pressed it.
+  claim @reports.last() is some(report) and every play in report.plays {
+    if play.record is :special(special) {
+      special.crew == play.crew
+        and (old @crews).get(play.crew) is some(own)
+        and own.has_ready(play.record)
+    }
   }
 
   round: Round = @reports.size + 1

@@ -4,6 +4,7 @@ import ./appeal
 import ./night { Night }
 import ./records { Record }
 import ./sound { Letter, Play }
+import ./crew { Crew }
 
 // Each number counts dancers in earshot.
 pub data Prospect {
@@ -15,6 +16,8 @@ pub data Prospect {
 }
 
 pub fn of(tonight: Night, letter: Letter) -> List<Prospect> {
+  claim before Crew.records(whose) { tonight.crews.get(letter) == whose }
+
   own = tonight.crews[letter]
   listeners = tonight.dancers.filter(person => own.stack.reaches(person.door))
   own.records().map(record => {

@@ -1,7 +1,7 @@
 // The crews that the server runs, so that a lone player has rivals. They give the same orders as a
 // player, and never look at another crew's queue or specials.
 import random
-import ./crew { Name }
+import ./crew { Crew, Name }
 import ./night { Night, Order }
 import ./prospects { Prospect }
 import ./records { Listed, Riddim, Style }
@@ -24,6 +24,10 @@ pub fn prepare(edit tonight: Night, letter: Letter, edit rng: random.Rng) {
   claim tonight.crews.get(letter)?.name == (old tonight).crews.get(letter)?.name
   claim tonight.crews.get(letter)?.has_played == (old tonight).crews.get(letter)?.has_played
   claim tonight.reports == (old tonight).reports
+
+  // It looks at no specials but its own.
+  claim before prospects.of(_, whose) { whose == letter }
+  claim never uses Crew.records except [prospects.of]
 
   // Trying the round on a copy of the night would show it the rivals' next records.
   claim never uses Night.play_round
