@@ -29,8 +29,9 @@ fn main() {
   player.add("join Lion\n".bytes)
   for _ in 0..10 {
     player.add("queue{" 1".repeat(120)}\n".bytes)
+    player.add("cut ferry dub {"x".repeat(242)}\ncrate heavy\nqueue 10 16 11 5 4 35 34 29\n".bytes)
     for round in 1..=16 {
-      player.add("ready\n".bytes)
+      player.add("cut ferry dub Ironwood\nnext {49 + round % 3}\nready\n".bytes)
       _ = read_until(player, "round {round} of 16")
     }
 
