@@ -61,14 +61,14 @@ None.
 - A dancer whom a call-out sways, and who goes to that crew, has it as their reason, unless they
   also took it as an answer. Then the answer is the reason. An answer also comes before "couldn't
   hear their crew". Otherwise, one who leaves one answer for another is given what set them apart.
-- A dancer who first hears a special while they aren't with its rival is never swayed by its call-out.
-- A `cut` that's wrong in several ways is refused for the first of these: it's too late, the crew has
-  three, the rival isn't another crew that's ahead, and the price.
+- A dancer who first hears a special while they aren't with its rival never gets its +4.
+- A `cut` that's wrong in several ways is refused for the first of these: it's too late, the crew
+  has three, the rival isn't another crew that's ahead, and the price.
 - `records` counts nobody under `answer` for a special that's being pressed. A special counts as
   played, and its player's reminders stop, even if nobody heard it.
 - From round 7 to round 15, a resident that's behind cuts a special in about half of the rounds in
-  which it may, before it buys anything. It names a leader, takes the style with the most fans net of
-  those who dislike it, and draws the riddim. It favours playing a special by how many dancers in
+  which it may, before it buys anything. It names a leader, takes the style with the most fans net
+  of those who dislike it, and draws the riddim. It favours playing a special by how many dancers in
   earshot the call-out would sway, and until round 13 it saves a new one that would sway nobody. It
   never aims for one, since its aim is public.
 - Spending takings costs no points. Crews that tie on points share the win. Nobody wins with no

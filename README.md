@@ -52,6 +52,7 @@ record that reaches them, and goes to the best one. If none scores 4, they wande
 |-|-|
 | The record's strength | 2 to 10 |
 | It **answers** a record that they heard: a rival's weaker version of the riddim, last round | +6 |
+| It's a special that **calls out** their crew, and they haven't heard it before | +4 |
 | They love its style, or can't stand it | +4 or -4 |
 | It's their favourite riddim | +2 |
 | Each time that they've heard it tonight, from any crew | -4 |
@@ -60,6 +61,27 @@ record that reaches them, and goes to the best one. If none scores 4, they wande
 
 So open with a weak version to bait an answer that you can top, and save something for the end.
 
+### Specials
+A crew that's behind can fight back with a special: a one-off record of strength 9, cut in secret,
+that names a rival with more points. `cut ferry dub Tiger` gives the riddim, the style and the rival.
+
+| Your record | Title | Price |
+|-|-|-|
+| 49 | "Lion Warns Tiger" | $20 |
+| 50 | "Lion Floors Tiger" | $40 |
+| 51 | "Lion Buries Tiger" | $60 |
+
+Pressing takes a round, so you can't queue a special until the coming round has played, or cut one
+once round 15 has. Until it plays, others see only that your cash fell. `records` shows you yours,
+and after each round you're told how many of the rival's dancers each aim would reach:
+
+    Of Tiger's dancers, your special 49 "Lion Warns Tiger" would reach: wide 12, west 16, east 0.
+
+A special scores, answers and goes stale like any record, and its call-out sways only those who were
+with the rival as the round began. None is for sale, or outlasts the night. Residents can be called
+out, and from round 7 those that are behind cut specials against a leader.
+
+### Coming and going
 If you lose your connection after your crew has played, the street waits two minutes for you to
 `resume`. The clock still runs, but nobody can play a round early that you aren't ready for, or
 start another night. Nobody waits after `quit`, or for a connection that ends after dawn. A server
@@ -76,6 +98,8 @@ each of several crews.
 - A dancer scores each record by the table above, goes to one that scores highest, and wanders only
   if none scores 4. In a tie they stay with their crew, or else take the nearer stack.
 - An answer's bonus goes to just those dancers who heard the original.
+- A call-out's bonus goes to just those dancers who were with the named rival and hadn't heard that
+  special.
 - Each earlier hearing makes a record less exciting, and hearing other records never does.
 - Each dancer counts for at most one crew, and a crew is paid for just its own dancers.
 
@@ -85,8 +109,13 @@ each of several crews.
 - No exclusive belongs to two crews, and only its owner plays it. Before dawn a crew can buy one
   exactly when it's unsold and they can afford it, and they pay just its price. No order or round
   takes it away.
+- A crew can cut a special exactly when round 15 hasn't played, it has fewer than three, the rival
+  has more points and it can afford it. It gets the one that it asked for, and pays just its price.
+  Only that crew plays it, and not in the round that it was cut for.
 - A round's report has a move for each dancer who changed crews and for nobody else, and each
-  move's reason is true of that dancer. The proof stops before the report is put into words.
+  move's reason is true of that dancer. One who goes to a call-out that swayed them has that as their
+  reason, or the answer if it was one, and nobody who goes to an answer "couldn't hear their crew".
+  The proof stops before the report is put into words.
 
 **The players**
 - Until dawn, nothing that a visitor types changes another player's crew, and nor does their
@@ -107,15 +136,20 @@ each of several crews.
 - A command that's refused or mistyped changes nothing, and only its sender hears of it.
 - Outside a crew's own code, its queue is read only to play the round, or for a message that's
   addressed to its player alone. So no view, refusal or resident reads a rival's queue.
+- The same goes for its specials, except that a resident also reads its own.
 
 The claims about players are about the game, given which visitor sent each line, how each one left
-and what time it is. They stop at the messages that it addresses. The one about queues limits who
-may read them, and doesn't cover a leak from inside src/crew.stet, or a guess that's made by
-comparing or trying orders on a copy of a crew.
+and what time it is. They stop at the messages that it addresses. Those about queues and specials
+limit who may read them. They don't cover a leak from inside src/crew.stet, a guess that's made by
+comparing or trying orders on a copy of a crew, or a resident giving its own special away.
 
 ## What's only tested
 - That nothing sent to others depends on a queue or a key. Two games that differ only in those are
   played side by side, and what everyone else is sent, and what the residents choose, must match.
+- That nothing sent to others, and nothing that a resident does, depends on another crew's unplayed
+  special. That's tested in the same way, for a player's special and for a resident's.
+- That a special's two crews are still on the street when its title is printed, that it can be queued
+  once it's pressed, and that it ends with the night. What its player is told about it.
 - The words of a report. Tests read them as a player would, and check each against what happened.
 - That a line is credited to the connection that sent it, and a message reaches just its addressee.
 - That the server tells `quit` from a lost connection, and wakes the game when a round or a wait is
@@ -124,7 +158,8 @@ comparing or trying orders on a copy of a crew.
 - That a crew that has packed up leaves its name and door free, and that no report refers to it.
 - That other visitors can't flood a player with messages until they're dropped for falling behind.
 - That a seed gives the same crowds, however the nights are played.
-- Reading commands, and that a valid one is accepted, apart from what's proved above of buying.
+- Reading commands, and that a valid one is accepted, apart from what's proved above of buying
+  and cutting.
 - The records' strengths, how dancers walk, the last tie-break, the gap between stacks and the cost
   of moving one, the map and the other views, that each round gets its whole time, how the
   residents play, players who act at once or stop reading, and the limit of 5,000 connections.
