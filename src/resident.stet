@@ -41,10 +41,8 @@ pub fn prepare(edit tonight: Night, letter: Letter, edit rng: random.Rng) {
   // The residents share `rng`, so a whim is drawn even for a special that's being saved. Otherwise
   // what the others do would depend on whom it names.
   options = prospects.of(tonight, letter).map(each => (worth(each) + rng.below(whim), each))
-  (_, best) = options
-      .filter(((_, each)) => would_play(tonight, letter, each))
-      .max_by(((score, _)) => score)
-    else panic("a crate has records")
+  choices = options.filter(((_, each)) => would_play(tonight, letter, each))
+  (_, best) = choices.max_by(((score, _)) => score) else panic("a crate has records")
   give(edit tonight, letter, :next(best.record.selection()))
 }
 
