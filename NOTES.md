@@ -1,7 +1,9 @@
 # Notes
 
 ## Open questions
-None.
+- Is the limit on talk acceptable? The ticket for `say` gives none, but unlimited talk would let one
+  player put another so far behind that they're disconnected, against rule 9. So a flood is refused,
+  as the rule on talk below says.
 
 ## Rules that must always hold
 1. A dancer reacts only to music that reaches the place where they stand.
@@ -24,6 +26,8 @@ None.
     time that they do.
 15. Only I can play my special, never in the round that I cut it for, and I pay just its price and
     never more than I have.
+16. What I say goes out as one line, under my own crew's name and nobody else's.
+17. Talk changes nothing about the night: no crew, dancer or score, nobody's `ready`, and no clock.
 
 ## Other rules
 - Anyone who can reach the server may watch, or take a free place on its one street.
@@ -77,6 +81,13 @@ None.
   new crowd and a full studio. Players who are still connected keep only their names and keys.
 - Joins, departures, resumes and `ready`s are announced up to 60 at once, and then one a second.
   Past that they still take effect, but only their own player is told.
+- Each of the six places may `say` 10 lines at once, and then one every five seconds, whatever the
+  others say. Past that it draws on a spare 90 at once, and then one a second, which they all share.
+  Past both, a `say` is refused with the seconds to wait. A crew takes over what's left of its
+  place's allowance, so joining again or resuming earns nothing. Talk has no effect on how many
+  joins and the like are announced.
+- A `say` loses only spaces at its ends, so a tab anywhere after the word is refused.
 - A connection is closed after an hour without a line, for a line of over 256 bytes, or when it's
-  64 KB or 256 announcements behind. The server takes 5,000 connections. When it's full, a
-  newcomer takes the place of a watcher who has never typed anything, or else is turned away.
+  64 KB or 256 announcements behind. But a `say` of over 256 bytes is only refused, as too long.
+- The server takes 5,000 connections. When it's full, a newcomer takes the place of a watcher who
+  has never typed anything, or else is turned away.
