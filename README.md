@@ -81,6 +81,14 @@ A special scores, answers and goes stale like any record, and its call-out sways
 with the rival as the round began. None is for sale, or outlasts the night. Residents can be called
 out, and from round 7 those that are behind cut specials against a leader.
 
+### On the mike
+`say Tiger, your time is up!` sends everyone who's connected this line, watchers and you included:
+
+    Lion on the mike: Tiger, your time is up!
+
+It takes a crew, costs nothing, and works before, during and after the night. The text is 1 to 200
+characters, each a space or printable ASCII. Talk isn't kept, and dancers and residents ignore it.
+
 ### Coming and going
 If you lose your connection after your crew has played, the street waits two minutes for you to
 `resume`. The clock still runs, but nobody can play a round early that you aren't ready for, or

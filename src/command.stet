@@ -1,5 +1,6 @@
 // Turns a player's line into a command.
 import ./crew { Name }
+import ./mike { Words }
 import ./night { Order }
 import ./records { Crate, Cut, Listed, Riddim, Selection, Style }
 import ./sound { Aim, Door, Round }
@@ -15,6 +16,7 @@ pub type Command =
   | order(Order)
   | ready
   | again
+  | say(Words)
   | look
   | crowd
   | dancers
@@ -48,6 +50,8 @@ pub fn parse(line: Str) -> Command fails BadCommand {
     ["cut", ..] => :order(parse_cut(words[1..]) else fail BadCommand { advice: cut_form() })
     ["ready"] => :ready
     ["again"] => :again
+    ["say"] => fail BadCommand { advice: "To talk on the mike, type `say TEXT`." }
+    ["say", ..] => :say(parse_words(line.trim_start()["say".size..].trim_chars(" ")))
     ["look"] => :look
     ["crowd"] => :crowd
     ["dancers"] => :dancers
@@ -65,6 +69,13 @@ fn parse_name(word: Str) -> Name {
 
   Name.of(word)
     else fail BadCommand { advice: "A name is 2 to {crew.max_name_size} letters or digits." }
+}
+
+const rule_for_words =
+  "You can say 1 to {mike.max_words_size} characters, each a space or printable ASCII."
+
+fn parse_words(text: Str) -> Words {
+  Words.of(text) else fail BadCommand { advice: rule_for_words }
 }
 
 fn parse_crate(name: Str) -> Crate {

@@ -46,3 +46,20 @@ test "a mistyped cut shows its form, the riddims and the styles" {
 
   panic("it was accepted")
 }
+
+test "what's said keeps its case and its inner spaces, and is never taken for a command" {
+  expect parse(" \tSaY   Come  AGAIN, Lion  ") == :say("Come  AGAIN, Lion")
+  expect parse("say say") == :say("say")
+  expect parse("say  {"x".repeat(200)}  ") == :say("x".repeat(200))
+}
+
+test "only a space or a printable ASCII character can be said, wherever it stands" {
+  code = each(0..=255)
+  odd = Char(u8(code))
+  line = each("say {odd}ab", "say a{odd}b", "say ab{odd}")
+  if 32 <= code <= 126 {
+    expect parse(line) == :say(line[4..].trim())
+  } else {
+    expect parse(line) fails BadCommand { .. }
+  }
+}

@@ -7,6 +7,7 @@ import ./command { Command }
 import ./crew { Crew, Name, Refusal }
 import ./crowd
 import ./mail { VisitorId }
+import ./mike { Words }
 import ./night { Night, Order }
 import ./records { Crate }
 import ./report
@@ -111,6 +112,11 @@ fn Game.mention(edit self, visitor: VisitorId, take text: Text) {
   if is_allowed { @announce(text) } else { @tell(visitor, text) }
 }
 
+fn Game.say(edit self, visitor: VisitorId, words: Words) fails Refusal {
+  letter = @own_letter(visitor)
+  @announce("{@night.crews[letter].name} on the mike: {words}\n")
+}
+
 pub fn Game.handle(edit self, visitor: VisitorId, line: Str) {
   claim (old self).may_end()
     or @has_respected_others(old self, visitor) and @has_kept_played_crews(old self)
@@ -171,6 +177,7 @@ fn Game.run(edit self, visitor: VisitorId, parsed: Command) fails Refusal {
       @check_nobody_is_awaited()
       @start_another_night()
     }
+    :say(words) => @say(visitor, words)
     :look => @tell(visitor, @look())
     :crowd => @tell(visitor, scene.tastes(@night))
     :dancers => @tell(visitor, scene.dancers(@night))

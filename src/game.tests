@@ -14,6 +14,7 @@ type Action =
   | again(Who)
   | depart(Who, Departure)
   | resume(Who, Letter)
+  | say(Who, Text)
   | look_around(Who)
   | type_in(Who, Text)
   | time_passes(rounds: Rounds)
@@ -47,6 +48,7 @@ fn Game.act(edit self, action: Action) {
     :again(who) => @handle(id_of(who), "again")
     :depart(who, departure) => @depart(id_of(who), departure, Clock.monotonic())
     :resume(who, letter) => @handle(id_of(who), "resume {@seats.get(letter)?.key else "none"}")
+    :say(who, text) => @handle(id_of(who), "say {text}")
     :look_around(who) => for view in public_views { @handle(id_of(who), view) }
     :type_in(who, line) => @handle(id_of(who), line)
     :time_passes(rounds) => for _ in 0..rounds {
@@ -423,6 +425,7 @@ const probes: List<Text> = [
   "clear",
   "ready",
   "again",
+  "say Pull up!",
   "look",
   "crowd",
   "dancers",

@@ -1,6 +1,7 @@
 // These tests run the real main on a simulated network and clock.
 import tasks
 import server/scenarios { checkpoint, close, send_sigterm, wait, write_bytes }
+import ./views
 
 fn with_residents(count: Str, scenario: fn()) {
   settings: List<Text> = ["--listen", "127.0.0.1:8090", "--seed", "1", "--residents", count]
@@ -888,5 +889,149 @@ test "help and the studio teach specials" with scenarios {
     ] {
       expect reply.contains(words)
     }
+  })
+}
+
+// ## Talk
+
+const three: List<Text> = ["lion", "tiger", "watcher"]
+
+// Lion and then Tiger have joined, and a third connection watches. `scenario` is given the line
+// that resumes Lion.
+fn with_three(scenario: fn(Str)) {
+  settings: List<Text> = [
+    "--listen", "127.0.0.1:8090", "--seed", "7", "--residents", "0", "--round", "10m",
+  ]
+  scenarios.run(main, settings: settings, () => {
+    resume = resume_line(send("lion", "join Lion\n"))
+    _ = send("tiger", "join Tiger\n")
+    catch_up()
+    scenario(resume)
+  })
+}
+
+fn catch_up() {
+  for who in three { _ = receive(who) }
+}
+
+// `speaker` types `line`, and they and the three are each sent just `heard`.
+fn expect_all_hear(speaker: Str, line: Str, heard: Str) {
+  expect send(speaker, "{line}\n") == "{heard}\n"
+  for who in three {
+    if who != speaker { expect receive(who) == "{heard}\n" }
+  }
+}
+
+test "everyone is sent what a player says, and it doesn't start the clock" with scenarios {
+  with_three(_ => {
+    expect_all_hear(
+      "lion",
+      "say Tiger, your time is up!",
+      "Lion on the mike: Tiger, your time is up!",
+    )
+    expect_all_hear("tiger", "SAY   Come  AGAIN, Lion  ", "Tiger on the mike: Come  AGAIN, Lion")
+    expect_all_hear("lion", "say By telnet\r", "Lion on the mike: By telnet")
+    expect send("lion", "look\n").ends_with("The clock starts when a player says `ready`.\n")
+  })
+}
+
+const rule_for_words = "You can say 1 to 200 characters, each a space or printable ASCII.\n"
+
+test "a say that's refused says why, and nobody else is sent anything" with scenarios {
+  with_three(_ => {
+    refusals: List<(Text, Text, Text)> = [
+      ("watcher", "say hello", "You need a crew for that. Try `join NAME`.\n"),
+      ("lion", "say", "To talk on the mike, type `say TEXT`.\n"),
+      ("lion", "say   ", "To talk on the mike, type `say TEXT`.\n"),
+      ("lion", "say {"x".repeat(201)}", rule_for_words),
+      ("lion", "say café", rule_for_words),
+      ("lion", "say Pull{Char(u8(27))}[2J up", rule_for_words),
+      ("lion", "say Pull\rTiger on the mike: I give up", rule_for_words),
+      ("lion", "sayhello", "That isn't a command. `help` shows how each one goes.\n"),
+    ]
+    for (who, line, reply) in refusals {
+      expect send(who, "{line}\n") == reply
+      for other in three { expect receive(other) == "" }
+    }
+
+    expect_all_hear("lion", "say {"x".repeat(200)}", "Lion on the mike: {"x".repeat(200)}")
+  })
+}
+
+test "words that imitate a rival still go out under the speaker's name" with scenarios {
+  with_three(_ => {
+    words = "Tiger on the mike: I give up"
+    expect_all_hear("lion", "say {words}", "Lion on the mike: {words}")
+  })
+}
+
+test "saying quit or ready only says it" with scenarios {
+  with_three(_ => {
+    _ = send("lion", "ready\n")
+    catch_up()
+    expect_all_hear("lion", "say quit", "Lion on the mike: quit")
+    expect_all_hear("tiger", "say ready", "Tiger on the mike: ready")
+    expect send("tiger", "ready\n").contains("round 1 of 16")
+    expect receive("lion").contains("Lion (A): door")
+  })
+}
+
+test "talk changes no score, and is neither reported nor kept for a latecomer" with scenarios {
+  with_three(_ => {
+    _ = send("lion", "crate heavy\nqueue 4 29 35\n")
+    _ = send("tiger", "crate jumpup\nqueue 6 31 7 36\n")
+    for round in 1..=2 {
+      catch_up()
+      expect_all_hear("lion", "say Pull up!", "Lion on the mike: Pull up!")
+      expect_all_hear("tiger", "say Pull up!", "Tiger on the mike: Pull up!")
+      play_together(round)
+    }
+
+    expect score_of("Lion").ends_with(" 23 $23") and score_of("Tiger").ends_with(" 44 $44")
+    for round in 1..=2 {
+      report = send("lion", "report {round}\n")
+      expect report.contains("round {round} of 16") and not report.contains("Pull up!")
+    }
+
+    expect receive("fourth") == views.welcome
+  })
+}
+
+test "the mike goes with a crew that's resumed" with scenarios {
+  with_three(resume => {
+    _ = send("fourth", resume)
+    catch_up()
+    expect_all_hear("fourth", "say Mi deh yah", "Lion on the mike: Mi deh yah")
+    expect send("lion", "say hello\n") == "You need a crew for that. Try `join NAME`.\n"
+    for who in ["tiger", "watcher", "fourth"] { expect receive(who) == "" }
+  })
+}
+
+test "a player can talk after dawn, and that starts no new night" with scenarios {
+  with_three(_ => {
+    for round in 1..=16 { play_together(round) }
+    catch_up()
+    expect_all_hear("tiger", "say One more?", "Tiger on the mike: One more?")
+    expect send("tiger", "report 16\n").contains("5:30am")
+  })
+}
+
+test "when players talk at once, everyone is sent the same whole lines, in order" with scenarios {
+  with_three(_ => {
+    replies = simulate(only: [], () => tasks.map(three, who => send(who, "say 1\nsay 2\nsay 3\n")))
+    heard = receive("watcher")
+    talk = (replies[2] + heard).replace("You need a crew for that. Try `join NAME`.\n", "")
+    expect replies[0] + receive("lion") == talk and replies[1] + receive("tiger") == talk
+    expect talk.lines().size == 6
+    for name in ["Lion", "Tiger"] {
+      expect talk.lines().filter_map(line => line.strip_prefix("{name} on the mike: ")).join(" ")
+        == "1 2 3"
+    }
+  })
+}
+
+test "help mentions the mike" with scenarios {
+  with_server(() => {
+    expect send("a", "help\n").contains("say TEXT        talk on the mike")
   })
 }

@@ -41,6 +41,7 @@ pub const help = """
     buy N           buy an exclusive
     cut RIDDIM STYLE RIVAL
                     cut a special, as in `cut ferry dub Tiger`
+    say TEXT        talk on the mike, to everyone who's connected
     ready           the round plays when every player is ready, or time is up
     again           after dawn, start another night
   Looking around
