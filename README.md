@@ -89,6 +89,10 @@ out, and from round 7 those that are behind cut specials against a leader.
 It takes a crew, costs nothing, and works before, during and after the night. The text is 1 to 200
 characters, each a space or printable ASCII. Talk isn't kept, and dancers and residents ignore it.
 
+So that nobody can be flooded off the street, a crew can say up to 100 lines at once, and then about
+one a second. Past that its `say` is refused. Most of that allowance is shared, but 10 lines at once,
+and then one every five seconds, are kept for each of the six places.
+
 ### Coming and going
 If you lose your connection after your crew has played, the street waits two minutes for you to
 `resume`. The clock still runs, but nobody can play a round early that you aren't ready for, or

@@ -41,6 +41,7 @@ pub type Refusal =
   | night_is_over
   | night_is_not_over
   | awaiting(names: List<Name>, time_left: Duration)
+  | too_much_talk(time_left: Duration)
 
 pub type Crew {
   pub readonly name: Name,

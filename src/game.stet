@@ -7,7 +7,7 @@ import ./command { Command }
 import ./crew { Crew, Name, Refusal }
 import ./crowd
 import ./mail { VisitorId }
-import ./mike { Words }
+import ./mike { Mike, Words }
 import ./night { Night, Order }
 import ./records { Crate }
 import ./report
@@ -57,6 +57,7 @@ pub type Game {
   deadline: MonotonicTime? = none,  // When the round plays, ready or not.
   messages: List<Message> = [],
   mentions: Bucket,
+  mike: Mike,
 }
   // Each seat has its crew, and no visitor holds two seats.
   claim every letter, _ in @seats { @night.crews.has(letter) }
@@ -81,8 +82,10 @@ pub type Game {
 pub fn Game.new(seed: Int, settings: Settings) -> Game {
   var nights_rng = random.stream(seed, 0)
   night = new_night(edit nights_rng, settings.residents)
-  mentions = Bucket.full(mention_limit, Clock.monotonic())
-  Game { settings, nights_rng, residents_rng: random.stream(seed, 1), night, mentions }
+  now = Clock.monotonic()
+  residents_rng = random.stream(seed, 1)
+  mentions = Bucket.full(mention_limit, now)
+  Game { settings, nights_rng, residents_rng, night, mentions, mike: Mike.new(now) }
 }
 
 fn new_night(edit rng: random.Rng, residents: Residents) -> Night {
@@ -103,7 +106,7 @@ fn Game.tell(edit self, visitor: VisitorId, take text: Text) {
   @messages.push(Message { to: :only(visitor), text })
 }
 
-// This is for what can happen only so often in a night, such as a round or a purchase.
+// This is for what can happen only so often, such as a round, a purchase or a line on the mike.
 fn Game.announce(edit self, take text: Text) { @messages.push(Message { to: :everyone, text }) }
 
 // Announces something that `visitor` could do over and over. Past the limit, only they are told.
@@ -114,6 +117,7 @@ fn Game.mention(edit self, visitor: VisitorId, take text: Text) {
 
 fn Game.say(edit self, visitor: VisitorId, words: Words) fails Refusal {
   letter = @own_letter(visitor)
+  @mike = @mike.after_line(letter, Clock.monotonic())
   @announce("{@night.crews[letter].name} on the mike: {words}\n")
 }
 

@@ -345,7 +345,7 @@ test "whatever visitors do, each night's crowd depends on the seed alone" (
 // ## Pests
 
 // What a visitor can do without another player's key.
-type Prank = join | resume | ready | again | depart(Departure) | order(Order) | type_in(Text)
+type Prank = join | resume | ready | again | rant | depart(Departure) | order(Order) | type_in(Text)
 type Pranks = List<Prank> where it.size <= 4
 type RoundsPlayed = Int where 0 <= it <= 16
 
@@ -355,6 +355,7 @@ fn Game.play_prank(edit self, who: Who, prank: Prank) {
     :resume => :resume(who, :d)  // Ann is crew C, and Bo brought this one.
     :ready => :ready(who)
     :again => :again(who)
+    :rant => :say(who, "x".repeat(200))
     :depart(departure) => :depart(who, departure)
     :order(order) => :order(who, order)
     :type_in(line) => :type_in(who, line)

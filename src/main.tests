@@ -1030,6 +1030,43 @@ test "when players talk at once, everyone is sent the same whole lines, in order
   })
 }
 
+test "a flood of talk can't push a player off the street, even from every other place"
+    with scenarios {
+  set_time_limit(120s)
+  with_server(() => {
+    _ = send("lion", "join Lion\n")
+
+    // They talk, and then come and go as well, while Lion's link stalls for a moment.
+    rant = "say {"x".repeat(200)}\n".repeat(100)
+    for _ in 0..4 {
+      _ = tasks.map_index(5, i => {
+        reply = send("pest-{i}", "join LongestName{i}\n{rant}")
+        close("pest-{i}")
+        reply
+      })
+    }
+
+    expect send("lion", "aim west\n").contains("Lion (A): door 18, aimed west")
+  })
+}
+
+test "a player who floods the mike is refused, and silences neither a rival nor the street"
+    with scenarios {
+  with_three(_ => {
+    heard = "Lion on the mike: Pull up!\n".repeat(100)
+    expect send("lion", "say Pull up!\n".repeat(101))
+      == heard + "That's too much talk at once, so nobody heard that line. Try again in 5s.\n"
+    expect receive("tiger") == heard and receive("watcher") == heard
+
+    expect_all_hear("tiger", "say Easy", "Tiger on the mike: Easy")
+    _ = send("fourth", "join Echo\n")
+    for who in three { expect receive(who) == "Echo rolls up as crew C.\n" }
+
+    wait(5s)
+    expect_all_hear("lion", "say Sorry", "Lion on the mike: Sorry")
+  })
+}
+
 test "help mentions the mike" with scenarios {
   with_server(() => {
     expect send("a", "help\n").contains("say TEXT        talk on the mike")

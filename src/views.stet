@@ -98,6 +98,8 @@ pub fn refusal(tonight: Night, reason: Refusal) -> Text {
     :night_is_not_over => "This night isn't over yet."
     :awaiting(names, left) =>
       "The street is waiting for {names.join(", ")} to come back. Try again in {in_seconds(left)}."
+    :too_much_talk(left) =>
+      "That's too much talk at once, so nobody heard that line. Try again in {in_seconds(left)}."
   }
 }
 
