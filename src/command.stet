@@ -29,6 +29,9 @@ pub data BadCommand { advice: Text }
 // Quitting is the connection's business, and reaches the game only as a departure.
 pub fn is_quit(line: Str) -> Bool { line.trim().equals_no_case_ascii("quit") }
 
+// Whether a line that begins with these bytes is a `say`.
+pub fn is_say(start: [u8]) -> Bool { start.lower_ascii().words().first() == "say" }
+
 pub fn parse(line: Str) -> Command fails BadCommand {
   lower = line.lower_ascii()
   words = lower.words().list()
@@ -71,7 +74,7 @@ fn parse_name(word: Str) -> Name {
     else fail BadCommand { advice: "A name is 2 to {crew.max_name_size} letters or digits." }
 }
 
-const rule_for_words =
+pub const rule_for_words =
   "You can say 1 to {mike.max_words_size} characters, each a space or printable ASCII."
 
 fn parse_words(text: Str) -> Words {

@@ -958,6 +958,21 @@ test "a say that's refused says why, and nobody else is sent anything" with scen
   })
 }
 
+test "a say that's longer than a line may be is only refused, and no part of it is obeyed"
+    with scenarios {
+  line = each(
+    "say {"x".repeat(253)}",
+    " SAY {"é".repeat(200)}",
+    "say hello{" ".repeat(300)}quit",
+    "say {"ready ".repeat(20_000)}",
+  )
+  with_three(_ => {
+    expect send("lion", "{line}\nsay Again\n") == "{rule_for_words}Lion on the mike: Again\n"
+    expect receive("tiger") == "Lion on the mike: Again\n"
+    expect send("lion", "say{"x".repeat(300)}\n") == "That line is too long.\n"
+  })
+}
+
 test "words that imitate a rival still go out under the speaker's name" with scenarios {
   with_three(_ => {
     words = "Tiger on the mike: I give up"

@@ -30,7 +30,10 @@ pub fn handle_connection(edit connection: listener.Connection) {
       max_line_size,
       street.output_key(visit.id),
       () => street.has_output(visit.id),
-    ) else continue
+    ) catch :too_long {
+      refuse_long_line(edit connection)
+      continue
+    } else continue
 
     // People make typing mistakes, so a line that isn't a command doesn't close the connection.
     line = bytes.utf8_lossy()
@@ -41,6 +44,14 @@ pub fn handle_connection(edit connection: listener.Connection) {
 
     if not line.is_blank() { street.play(game => game.handle(visit.id, line)) }
   }
+}
+
+// A `say` that runs on is refused like any other that's too long, so that it can't cost a player
+// their crew. Any other long line ends the connection.
+fn refuse_long_line(edit connection: listener.Connection) {
+  if not command.is_say(connection.buffered()[..max_line_size]) { fail listener.EndReason.too_long }
+  connection.skip_line()
+  connection.send("{command.rule_for_words}\n")
 }
 
 pub fn send_goodbye(socket: net.Conn, reason: listener.EndReason) {
