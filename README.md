@@ -146,6 +146,10 @@ each of several crews.
   nobody awaited, can a join or a player's `again` start another night. Each connected player then
   keeps their name and key.
 - A command that's refused or mistyped changes nothing, and only its sender hears of it.
+- A `say` that goes out is one printable line for everyone, with the speaker's own crew's name and
+  then their words. It takes a seat, and a player's valid text is refused only as too much talk.
+- A `say` changes nothing but how much more may be said: no crew, dancer, score, report, `ready` or
+  clock.
 - Outside a crew's own code, its queue is read only to play the round, or for a message that's
   addressed to its player alone. So no view, refusal or resident reads a rival's queue.
 - The same goes for its specials, except that a resident also reads its own.
@@ -169,6 +173,7 @@ comparing or trying orders on a copy of a crew, or a resident giving its own spe
   Drawn comings and goings are also checked against a plain model of who is waited for.
 - That a crew that has packed up leaves its name and door free, and that no report refers to it.
 - That other visitors can't flood a player with messages until they're dropped for falling behind.
+  How much talk is too much, and that one crew can't use up another's own allowance.
 - That a seed gives the same crowds, however the nights are played.
 - Reading commands, and that a valid one is accepted, apart from what's proved above of buying
   and cutting.
@@ -176,8 +181,8 @@ comparing or trying orders on a copy of a crew, or a resident giving its own spe
   of moving one, the map and the other views, that each round gets its whole time, how the
   residents play, players who act at once or stop reading, and the limit of 5,000 connections.
 
-The rules for a name, and the ranges of doors and rounds, are checked as each command is read. It
-isn't proved that the server never panics. A panic in a command would end that connection, and one
-in a timed round the server.
+The rules for a name and for what can be said, and the ranges of doors and rounds, are checked as
+each command is read. It isn't proved that the server never panics. A panic in a command would end
+that connection, and one in a timed round the server.
 
 Connections aren't encrypted, so someone who can watch the network could take a crew's key.

@@ -116,6 +116,17 @@ fn Game.mention(edit self, visitor: VisitorId, take text: Text) {
 }
 
 fn Game.say(edit self, visitor: VisitorId, words: Words) fails Refusal {
+  claim @has_only_talked(old self)
+  claim if fails { identical(self, old self) } else { @has_said(old self, visitor, words) }
+
+  // A player is refused only for talking too much.
+  claim if (old self).letter_of(visitor) is not none { succeeds or fails :too_much_talk(_) }
+
+  // What goes out is one line, with nothing in it that could disturb a terminal.
+  claim if succeeds {
+    @messages.last() is some(sent) and is_one_plain_line(sent.text.bytes)
+  }
+
   letter = @own_letter(visitor)
   @mike = @mike.after_line(letter, Clock.monotonic())
   @announce("{@night.crews[letter].name} on the mike: {words}\n")
@@ -128,6 +139,12 @@ pub fn Game.handle(edit self, visitor: VisitorId, line: Str) {
   // A line that isn't a command, or is refused, changes nothing, and only its sender hears of it.
   claim command.parse(line) returns _ or @has_only_told(old self, visitor)
   claim if Game.run failed _ { @has_only_told(old self, visitor) }
+
+  // Talk changes nothing about the night, and goes out only under the speaker's own name.
+  claim if command.parse(line) returns :say(words) {
+    @has_only_talked(old self)
+      and (@has_said(old self, visitor, words) or @has_only_told(old self, visitor))
+  }
 
   parsed = command.parse(line) catch e { return @tell(visitor, "{e.advice}\n") }
   @run(visitor, parsed) catch refusal { @tell(visitor, "{views.refusal(@night, refusal)}\n") }
@@ -154,6 +171,11 @@ fn Game.run(edit self, visitor: VisitorId, parsed: Command) fails Refusal {
     every _, was in old @seats {
       was.visitor is none or any _, seat in @seats { seat == was }
     }
+  }
+
+  // Talk adds its one line, and changes nothing about the night.
+  claim if parsed is :say(words) {
+    @has_only_talked(old self) and (fails or @has_said(old self, visitor, words))
   }
 
   match parsed {
@@ -662,6 +684,28 @@ spec fn Game.has_only_told(self, before: Game, visitor: VisitorId) -> Bool {
       or @messages.last() is some(last)
         and last.to == :only(visitor)
         and @messages == before.messages + [last])
+}
+
+// Whether nothing has changed but the messages, and how much more may be said.
+spec fn Game.has_only_talked(self, before: Game) -> Bool {
+  identical(self, Game { ..before, messages: @messages, mike: @mike })
+}
+
+// Whether there's just one more message, which gives everyone `words` under the name of the crew
+// whose seat `visitor` holds.
+spec fn Game.has_said(self, before: Game, visitor: VisitorId, words: Words) -> Bool {
+  @messages.last() is some(sent)
+    and @messages == before.messages + [sent]
+    and sent.to is :everyone
+    and not sent.is_last
+    and any letter, seat in before.seats {
+      seat.visitor == visitor
+        and sent.text == "{before.night.crews[letter].name} on the mike: {words}\n"
+    }
+}
+
+spec fn is_one_plain_line(bytes: [u8]) -> Bool {
+  bytes.last() == '\n' and every at in 0..bytes.size - 1 { ' ' <= bytes[at] <= '~' }
 }
 
 spec fn Game.is_run_by(self, own: Crew, visitor: VisitorId) -> Bool {
