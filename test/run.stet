@@ -44,7 +44,18 @@ fn main() {
     _ = read_until(player, "A new night")
   }
 
-  for visitor in audience { _ = read_until(visitor, "The sun is up.") }
+  // The longest words go out as fast as they're allowed, and far longer ones are only refused.
+  words = "x".repeat(200)
+  player.add("say {words}\n".repeat(99).bytes)
+  player.add("say {words.repeat(50_000)}\nsay Walk good\n".bytes)
+  _ = read_until(player, "printable ASCII.\nLion on the mike: Walk good\n")
+
+  for visitor in audience {
+    heard = read_until(visitor, "Lion on the mike: Walk good\n")
+    if heard.count("The sun is up.") != 10 or heard.count("Lion on the mike: {words}\n") != 99 {
+      panic("a watcher missed something")
+    }
+  }
 
   // On Windows, :term is a kill.
   stopped = exec.stop(server, :term, 10s)
