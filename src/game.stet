@@ -178,6 +178,11 @@ fn Game.run(edit self, visitor: VisitorId, parsed: Command) fails Refusal {
     @has_only_talked(old self) and (fails or @has_said(old self, visitor, words))
   }
 
+  // Whenever a player talks, they're refused only for talking too much.
+  claim if parsed is :say(_) and (old self).letter_of(visitor) is not none {
+    succeeds or fails :too_much_talk(_)
+  }
+
   match parsed {
     :help => @tell(visitor, views.help)
     :crates => @tell(visitor, views.crates())
@@ -264,6 +269,7 @@ fn Game.add_crew(edit self, visitor: VisitorId, name: Name) fails Refusal {
 
   claim if fails { identical(self, old self) }
   claim @night.reports == (old @night).reports
+  claim @has_kept_played_crews(old self)
   claim every letter, seat in old @seats {
     @seats.get(letter) == seat and @night.crews.get(letter) == (old @night).crews.get(letter)
   }
