@@ -125,11 +125,14 @@ each of several crews.
   has more points and it can afford it. It gets the one that it asked for, and pays just its price.
   Only that crew plays it, and not in the round that it was cut for.
 - A round's report has a move for each dancer who changed crews and for nobody else, and each
-  move's reason is true of that dancer. One who goes to a call-out that swayed them has that as their
-  reason, or the answer if it was one, and nobody who goes to an answer "couldn't hear their crew".
-  The proof stops before the report is put into words.
+  move's reason is true of that dancer. Putting the report into words is only tested.
+- When a call-out wins a dancer over, the report gives that as the reason, unless they also heard the
+  special as an answer. Then it gives the answer. A move to an answer is never put down to "couldn't
+  hear their crew".
 
 **The players**
+
+A player is *awaited* while the street waits for them to `resume`.
 - Until dawn, nothing that a visitor types changes another player's crew, and nor does their
   leaving, or the clock. The most that each can do is have it play one round as its player set it
   up. That holds while its player is away too, but once the street has stopped waiting for them, a
@@ -138,26 +141,32 @@ each of several crews.
   ready, or shorten or stretch the time on a running clock.
 - Before the first round, the clock runs just while a player is ready. Then it runs until dawn,
   whoever is away.
-- A player is awaited just if they were lost before dawn with a crew that has played, and then for
-  two minutes. Nothing but their key can end the wait sooner. Once the game is told that the time is
-  up, the wait ends, and the round plays if that leaves everyone ready.
+- A player is awaited exactly when they lose their connection before dawn with a crew that has
+  played. The wait lasts two minutes, and only their key can end it sooner. When it runs out, the
+  round plays if everyone else is ready.
 - A crew that has played is never removed before dawn, and one that hasn't leaves with its player.
-- `resume` takes a seat only with its key, and nobody holds two seats. Only after dawn, and with
-  nobody awaited, can a join or a player's `again` start another night. Each connected player then
-  keeps their name and key.
-- A command that's refused or mistyped changes nothing, and only its sender hears of it.
-- A `say` that goes out is one printable line for everyone, with the speaker's own crew's name and
-  then their words. It takes a seat, and a player's valid text is refused only as too much talk.
+- `resume` takes over a crew only with its key, and no connection runs two crews.
+- Only after dawn, and with nobody awaited, can a join or a player's `again` start another night.
+  Each connected player then keeps their name and key.
+- A command that's refused or mistyped changes nothing in the game, and only its sender hears of it.
+  This leaves out a wrong key and a line of over 256 bytes. Those end the connection, unless the
+  long line is a `say`, which is only refused.
+- Only a player with a crew can talk. A `say` that goes out is one printable line for everyone, with
+  that crew's name and then the words.
+- A player's valid `say` is refused only as too much talk. How much is too much is only tested, so
+  it isn't proved that any line gets through.
 - A `say` changes nothing but how much more may be said: no crew, dancer, score, report, `ready` or
   clock.
-- Outside a crew's own code, its queue is read only to play the round, or for a message that's
-  addressed to its player alone. So no view, refusal or resident reads a rival's queue.
-- The same goes for its specials, except that a resident also reads its own.
+- A crew's queue and unplayed specials are looked up only to run that crew, or to tell its own
+  player. That's just part of keeping them secret, and the rest is only tested. The proof wouldn't
+  notice a `queue` or `cut` command being repeated to others, a view that showed how many specials a
+  crew has, a leak from the crew's own code (src/crew.stet), a guess made by trying orders on a copy
+  of a crew, or a resident giving its own special away.
 
-The claims about players are about the game, given which visitor sent each line, how each one left
-and what time it is. They stop at the messages that it addresses. Those about queues and specials
-limit who may read them. They don't cover a leak from inside src/crew.stet, a guess that's made by
-comparing or trying orders on a copy of a crew, or a resident giving its own special away.
+**Where the proofs stop.** They take as given who sent each line, what it was read as, how each
+visitor left and what time it is. They end when a message is addressed, before it's delivered. The
+rules for buying and cutting are proved of an order that has reached the crew. That what you type
+reaches your crew, once and unchanged, is only tested.
 
 ## What's only tested
 - That nothing sent to others depends on a queue or a key. Two games that differ only in those are
@@ -175,8 +184,8 @@ comparing or trying orders on a copy of a crew, or a resident giving its own spe
 - That other visitors can't flood a player with messages until they're dropped for falling behind.
   How much talk is too much, and that one crew can't use up another's own allowance.
 - That a seed gives the same crowds, however the nights are played.
-- Reading commands, and that a valid one is accepted, apart from what's proved above of buying
-  and cutting.
+- Reading commands, including the words of a `say`. That a valid command is carried out, and that
+  the right key does get your crew back.
 - The records' strengths, how dancers walk, the last tie-break, the gap between stacks and the cost
   of moving one, the map and the other views, that each round gets its whole time, how the
   residents play, players who act at once or stop reading, and the limit of 5,000 connections.
