@@ -1,9 +1,9 @@
 # Notes
 
 ## Open questions
-- Is the limit on talk acceptable? The ticket for `say` gives none, but unlimited talk would let one
-  player put another so far behind that they're disconnected, against rule 9. So a flood is refused,
-  as the rule on talk below says.
+- Is a very slow reader one who "keeps reading", in rule 9? Once a client's own buffer is full, its
+  system takes nothing more until much of that has been read. So one that's about 100 KB behind, and
+  reads 2 KB a second or less, can look just like a dead link. For now it counts as one.
 
 ## Rules that must always hold
 1. A dancer reacts only to music that reaches the place where they stand.
@@ -17,9 +17,11 @@
 9. Nothing that other visitors type can get me disconnected while I have a crew and keep reading.
 10. A crew that has played a record is never removed before dawn.
 11. If my connection drops in the night after my crew has played, I have two minutes to come back to
-    that same night, and nobody can rush a round that I'm not ready for in that time. The limit is
+    that same night, and nobody can rush a round that I'm not ready for in that time. One limit is
     that a full server keeps no connection free for me: I'm turned away, and the two minutes run on.
+    The other is that a dead link gets no wait if it's only noticed after dawn.
 12. A player who stays away holds nobody up for more than two minutes, and never stops the clock.
+    One whose link has died holds nobody up for more than three and a half.
 13. Until I play my special, nothing that anyone else is sent, and nothing that a resident does,
     depends on its riddim, its style or whom it names.
 14. A call-out sways only the named rival's dancers, only where they can hear it, and only the first

@@ -99,6 +99,12 @@ If you lose your connection after your crew has played, the street waits two min
 start another night. Nobody waits after `quit`, or for a connection that ends after dawn. A server
 that has all of its 5,000 connections keeps none free for you.
 
+A link that goes dead without closing, as when Wi-Fi is lost, counts as a lost connection within 90
+seconds, and the two minutes run from then. So a drop just before dawn may be noticed too late for a
+wait. A 15-second outage ends nothing, and nor does typing nothing for under an hour. A client that
+takes none of what's sent for 30 seconds may count as dead. These limits are for a server on Linux.
+On a system that lacks the socket options for them, the server logs that and carries on.
+
 A crew that hasn't played a record tonight packs up as soon as its player leaves. One that has keeps
 its place until dawn, so someone determined can still fill the street, by playing one record with
 each of several crews.
@@ -180,6 +186,8 @@ reaches your crew, once and unchanged, is only tested.
 - That the server tells `quit` from a lost connection, and wakes the game when a round or a wait is
   due. That a dropped player's `ready` stands, and that `again` and `join` work once a wait is over.
   Drawn comings and goings are also checked against a plain model of who is waited for.
+- That a dead link is noticed in time, and that a short outage ends nothing. That takes real sockets,
+  so test/dead_link.py tries two cases, and slow/links.py, which is run by hand, tries 120.
 - That a crew that has packed up leaves its name and door free, and that no report refers to it.
 - That other visitors can't flood a player with messages until they're dropped for falling behind.
   How much talk is too much, and that one crew can't use up another's own allowance.

@@ -1,5 +1,6 @@
 // Handles one connection: it passes each line to the game, and sends what's in the outbox.
 import net
+import sockets { OptionValue, SocketOption, Sockets }
 import tasks
 import server/listener
 import ./command
@@ -17,7 +18,18 @@ pub const options: listener.Options = listener.Options {
   limits: tasks.Limits { cpu: :per_slice(10s), memory: 4 << 20 },
 }
 
+// The system probes a quiet link, and drops one that has answered nothing for 40 seconds. The first
+// thing that's sent on it starts that count again, so a dead link lasts for 80 seconds at most.
+// Retries slow down, so one that was out for 15 seconds may take 30 to answer.
+const link_checks: List<(SocketOption, OptionValue)> = [
+  (:keepalive_idle, :time(10s)),
+  (:keepalive_interval, :time(5s)),
+  (:keepalive_probes, :number(6)),
+  (:user_timeout, :time(40s)),
+]
+
 pub fn handle_connection(edit connection: listener.Connection) {
+  watch_for_dead_link(connection.socket)
   visit = street.arrive()
   connection.send(views.welcome)
   loop {
@@ -43,6 +55,14 @@ pub fn handle_connection(edit connection: listener.Connection) {
     }
 
     if not line.is_blank() { street.play(game => game.handle(visit.id, line)) }
+  }
+}
+
+fn watch_for_dead_link(socket: net.Conn) {
+  for (option, value) in link_checks {
+    if Sockets.set_option(socket, option, value) is :failed(why) {
+      return Log.line("a dead link may be noticed late, since {option} couldn't be set: {why}")
+    }
   }
 }
 
