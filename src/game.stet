@@ -115,7 +115,7 @@ fn Game.mention(edit self, visitor: VisitorId, take text: Text) {
   if is_allowed { @announce(text) } else { @tell(visitor, text) }
 }
 
-fn Game.say(edit self, visitor: VisitorId, words: Words) fails Refusal {
+fn Game.say(edit self, visitor: VisitorId, words: Words, now: MonotonicTime) fails Refusal {
   claim @has_only_talked(old self)
   claim if fails { identical(self, old self) } else { @has_said(old self, visitor, words) }
 
@@ -128,11 +128,11 @@ fn Game.say(edit self, visitor: VisitorId, words: Words) fails Refusal {
   }
 
   letter = @own_letter(visitor)
-  @mike = @mike.after_line(letter, Clock.monotonic())
+  @mike = @mike.after_line(letter, now)
   @announce("{@night.crews[letter].name} on the mike: {words}\n")
 }
 
-pub fn Game.handle(edit self, visitor: VisitorId, line: Str) {
+pub fn Game.handle(edit self, visitor: VisitorId, line: Str, now: MonotonicTime) {
   claim (old self).may_end()
     or @has_respected_others(old self, visitor) and @has_kept_played_crews(old self)
 
@@ -147,10 +147,10 @@ pub fn Game.handle(edit self, visitor: VisitorId, line: Str) {
   }
 
   parsed = command.parse(line) catch e { return @tell(visitor, "{e.advice}\n") }
-  @run(visitor, parsed) catch refusal { @tell(visitor, "{views.refusal(@night, refusal)}\n") }
+  @run(visitor, parsed, now) catch refusal { @tell(visitor, "{views.refusal(@night, refusal)}\n") }
 }
 
-fn Game.run(edit self, visitor: VisitorId, parsed: Command) fails Refusal {
+fn Game.run(edit self, visitor: VisitorId, parsed: Command, now: MonotonicTime) fails Refusal {
   // A command that's refused changes nothing, and tells nobody anything.
   claim if fails { identical(self, old self) }
 
@@ -187,7 +187,7 @@ fn Game.run(edit self, visitor: VisitorId, parsed: Command) fails Refusal {
     :help => @tell(visitor, views.help)
     :crates => @tell(visitor, views.crates())
     :crate(crate) => @tell(visitor, views.crate(crate))
-    :join(name) => @join(visitor, name)
+    :join(name) => @join(visitor, name, now)
     :resume(key) => @resume(visitor, key)
     :records => {
       _ = @own_letter(visitor)
@@ -201,14 +201,14 @@ fn Game.run(edit self, visitor: VisitorId, parsed: Command) fails Refusal {
       if order is :cut(_, _, _) { @show_own(visitor, :newest_special) }
       @show_status(visitor)
     }
-    :ready => @get_ready(visitor)
+    :ready => @get_ready(visitor, now)
     :again => {
       _ = @own_letter(visitor)
       if not @night.is_over() { fail Refusal.night_is_not_over }
-      @check_nobody_is_awaited()
+      @check_nobody_is_awaited(now)
       @start_another_night()
     }
-    :say(words) => @say(visitor, words)
+    :say(words) => @say(visitor, words, now)
     :look => @tell(visitor, @look())
     :crowd => @tell(visitor, scene.tastes(@night))
     :dancers => @tell(visitor, scene.dancers(@night))
@@ -251,11 +251,11 @@ fn Game.own_letter(self, visitor: VisitorId) -> Letter fails Refusal {
   @letter_of(visitor) else fail Refusal.no_crew
 }
 
-fn Game.join(edit self, visitor: VisitorId, name: Name) fails Refusal {
+fn Game.join(edit self, visitor: VisitorId, name: Name, now: MonotonicTime) fails Refusal {
   if @letter_of(visitor) is not none { fail Refusal.already_joined }
   if not @night.is_over() { return @add_crew(visitor, name) }
 
-  @check_nobody_is_awaited()
+  @check_nobody_is_awaited(now)
 
   // The next night may have no room, or a crew of that name, and then this one has to stay.
   var next = copy self
@@ -410,16 +410,16 @@ pub fn Game.depart(edit self, visitor: VisitorId, departure: Departure, now: Mon
     @mention(visitor, "{name} packs up and leaves.\n")
   }
 
-  @play_if_all_are_ready()
+  @play_if_all_are_ready(now)
 }
 
 // Another night would end the crew of a player who may still come back to this one.
-fn Game.check_nobody_is_awaited(self) fails Refusal {
+fn Game.check_nobody_is_awaited(self, now: MonotonicTime) fails Refusal {
   claim succeeds == every _, seat in @seats { seat.awaited_until is none }
 
   last_end = @wait_ends().max() else return
   names = @awaited().map(letter => @night.crews[letter].name)
-  fail Refusal.awaiting(names, last_end - Clock.monotonic())
+  fail Refusal.awaiting(names, last_end - now)
 }
 
 fn Game.awaited(self) -> List<Letter> {
@@ -432,7 +432,7 @@ fn Game.wait_ends(self) -> List<MonotonicTime> {
 
 // ## Rounds
 
-fn Game.get_ready(edit self, visitor: VisitorId) fails Refusal {
+fn Game.get_ready(edit self, visitor: VisitorId, now: MonotonicTime) fails Refusal {
   claim @has_respected_others(old self, visitor)
   claim @has_kept_every_seat(old self) and @has_kept_played_crews(old self)
   claim fails == ((old @night).is_over() or (old self).letter_of(visitor) is none)
@@ -443,16 +443,14 @@ fn Game.get_ready(edit self, visitor: VisitorId) fails Refusal {
   if @seats[letter].is_ready { return @tell(visitor, @waiting_text()) }
 
   @seats[letter].is_ready = true
-  if @deadline is none { @deadline = @settings.next_deadline() }
+  if @deadline is none { @deadline = now + @settings.round_time }
   @warn_of_silence(visitor)
   if not @unready().is_empty() {
     @mention(visitor, "{@night.crews[letter].name} is ready. {@waiting_text()}")
   }
 
-  @play_if_all_are_ready()
+  @play_if_all_are_ready(now)
 }
-
-fn Settings.next_deadline(self) -> MonotonicTime { Clock.monotonic() + @round_time }
 
 fn Game.time_left(self) -> Duration? { @deadline.map(deadline => deadline - Clock.monotonic()) }
 
@@ -501,9 +499,9 @@ pub fn Game.keep_time(edit self, now: MonotonicTime) {
   }
 
   if @deadline is some(deadline) and deadline <= now {
-    @play_round()
+    @play_round(now)
   } else {
-    @play_if_all_are_ready()
+    @play_if_all_are_ready(now)
   }
 }
 
@@ -511,7 +509,7 @@ fn Game.unready(self) -> List<Letter> {
   @seats.keys().filter(letter => @seats[letter].counts() and not @seats[letter].is_ready)
 }
 
-fn Game.play_if_all_are_ready(edit self) {
+fn Game.play_if_all_are_ready(edit self, now: MonotonicTime) {
   claim @has_kept_every_seat(old self) and @has_kept_played_crews(old self)
   claim not @is_held_up()
   claim @rounds_played() != (old self).rounds_played() or @deadline == old @deadline
@@ -520,10 +518,10 @@ fn Game.play_if_all_are_ready(edit self) {
   }
 
   is_wanted = @seats.any((_, seat) => seat.counts() and seat.is_ready)
-  if is_wanted and @unready().is_empty() { @play_round() }
+  if is_wanted and @unready().is_empty() { @play_round(now) }
 }
 
-fn Game.play_round(edit self) {
+fn Game.play_round(edit self, now: MonotonicTime) {
   claim @rounds_played() == (old self).rounds_played() + 1
   claim every _, seat in @seats { not seat.is_ready }
   claim every letter, _ in old @seats { @has_left_alone(old self, letter) }
@@ -540,7 +538,7 @@ fn Game.play_round(edit self) {
 
   @night.play_round()
   for _, edit seat in @seats { seat.is_ready = false }
-  @deadline = if @night.is_over() { none } else { @settings.next_deadline() }
+  @deadline = if @night.is_over() { none } else { now + @settings.round_time }
   @announce(report.brief(@night, @night.reports[@night.reports.size - 1]))
   @show_street()
 }

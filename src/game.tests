@@ -35,22 +35,26 @@ fn game_with_ann(seed: Int) -> Game {
   game
 }
 
+fn Game.type_in(edit self, visitor: VisitorId, line: Str) {
+  @handle(visitor, line, Clock.monotonic())
+}
+
 fn Game.act(edit self, action: Action) {
   match action {
-    :join(who) => @handle(id_of(who), "join {who.name}")
-    :order(who, order) => @run(id_of(who), :order(order)) catch _ {}
+    :join(who) => @type_in(id_of(who), "join {who.name}")
+    :order(who, order) => @run(id_of(who), :order(order), Clock.monotonic()) catch _ {}
     :queue_crate(who) => if @letter_of(id_of(who)) is some(letter) {
       @act(:order(who, :queue(@night.crews[letter].records().map(record => record.selection()))))
     }
     :cut(who, riddim, style, rival) =>
-      @handle(id_of(who), "cut {riddim} {style} {@night.crews.get(rival)?.name else "nobody"}")
-    :ready(who) => @handle(id_of(who), "ready")
-    :again(who) => @handle(id_of(who), "again")
+      @type_in(id_of(who), "cut {riddim} {style} {@night.crews.get(rival)?.name else "nobody"}")
+    :ready(who) => @type_in(id_of(who), "ready")
+    :again(who) => @type_in(id_of(who), "again")
     :depart(who, departure) => @depart(id_of(who), departure, Clock.monotonic())
-    :resume(who, letter) => @handle(id_of(who), "resume {@seats.get(letter)?.key else "none"}")
-    :say(who, text) => @handle(id_of(who), "say {text}")
-    :look_around(who) => for view in public_views { @handle(id_of(who), view) }
-    :type_in(who, line) => @handle(id_of(who), line)
+    :resume(who, letter) => @type_in(id_of(who), "resume {@seats.get(letter)?.key else "none"}")
+    :say(who, text) => @type_in(id_of(who), "say {text}")
+    :look_around(who) => for view in public_views { @type_in(id_of(who), view) }
+    :type_in(who, line) => @type_in(id_of(who), line)
     :time_passes(rounds) => for _ in 0..rounds {
       _ = tasks.sleep(60s)
       @keep_time(Clock.monotonic())
@@ -308,7 +312,7 @@ test "however players come and go, the street waits for just those that it shoul
 fn second_crowd(orders: [Text]) -> List<Dancer> {
   var game = Game.new(7, Settings { round_time: 60s, residents: 2 })
   for line in ["join Lion"] + orders + List.filled(16, "ready") + ["again"] {
-    game.handle(id_of(:ann), line)
+    game.type_in(id_of(:ann), line)
   }
 
   expect not game.night.has_begun()
@@ -458,7 +462,7 @@ fn Game.change_queue(edit self, changes: [QueueChange]) {
   (letter, visitor) = (@secret_crew() else return, @insider() else return)
   numbers = @night.crews[letter].records().map(record => record.number())
   for change in changes {
-    @handle(visitor, match change {
+    @type_in(visitor, match change {
       :clear => "clear"
       :queue(pick) => "queue {numbers[pick]}"
       :next(pick) => "next {numbers[pick]}"
@@ -560,7 +564,7 @@ test "no command tells a rival or a visitor a crew's next record, or whether it 
   for who in [Who.bo, :cy] {
     for line in probes {
       var trial = copy worlds
-      trial.in_both(game => game.handle(id_of(who), line))
+      trial.in_both(game => game.type_in(id_of(who), line))
     }
   }
 }
@@ -587,7 +591,8 @@ fn Game.cut_in_secret(edit self, letter: Letter, secret: Secret) {
   ahead = @night.crews.values().filter(other => other.points > @night.crews[letter].points)
   order = Order.cut(secret.riddim, secret.style, ahead[secret.rival % ahead.size].name)
   match @seats.get(letter) {
-    some(seat) => @run(seat.visitor else panic("its player is here"), :order(order))
+    some(seat) =>
+      @run(seat.visitor else panic("its player is here"), :order(order), Clock.monotonic())
     none => @night.obey(letter, order)
   }
 }
@@ -642,7 +647,7 @@ test "no command tells a rival or a visitor about a special, whether it's presse
     for who in [Who.bo, :cy] {
       for line in probes {
         var trial = copy worlds
-        trial.in_both(game => game.handle(id_of(who), line))
+        trial.in_both(game => game.type_in(id_of(who), line))
       }
     }
   }

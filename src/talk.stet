@@ -54,7 +54,9 @@ pub fn handle_connection(edit connection: listener.Connection) {
       return connection.send("Walk good.\n")
     }
 
-    if not line.is_blank() { street.play(game => game.handle(visit.id, line)) }
+    if not line.is_blank() {
+      street.play(game => game.handle(visit.id, line, Clock.monotonic()))
+    }
   }
 }
 
