@@ -1087,3 +1087,51 @@ test "help mentions the mike" with scenarios {
     expect send("a", "help\n").contains("say TEXT        talk on the mike")
   })
 }
+
+// ## Timing
+
+// Lion has queued four records and Tiger none, and round 1 has just played. `scenario` is given the
+// line that resumes Lion.
+fn after_round_1(round_time: Str, scenario: fn(Str)) {
+  settings: List<Text> = [
+    "--listen",
+    "127.0.0.1:8090",
+    "--seed",
+    "7",
+    "--residents",
+    "0",
+    "--round",
+    round_time,
+  ]
+  scenarios.run(main, settings: settings, () => {
+    resume = resume_line(send("lion", "join Lion\nqueue 1 2 7 8\n"))
+    _ = send("tiger", "join Tiger\n")
+    play_together(1)
+    scenario(resume)
+  })
+}
+
+// Reads on until `words` arrive, which they have to do in time. Returns all that was read.
+fn read_until(connection: Str, words: Str, within: Duration) -> Text {
+  reply = scenarios.write_bytes_until(connection, "", within, seen => seen.bytes().contains(words))
+  expect reply.bytes().utf8_lossy().contains(words)
+  reply.bytes().utf8_lossy()
+}
+
+test "a ready that just missed a timed round is refused, and doesn't count for the next"
+    with scenarios {
+  after_round_1("5s", _ => {
+    for player in ["lion", "tiger"] { _ = read_until(player, "round 2 of 16", within: 5s) }
+    played = checkpoint().at
+    wait(500ms)
+    expect send("lion", "ready\n")
+      == "That `ready` came too late: round 2 has just played. You aren't ready for round 3.\n"
+    expect send("lion", "queue 8\n").ends_with("Queue: 7 8 8.\n")
+    expect receive("tiger") == ""
+
+    wait_until(3s, since: played)
+    expect send("tiger", "ready\n").contains("Waiting for Lion.")
+    expect send("lion", "ready\n").contains("round 3 of 16")
+    play_together(4)
+  })
+}
