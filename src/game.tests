@@ -148,10 +148,10 @@ test "on most nights a resident plays a special, from round 8 on, against a crew
 }
 
 // ## Who is waited for
-// A plain model of when rounds play, when nights end and which crews stay. Its times are in
-// seconds.
+// A plain model of when rounds play, when nights end and which crews stay. Its times count from
+// the start of the test.
 
-type Whereabouts = here | lost(at: Int) | gone
+type Whereabouts = here | lost(at: Duration) | gone
 
 data Player {
   whereabouts: Whereabouts = :here,
@@ -161,22 +161,24 @@ data Player {
 }
 
 data Model {
-  round_time: Int,
-  now: Int = 0,
-  round_due: Int? = none,
+  round_time: Duration,
+  now: Duration = 0s,
+  round_due: Duration? = none,
+  no_ready_until: Duration = 0s,
   rounds: Int = 0,
   players: Map<Who, Player> = Map(),
 }
 
 type Deed = join | queue | ready | again | drop | quit | resume
-type Event = one(Who, Deed) | all_but(Who, Deed) | pause(Ticks)
+type Event = one(Who, Deed) | all_but(Who, Deed) | pause(Ticks) | moment(Halves) | next_round
 type Events = List<Event> where it.size <= 24
 
-// Time passes ten seconds at a time, so that things often fall due together.
+// Time passes ten seconds or half a second at a time, so that things often fall due together.
 type Ticks = Int where 1 <= it <= 13
+type Halves = Int where 1 <= it <= 4
 
 fn Model.is_awaited(self, player: Player) -> Bool {
-  player.whereabouts is :lost(at) and @now < at + 120
+  player.whereabouts is :lost(at) and @now < at + 2m
 }
 
 fn Model.may_start_afresh(self) -> Bool {
@@ -201,7 +203,7 @@ fn Model.act(edit self, who: Who, deed: Deed) {
       @players[who] = Player { ..@players[who], whereabouts: :here, is_ready: false }
     }
     :queue => @players[who].has_queued = true
-    :ready => if @rounds < 16 {
+    :ready => if @rounds < 16 and @now >= @no_ready_until {
       @players[who].is_ready = true
       if @round_due is none { @round_due = @now + @round_time }
     }
@@ -224,11 +226,36 @@ fn Model.play_if_due(edit self) {
   if not are_all_ready and not is_time_up { return }
 
   @rounds += 1
+  if is_time_up and @rounds < 16 { @no_ready_until = @now + 2s }
   @round_due = if @rounds < 16 { @now + @round_time } else { none }
   for _, edit player in @players {
     player.is_ready = false
     player.has_played = player.has_queued
   }
+}
+
+fn Model.pass_half_a_second(edit self) {
+  @now += 500ms
+  @play_if_due()
+}
+
+// How long the next round would take to play if nobody did anything, found by waiting for it.
+fn Model.time_until_round(self) -> Duration? {
+  if @round_due is none { return none }
+  var later = copy self
+  while later.rounds == @rounds { later.pass_half_a_second() }
+  later.now - @now
+}
+
+// As on the server, the game is woken only when it has asked to be.
+fn Game.let_pass(edit self, time: Duration) {
+  end = Clock.monotonic() + time
+  while @next_alarm() is some(alarm) and alarm <= end {
+    _ = tasks.sleep(alarm - Clock.monotonic())
+    @keep_time(Clock.monotonic())
+  }
+
+  _ = tasks.sleep(end - Clock.monotonic())
 }
 
 fn Game.do_deed(edit self, who: Who, deed: Deed) {
@@ -248,7 +275,15 @@ fn Model.expect_like(self, game: Game) {
   expect game.night.reports.size == @rounds
   expect game.night.crews.map((_, own) => "{own.name}").sorted()
     == @players.map((who, _) => "{who.name}").sorted()
-  expect game.time_left() == @round_due.map(due => Duration.from_seconds(due - @now))
+  expect game.time_left() == @round_due.map(due => due - @now)
+  expect game.seats.count((_, seat) => seat.is_ready)
+    == @players.count((_, player) => player.is_ready)
+}
+
+fn Model.wait_with(edit self, edit game: Game, time: Duration) {
+  for _ in 0..time / 500ms { @pass_half_a_second() }
+  game.let_pass(time)
+  @expect_like(game)
 }
 
 fn Model.follow(edit self, edit game: Game, event: Event) {
@@ -261,22 +296,19 @@ fn Model.follow(edit self, edit game: Game, event: Event) {
     :all_but(left_out, deed) => for who in Who.all {
       if who != left_out { @follow(edit game, :one(who, deed)) }
     }
-    :pause(ticks) => for _ in 0..ticks {
-      _ = tasks.sleep(10s)
-      @now += 10
-      @play_if_due()
-
-      // As on the server, the game is woken only when it has asked to be.
-      if game.next_alarm() is some(at) and at <= Clock.monotonic() {
-        game.keep_time(Clock.monotonic())
-      }
-
-      @expect_like(game)
-    }
+    :pause(ticks) => for _ in 0..ticks { @wait_with(edit game, 10s) }
+    :moment(halves) => @wait_with(edit game, 500ms * halves)
+    :next_round => if @time_until_round() is some(time) { @wait_with(edit game, time) }
   }
 }
 
-type Pace = quick | usual | slow
+table Pace | round_time: Duration {
+  frantic  | 1s
+  quick    | 20s
+  usual    | 60s
+  slow     | 10m
+}
+
 type Stage = dusk | early | late | last_round
 
 test "however players come and go, the street waits for just those that it should" (
@@ -285,14 +317,8 @@ test "however players come and go, the street waits for just those that it shoul
   events: Events,
 ) {
   set_time_limit(120s)
-  seconds = match pace {
-    :quick => 20
-    :usual => 60
-    :slow => 600
-  }
-
-  var model = Model { round_time: seconds }
-  var game = Game.new(1, Settings { round_time: Duration.from_seconds(seconds), residents: 0 })
+  var model = Model { round_time: pace.round_time }
+  var game = Game.new(1, Settings { round_time: pace.round_time, residents: 0 })
   for deed in [Deed.join, :queue] { model.follow(edit game, :all_but(:cy, deed)) }
   for _ in 0..match stage {
     :dusk => 0
