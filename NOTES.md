@@ -36,8 +36,8 @@
 - Nothing is saved, so stopping the server ends the night.
 - The first round's clock starts when a player says `ready`, and stops if every ready player
   leaves or resumes. After that round it runs until dawn, even if no crew is left.
-- `ready` is for whichever round is next, so one that arrives just after a timed round counts for
-  the following one.
+- A round that plays because a wait ran out has played early, so a `ready` just after it counts.
+- With rounds of two seconds or less, every `ready` is too late once the clock has played a round.
 - The street waits two minutes for a player whose crew has played tonight, if their connection ends
   before dawn in any way but `quit`. `resume` ends the wait, and a later drop begins a new one.
 - An awaited player counts as a connected one does, and is listed as `Lion (away)`. Their `ready`

@@ -45,6 +45,9 @@ A night has 16 rounds, in which every crew plays one record at once. Each dancer
 dollar and a point a round, or two points in the last four, and the most points at dawn wins.
 Dollars buy the `studio`'s exclusives, which are stronger than anything in a crate.
 
+A round plays when its time is up, or early once every player is `ready`. A `ready` that comes less
+than two seconds after the clock played a round is refused, so that it can't cost you the next one.
+
 A stack carries 7 doors each way, or 12 ahead and 2 behind if it's aimed. A dancer scores each
 record that reaches them, and goes to the best one. If none scores 4, they wander.
 
@@ -147,6 +150,8 @@ A player is *awaited* while the street waits for them to `resume`.
   ready, or shorten or stretch the time on a running clock.
 - Before the first round, the clock runs just while a player is ready. Then it runs until dawn,
   whoever is away.
+- Before dawn, a player's `ready` is refused exactly when the clock played the latest round less
+  than two seconds ago.
 - A player is awaited exactly when they lose their connection before dawn with a crew that has
   played. The wait lasts two minutes, and only their key can end it sooner. When it runs out, the
   round plays if everyone else is ready.

@@ -38,6 +38,7 @@ pub type Refusal =
   | being_pressed(Cut)
   | no_such_dancer
   | not_played_yet
+  | just_played(round: Int)
   | night_is_over
   | night_is_not_over
   | awaiting(names: List<Name>, time_left: Duration)

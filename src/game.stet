@@ -22,6 +22,9 @@ const mention_limit = BucketLimit { n: 1, per: 1s, burst: 60 }
 // How long the street waits for a player who has lost their connection.
 const grace_period = 2m
 
+// A `ready` that comes this soon after the clock played a round was meant for that round.
+const late_ready_period = 2s
+
 pub type Audience = everyone | only(VisitorId)
 
 // If `is_last` is set, the connection ends after the message.
@@ -54,7 +57,8 @@ pub type Game {
   residents_rng: random.Rng,
   night: Night,
   seats: Map<Letter, Seat> = Map(),
-  deadline: MonotonicTime? = none,  // When the round plays, ready or not.
+  deadline: MonotonicTime? = none,         // When the round plays, ready or not.
+  clock_played_at: MonotonicTime? = none,  // When the latest round played, unless that was early.
   messages: List<Message> = [],
   mentions: Bucket,
   mike: Mike,
@@ -78,6 +82,9 @@ pub type Game {
   claim @night.has_begun() or (@deadline is none) == every _, seat in @seats { not seat.is_ready }
   claim not @night.has_begun() or (@deadline is none) == @night.is_over()
   claim not @night.is_over() or every _, seat in @seats { not seat.is_ready }
+
+  // A `ready` can be too late only between two rounds of one night.
+  claim @clock_played_at is none or @night.has_begun() and not @night.is_over()
 
 pub fn Game.new(seed: Int, settings: Settings) -> Game {
   var nights_rng = random.stream(seed, 0)
@@ -172,6 +179,8 @@ fn Game.run(edit self, visitor: VisitorId, parsed: Command, now: MonotonicTime) 
       was.visitor is none or any _, seat in @seats { seat == was }
     }
   }
+
+  claim @has_played_no_timed_round(old self)
 
   // Talk adds its one line, and changes nothing about the night.
   claim if parsed is :say(words) {
@@ -369,6 +378,7 @@ pub fn Game.depart(edit self, visitor: VisitorId, departure: Departure, now: Mon
   }
 
   claim @has_kept_played_crews(old self)
+  claim @has_played_no_timed_round(old self)
   claim not @is_held_up() or (old self).letter_of(visitor) is none
 
   // Their own crew stays just if it has played.
@@ -435,11 +445,16 @@ fn Game.wait_ends(self) -> List<MonotonicTime> {
 fn Game.get_ready(edit self, visitor: VisitorId, now: MonotonicTime) fails Refusal {
   claim @has_respected_others(old self, visitor)
   claim @has_kept_every_seat(old self) and @has_kept_played_crews(old self)
-  claim fails == ((old @night).is_over() or (old self).letter_of(visitor) is none)
+  spec is_late = old @clock_played_at is some(played) and now < played + 2s
+  claim fails == ((old @night).is_over() or (old self).letter_of(visitor) is none or is_late)
   claim if fails { identical(self, old self) }
 
   letter = @own_letter(visitor)
   if @night.is_over() { fail Refusal.night_is_over }
+  if @clock_played_at is some(played) and now < played + late_ready_period {
+    fail Refusal.just_played(@night.reports.size)
+  }
+
   if @seats[letter].is_ready { return @tell(visitor, @waiting_text()) }
 
   @seats[letter].is_ready = true
@@ -489,8 +504,10 @@ pub fn Game.keep_time(edit self, now: MonotonicTime) {
   // A round plays if its time is up, and otherwise never before a player who counts is ready.
   claim if old @deadline is some(deadline) and deadline <= now {
     @rounds_played() == (old self).rounds_played() + 1
+      and (@night.is_over() or @clock_played_at == now)
   } else {
     @has_kept_the_deadline(old self)
+      and @has_played_no_timed_round(old self)
       and every letter, seat in @seats { not seat.has_a_say() or @has_waited_for(old self, letter) }
   }
 
@@ -500,6 +517,7 @@ pub fn Game.keep_time(edit self, now: MonotonicTime) {
 
   if @deadline is some(deadline) and deadline <= now {
     @play_round(now)
+    if not @night.is_over() { @clock_played_at = now }
   } else {
     @play_if_all_are_ready(now)
   }
@@ -513,6 +531,7 @@ fn Game.play_if_all_are_ready(edit self, now: MonotonicTime) {
   claim @has_kept_every_seat(old self) and @has_kept_played_crews(old self)
   claim not @is_held_up()
   claim @rounds_played() != (old self).rounds_played() or @deadline == old @deadline
+  claim @has_played_no_timed_round(old self)
   claim every letter, _ in old @seats {
     @has_left_alone(old self, letter) and @has_waited_for(old self, letter)
   }
@@ -523,7 +542,7 @@ fn Game.play_if_all_are_ready(edit self, now: MonotonicTime) {
 
 fn Game.play_round(edit self, now: MonotonicTime) {
   claim @rounds_played() == (old self).rounds_played() + 1
-  claim every _, seat in @seats { not seat.is_ready }
+  claim @clock_played_at is none and every _, seat in @seats { not seat.is_ready }
   claim every letter, _ in old @seats { @has_left_alone(old self, letter) }
   claim @has_kept_every_seat(old self) and @has_kept_played_crews(old self)
 
@@ -537,6 +556,7 @@ fn Game.play_round(edit self, now: MonotonicTime) {
   }
 
   @night.play_round()
+  @clock_played_at = none
   for _, edit seat in @seats { seat.is_ready = false }
   @deadline = if @night.is_over() { none } else { now + @settings.round_time }
   @announce(report.brief(@night, @night.reports[@night.reports.size - 1]))
@@ -666,6 +686,12 @@ spec fn Game.has_kept_the_deadline(self, before: Game) -> Bool {
     or before.deadline is none
     or @deadline is none
     or @deadline == before.deadline
+}
+
+// Whether the record of when the clock played is as it was `before`, or a round has played early.
+spec fn Game.has_played_no_timed_round(self, before: Game) -> Bool {
+  @clock_played_at
+    == if @rounds_played() == before.rounds_played() { before.clock_played_at } else { none }
 }
 
 // Whether what `visitor` did has left every other player's crew alone, and hasn't hurried any

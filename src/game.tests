@@ -58,6 +58,7 @@ fn Game.act(edit self, action: Action) {
     :time_passes(rounds) => for _ in 0..rounds {
       _ = tasks.sleep(60s)
       @keep_time(Clock.monotonic())
+      _ = tasks.sleep(late_ready_period)
     }
   }
 }
@@ -547,6 +548,7 @@ fn Worlds.act(edit self, action: Action) {
   for _ in 0..rounds {
     _ = tasks.sleep(60s)
     @in_both(game => game.keep_time(Clock.monotonic()))
+    _ = tasks.sleep(late_ready_period)
   }
 }
 

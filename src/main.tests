@@ -496,6 +496,7 @@ test "the clock plays rounds during a wait" with scenarios {
     close("a")
     wait(1m)
     expect receive("b").contains("Lion plays \"Slip the Trap\"")
+    wait(2s)
     expect send("b", "ready\n").contains("Waiting for Lion (away).")
   })
 }
@@ -1133,5 +1134,14 @@ test "a ready that just missed a timed round is refused, and doesn't count for t
     expect send("tiger", "ready\n").contains("Waiting for Lion.")
     expect send("lion", "ready\n").contains("round 3 of 16")
     play_together(4)
+  })
+}
+
+test "a ready isn't late for a round that the clock played at dawn, even in the next night"
+    with scenarios {
+  after_round_1("1s", _ => {
+    _ = read_until("lion", "The sun is up.", within: 15s)
+    expect send("lion", "ready\n") == "The night is over. Type `again` for another.\n"
+    expect send("lion", "again\nready\n").contains("Lion is ready. Waiting for Tiger.")
   })
 }

@@ -94,6 +94,8 @@ pub fn refusal(tonight: Night, reason: Refusal) -> Text {
       "Your {cut.number()} is still being pressed. Queue it once the coming round has played."
     :no_such_dancer => "Nobody here has that name. Try `dancers`."
     :not_played_yet => "That round hasn't been played yet."
+    :just_played(round) => "That `ready` came too late: round {round} has just played. "
+      + "You aren't ready for round {round + 1}."
     :night_is_over => "The night is over. Type `again` for another."
     :night_is_not_over => "This night isn't over yet."
     :awaiting(names, left) =>
