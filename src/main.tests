@@ -1145,3 +1145,41 @@ test "a ready isn't late for a round that the clock played at dawn, even in the 
     expect send("lion", "again\nready\n").contains("Lion is ready. Waiting for Tiger.")
   })
 }
+
+// Lion and Tiger have just played the last round. `scenario` is given the time of dawn.
+fn at_dawn(scenario: fn(Int)) {
+  after_round_1("10m", _ => {
+    for round in 2..=16 { play_together(round) }
+    scenario(checkpoint().at)
+  })
+}
+
+fn reports_are_kept_for(time: Str) -> Text {
+  "The players are still reading tonight's reports. Try again in {time}, "
+    + "or sooner if a player starts the next night with `again`.\n"
+}
+
+test "a passer-by can't end the reports until two minutes after dawn" with scenarios {
+  at_dawn(dawn => {
+    _ = receive("stranger")
+    wait_until(10s, since: dawn)
+    expect send("stranger", "join Zz\n") == reports_are_kept_for("110s")
+    expect receive("lion") == "" and receive("tiger") == ""
+    expect send("lion", "report 16\n").contains("5:30am")
+    expect send("lion", "join Zz\n") == "You already have a crew.\n"
+
+    wait_until(121s, since: dawn)
+    expect send("stranger", "join Zz\n").contains("A new night")
+  })
+}
+
+test "a newcomer needn't wait once a player has said again, or every player has quit"
+    with scenarios {
+  (lion_types, tiger_types) = each(("", "again\n"), ("quit\n", "quit\n"))
+  at_dawn(dawn => {
+    _ = receive("stranger") + send("lion", lion_types) + send("tiger", tiger_types)
+    wait_until(10s, since: dawn)
+    reply = send("stranger", "join Zz\n")
+    expect reply.count("A new night") == 1 and reply.contains("Zz rolls up")
+  })
+}
