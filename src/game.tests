@@ -166,6 +166,7 @@ data Model {
   now: Duration = 0s,
   round_due: Duration? = none,
   no_ready_until: Duration = 0s,
+  latest_round_at: Duration = 0s,
   rounds: Int = 0,
   players: Map<Who, Player> = Map(),
 }
@@ -197,7 +198,9 @@ fn Model.act(edit self, who: Who, deed: Deed) {
   if is_here == (deed is :join | :resume) { return }
   match deed {
     :join => {
-      if @may_start_afresh() { @start_afresh() }
+      is_anyone_reading =
+        @now < @latest_round_at + 2m and @players.any((_, player) => player.whereabouts is :here)
+      if @may_start_afresh() and not is_anyone_reading { @start_afresh() }
       if @rounds < 16 and not @players.has(who) { @players[who] = Player {} }
     }
     :resume => if @players.has(who) {
@@ -227,6 +230,7 @@ fn Model.play_if_due(edit self) {
   if not are_all_ready and not is_time_up { return }
 
   @rounds += 1
+  @latest_round_at = @now
   if is_time_up and @rounds < 16 { @no_ready_until = @now + 2s }
   @round_due = if @rounds < 16 { @now + @round_time } else { none }
   for _, edit player in @players {
@@ -310,7 +314,7 @@ table Pace | round_time: Duration {
   slow     | 10m
 }
 
-type Stage = dusk | early | late | last_round
+type Stage = dusk | early | late | last_round | dawn
 
 test "however players come and go, the street waits for just those that it should" (
   pace: Pace,
@@ -326,6 +330,7 @@ test "however players come and go, the street waits for just those that it shoul
     :early => 1
     :late => 14
     :last_round => 15
+    :dawn => 16
   } {
     model.follow(edit game, :all_but(:cy, :ready))
   }
