@@ -4,6 +4,8 @@
 - Is a very slow reader one who "keeps reading", in rule 9? Once a client's own buffer is full, its
   system takes nothing more until much of that has been read. So one that's about 100 KB behind, and
   reads 2 KB a second or less, can look just like a dead link. For now it counts as one.
+- Should someone who joins just before dawn be able to end the reports? They're a player by then, so
+  their `again` works at once. The ticket that added rule 18 leaves `again` as it was.
 
 ## Rules that must always hold
 1. A dancer reacts only to music that reaches the place where they stand.
@@ -30,6 +32,8 @@
     never more than I have.
 16. What I say goes out as one line, under my own crew's name and nobody else's.
 17. Talk changes nothing about the night: no crew, dancer or score, nobody's `ready`, and no clock.
+18. While I'm connected with a crew, no newcomer can end the night's reports within two minutes of
+    dawn.
 
 ## Other rules
 - Anyone who can reach the server may watch, or take a free place on its one street.
@@ -46,7 +50,8 @@
 - When a wait runs out, the round plays at once if everyone who still counts is ready. An absent
   player's crew plays out its queue, and its key works until the next night begins.
 - If dawn comes during a wait, `again` and a newcomer's `join` are refused. The refusal names
-  everyone who's awaited, and gives the seconds until the last wait ends.
+  everyone who's awaited, and gives the seconds until the last wait ends. For a `join`, rule 18's
+  refusal comes first.
 - A crew that hasn't played a record tonight packs up as soon as its player leaves, however they
   leave, even after dawn. Its place, name and door are free, and its key is dead.
 - `resume` takes a crew from any connection that still has it, and its player has to say `ready`
@@ -79,8 +84,8 @@
   never aims for one, since its aim is public.
 - Spending takings costs no points. Crews that tie on points share the win. Nobody wins with no
   points.
-- After dawn the reports stay until a player says `again` or a newcomer joins. The next night has a
-  new crowd and a full studio. Players who are still connected keep only their names and keys.
+- The next night has a new crowd and a full studio. Players who are still connected keep only their
+  names and keys.
 - Joins, departures, resumes and `ready`s are announced up to 60 at once, and then one a second.
   Past that they still take effect, but only their own player is told.
 - Each of the six places may `say` 10 lines at once, and then one every five seconds, whatever the

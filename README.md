@@ -112,6 +112,9 @@ A crew that hasn't played a record tonight packs up as soon as its player leaves
 its place until dawn, so someone determined can still fill the street, by playing one record with
 each of several crews.
 
+After dawn the reports stay until a player says `again` or a newcomer joins. For the first two
+minutes, a newcomer's `join` is refused while any player is connected.
+
 ## What's proved
 **The dancers**
 - A dancer counts only for a crew whose speakers reached where they stood, and remembers just what
@@ -159,6 +162,8 @@ A player is *awaited* while the street waits for them to `resume`.
 - `resume` takes over a crew only with its key, and no connection runs two crews.
 - Only after dawn, and with nobody awaited, can a join or a player's `again` start another night.
   Each connected player then keeps their name and key.
+- For two minutes after dawn, while a player is connected, nothing that a visitor with no crew types
+  changes the night or its reports.
 - A command that's refused or mistyped changes nothing in the game, and only its sender hears of it.
   This leaves out a wrong key and a line of over 256 bytes. Those end the connection, unless the
   long line is a `say`, which is only refused.

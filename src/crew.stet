@@ -41,6 +41,7 @@ pub type Refusal =
   | just_played(round: Int)
   | night_is_over
   | night_is_not_over
+  | still_reading(time_left: Duration)
   | awaiting(names: List<Name>, time_left: Duration)
   | too_much_talk(time_left: Duration)
 

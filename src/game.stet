@@ -25,6 +25,9 @@ const grace_period = 2m
 // A `ready` that comes this soon after the clock played a round was meant for that round.
 const late_ready_period = 2s
 
+// How long after dawn the players have with the night's reports, before a newcomer can end them.
+const reading_period = 2m
+
 pub type Audience = everyone | only(VisitorId)
 
 // If `is_last` is set, the connection ends after the message.
@@ -59,6 +62,7 @@ pub type Game {
   seats: Map<Letter, Seat> = Map(),
   deadline: MonotonicTime? = none,         // When the round plays, ready or not.
   clock_played_at: MonotonicTime? = none,  // When the latest round played, unless that was early.
+  dawn: MonotonicTime? = none,
   messages: List<Message> = [],
   mentions: Bucket,
   mike: Mike,
@@ -85,6 +89,9 @@ pub type Game {
 
   // A `ready` can be too late only between two rounds of one night.
   claim @clock_played_at is none or @night.has_begun() and not @night.is_over()
+
+  // Dawn's time is kept until the next night begins.
+  claim (@dawn is not none) == @night.is_over()
 
 pub fn Game.new(seed: Int, settings: Settings) -> Game {
   var nights_rng = random.stream(seed, 0)
@@ -166,7 +173,13 @@ fn Game.run(edit self, visitor: VisitorId, parsed: Command, now: MonotonicTime) 
     and (parsed is :join(_) or parsed is :again and (old self).letter_of(visitor) is not none)
   claim may_start_afresh or not (old @night).is_over() or identical(@night, old @night)
 
-  // Otherwise, nobody can touch another player's crew, or take their seat without its key.
+  // A visitor with no crew can't take the reports from a player within two minutes of dawn.
+  claim if (old self).letter_of(visitor) is none and (old self).is_being_read(now) {
+    identical(@night, old @night)
+  }
+
+  // Unless a night starts, nobody can touch another player's crew, or take their seat without its
+  // key.
   claim may_start_afresh or @has_respected_others(old self, visitor)
   claim may_start_afresh or @has_kept_played_crews(old self)
   claim may_start_afresh or every letter, seat in old @seats {
@@ -180,7 +193,9 @@ fn Game.run(edit self, visitor: VisitorId, parsed: Command, now: MonotonicTime) 
     }
   }
 
+  // No command can shift the two seconds after a timed round, or the two minutes after dawn.
   claim @has_played_no_timed_round(old self)
+  claim @has_noted_dawn(old self, now)
 
   // Talk adds its one line, and changes nothing about the night.
   claim if parsed is :say(words) {
@@ -264,6 +279,7 @@ fn Game.join(edit self, visitor: VisitorId, name: Name, now: MonotonicTime) fail
   if @letter_of(visitor) is not none { fail Refusal.already_joined }
   if not @night.is_over() { return @add_crew(visitor, name) }
 
+  @check_nobody_is_reading(now)
   @check_nobody_is_awaited(now)
 
   // The next night may have no room, or a crew of that name, and then this one has to stay.
@@ -278,6 +294,7 @@ fn Game.add_crew(edit self, visitor: VisitorId, name: Name) fails Refusal {
 
   claim if fails { identical(self, old self) }
   claim @night.reports == (old @night).reports
+  claim @clock_played_at == old @clock_played_at and @dawn == old @dawn
   claim @has_kept_played_crews(old self)
   claim every letter, seat in old @seats {
     @seats.get(letter) == seat and @night.crews.get(letter) == (old @night).crews.get(letter)
@@ -378,7 +395,7 @@ pub fn Game.depart(edit self, visitor: VisitorId, departure: Departure, now: Mon
   }
 
   claim @has_kept_played_crews(old self)
-  claim @has_played_no_timed_round(old self)
+  claim @has_played_no_timed_round(old self) and @has_noted_dawn(old self, now)
   claim not @is_held_up() or (old self).letter_of(visitor) is none
 
   // Their own crew stays just if it has played.
@@ -423,6 +440,16 @@ pub fn Game.depart(edit self, visitor: VisitorId, departure: Departure, now: Mon
   @play_if_all_are_ready(now)
 }
 
+// Another night would end the reports, which a player may not have had time to read.
+fn Game.check_nobody_is_reading(self, now: MonotonicTime) fails Refusal {
+  claim fails == @is_being_read(now)
+
+  end = (@dawn else return) + reading_period
+  if now < end and @seats.any((_, seat) => seat.visitor is not none) {
+    fail Refusal.still_reading(end - now)
+  }
+}
+
 // Another night would end the crew of a player who may still come back to this one.
 fn Game.check_nobody_is_awaited(self, now: MonotonicTime) fails Refusal {
   claim succeeds == every _, seat in @seats { seat.awaited_until is none }
@@ -445,6 +472,8 @@ fn Game.wait_ends(self) -> List<MonotonicTime> {
 fn Game.get_ready(edit self, visitor: VisitorId, now: MonotonicTime) fails Refusal {
   claim @has_respected_others(old self, visitor)
   claim @has_kept_every_seat(old self) and @has_kept_played_crews(old self)
+  claim @has_played_no_timed_round(old self) and @has_noted_dawn(old self, now)
+
   spec is_late = old @clock_played_at is some(played) and now < played + 2s
   claim fails == ((old @night).is_over() or (old self).letter_of(visitor) is none or is_late)
   claim if fails { identical(self, old self) }
@@ -490,6 +519,7 @@ pub fn Game.keep_time(edit self, now: MonotonicTime) {
   claim every letter, _ in old @seats { @has_left_alone(old self, letter) }
   claim @has_kept_played_crews(old self)
   claim not @is_held_up()
+  claim @has_noted_dawn(old self, now)
 
   // A wait ends just when its time is up, and no seat changes hands.
   claim every letter: Letter { @seats.has(letter) == (old @seats).has(letter) }
@@ -531,7 +561,7 @@ fn Game.play_if_all_are_ready(edit self, now: MonotonicTime) {
   claim @has_kept_every_seat(old self) and @has_kept_played_crews(old self)
   claim not @is_held_up()
   claim @rounds_played() != (old self).rounds_played() or @deadline == old @deadline
-  claim @has_played_no_timed_round(old self)
+  claim @has_played_no_timed_round(old self) and @has_noted_dawn(old self, now)
   claim every letter, _ in old @seats {
     @has_left_alone(old self, letter) and @has_waited_for(old self, letter)
   }
@@ -542,6 +572,7 @@ fn Game.play_if_all_are_ready(edit self, now: MonotonicTime) {
 
 fn Game.play_round(edit self, now: MonotonicTime) {
   claim @rounds_played() == (old self).rounds_played() + 1
+  claim @has_noted_dawn(old self, now)
   claim @clock_played_at is none and every _, seat in @seats { not seat.is_ready }
   claim every letter, _ in old @seats { @has_left_alone(old self, letter) }
   claim @has_kept_every_seat(old self) and @has_kept_played_crews(old self)
@@ -557,6 +588,7 @@ fn Game.play_round(edit self, now: MonotonicTime) {
 
   @night.play_round()
   @clock_played_at = none
+  if @night.is_over() { @dawn = now }
   for _, edit seat in @seats { seat.is_ready = false }
   @deadline = if @night.is_over() { none } else { now + @settings.round_time }
   @announce(report.brief(@night, @night.reports[@night.reports.size - 1]))
@@ -577,6 +609,8 @@ fn Game.show_street(edit self) {
 fn Game.start_another_night(edit self) {
   proved require @may_end()
 
+  claim not @night.has_begun()
+
   // Nobody gains a seat, and no player who's still here loses theirs, or its key or its name.
   claim every _, seat in @seats {
     any _, was in old @seats { was == seat }
@@ -590,6 +624,7 @@ fn Game.start_another_night(edit self) {
 
   last_night = replace(edit @night, new_night(edit @nights_rng, @settings.residents))
   last_seats = replace(edit @seats, Map())
+  @dawn = none
   for letter, seat in last_seats {
     invariant every each, _ in @seats { @night.crews.has(each) }
     invariant every _, kept in @seats {
@@ -629,6 +664,11 @@ spec fn Seat.has_a_say(self) -> Bool { not (@visitor is none and @awaited_until 
 // Whether the sun is up, and nobody is awaited.
 spec fn Game.may_end(self) -> Bool {
   @night.is_over() and every _, seat in @seats { seat.awaited_until is none }
+}
+
+// Whether the sun has been up for less than two minutes, and a player is connected.
+spec fn Game.is_being_read(self, now: MonotonicTime) -> Bool {
+  @dawn is some(dawn) and now < dawn + 2m and any _, seat in @seats { seat.visitor is not none }
 }
 
 // Whether a ready player is kept waiting, though everyone who has a say is ready.
@@ -692,6 +732,11 @@ spec fn Game.has_kept_the_deadline(self, before: Game) -> Bool {
 spec fn Game.has_played_no_timed_round(self, before: Game) -> Bool {
   @clock_played_at
     == if @rounds_played() == before.rounds_played() { before.clock_played_at } else { none }
+}
+
+// Whether dawn is put at `now` if it has come since `before`, and otherwise hasn't been moved.
+spec fn Game.has_noted_dawn(self, before: Game, now: MonotonicTime) -> Bool {
+  not @night.is_over() or @dawn == (before.dawn else now)
 }
 
 // Whether what `visitor` did has left every other player's crew alone, and hasn't hurried any

@@ -265,6 +265,7 @@ test "a join that's refused after dawn leaves the night's reports, and one that 
     with scenarios {
   with_residents("5", () => {
     expect send("a", "join Lion\n" + "ready\n".repeat(16)).contains("The sun is up.")
+    wait(2m)
     _ = receive("b")
     expect send("b", "join Duchess\n") == "Another crew has that name.\n"
     expect send("b", "join Thunder\n").starts_with("There's no room for another crew")
@@ -461,9 +462,9 @@ test "no new night begins while a dropped player is awaited, but a drop after da
     expect send("tiger", "ready\n").contains("The sun is up.")
 
     wait_until(30.5s, since: dropped)
-    refusal = "The street is waiting for Lion to come back. Try again in 90s.\n"
-    expect send("tiger", "again\n") == refusal
-    expect send("newcomer", "join Thunder\n").ends_with(refusal)
+    expect send("tiger", "again\n")
+      == "The street is waiting for Lion to come back. Try again in 90s.\n"
+    expect send("newcomer", "join Thunder\n").ends_with(reports_are_kept_for("90s"))
     expect send("tiger", "report 16\n").contains("5:30am")
 
     wait_until(1m, since: dropped)
@@ -508,7 +509,7 @@ test "after dawn a newcomer waits for the last of the players who were lost" wit
     first = drop("lion")
     wait_until(20s, since: first)
     close("tiger")
-    expect send("echo", "ready\n").contains("The sun is up.")
+    expect send("echo", "ready\nquit\n").contains("The sun is up.")
 
     for (elapsed, words) in [
       (30.5s, "Lion, Tiger to come back. Try again in 110s."),
@@ -520,7 +521,7 @@ test "after dawn a newcomer waits for the last of the players who were lost" wit
 
     wait_until(140.5s, since: first)
     expect send("newcomer", "join Thunder\n").contains("A new night")
-    expect crews_on_street() == ["Echo", "Thunder"]
+    expect crews_on_street() == ["Thunder"]
   })
 }
 
@@ -1170,6 +1171,12 @@ test "a passer-by can't end the reports until two minutes after dawn" with scena
 
     wait_until(121s, since: dawn)
     expect send("stranger", "join Zz\n").contains("A new night")
+    expect crews_on_street() == ["Lion", "Tiger", "Zz"]
+
+    // The next dawn has two minutes of its own.
+    close("stranger")
+    for round in 1..=16 { play_together(round) }
+    expect send("stranger", "join Zz\n").ends_with(reports_are_kept_for("120s"))
   })
 }
 

@@ -98,6 +98,9 @@ pub fn refusal(tonight: Night, reason: Refusal) -> Text {
       + "You aren't ready for round {round + 1}."
     :night_is_over => "The night is over. Type `again` for another."
     :night_is_not_over => "This night isn't over yet."
+    :still_reading(left) =>
+      "The players are still reading tonight's reports. Try again in {in_seconds(left)}, "
+        + "or sooner if a player starts the next night with `again`."
     :awaiting(names, left) =>
       "The street is waiting for {names.join(", ")} to come back. Try again in {in_seconds(left)}."
     :too_much_talk(left) =>

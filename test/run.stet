@@ -25,8 +25,10 @@ fn main() {
   // A full street plays ten nights, in front of hundreds who read nothing until it's over.
   var audience = List<net.Conn>()
   for _ in 0..600 { audience.push(net.connect("127.0.0.1", port)) }
-  player = net.connect("127.0.0.1", port)
+  var player = net.connect("127.0.0.1", port)
   player.add("join Lion\n".bytes)
+  greeting = read_until(player, "say `ready`.")
+  resume = greeting.split('`').first_where(part => part.starts_with("resume ")) else panic("no key")
   for _ in 0..10 {
     player.add("queue{" 1".repeat(120)}\n".bytes)
     player.add("cut ferry dub {"x".repeat(242)}\ncrate heavy\nqueue 10 16 11 5 4 35 34 29\n".bytes)
@@ -35,12 +37,18 @@ fn main() {
       _ = read_until(player, "round {round} of 16")
     }
 
-    // A join after dawn copies the whole night once more, within its connection's memory limit.
     latecomer = net.connect("127.0.0.1", port)
     latecomer.add("join Thunder\n".bytes)
-    _ = read_until(latecomer, "There's no room")
+    _ = read_until(latecomer, "still reading")
 
-    player.add("report 16\ndancers\ndancer pearl\nrecords\nstudio\nagain\n".bytes)
+    // With no player left, a join copies the whole night, within its connection's memory limit.
+    player.add("quit\n".bytes)
+    _ = read_until(player, "Walk good.")
+    latecomer.add("join Duchess\n".bytes)
+    _ = read_until(latecomer, "Another crew has that name.")
+
+    player = latecomer
+    player.add("{resume}\nreport 16\ndancers\ndancer pearl\nrecords\nstudio\nagain\n".bytes)
     _ = read_until(player, "A new night")
   }
 
