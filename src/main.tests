@@ -1190,3 +1190,44 @@ test "a newcomer needn't wait once a player has said again, or every player has 
     expect reply.count("A new night") == 1 and reply.contains("Zz rolls up")
   })
 }
+
+// ## Unfinished lines
+
+test "a player who's partway through a long say is sent each report as its round plays"
+    with scenarios {
+  (pieces, size) = each((1, 300), (7, 10_000))
+  after_round_1("2s", _ => {
+    for piece in ["say "] + List.filled(pieces, "x".repeat(size)) {
+      expect write_bytes("lion", piece, 100ms).bytes() == ""
+    }
+
+    for round in 2..=4 {
+      expect not read_until("lion", "round {round} of 16", within: 2s).contains(rule_for_words)
+    }
+
+    expect send("lion", " quit\n") == rule_for_words
+    expect send("lion", "look\n").contains("Next: round 5 at")
+  })
+}
+
+test "others can't push a player off the street while it's partway through a long say"
+    with scenarios {
+  set_time_limit(120s)
+  with_three(_ => {
+    expect send("lion", "say {"x".repeat(300)}") == ""
+    for (lines, visits) in [(100, 30)] + List.filled(120, (1, 1)) {
+      began = checkpoint().at
+      _ = send("tiger", "say Pull up!\n".repeat(lines))
+      for _ in 0..visits {
+        _ = send("stranger", "join Zz\nquit\n")
+        close("stranger")
+      }
+
+      expect write_bytes("lion", "", 100ms).bytes() == write_bytes("watcher", "", 100ms).bytes()
+      if visits == 1 { wait_until(500ms, since: began) }
+    }
+
+    expect send("lion", "\n") == rule_for_words
+    expect send("lion", "aim west\n").contains("Lion (A): door 18, aimed west")
+  })
+}
