@@ -1231,3 +1231,53 @@ test "others can't push a player off the street while it's partway through a lon
     expect send("lion", "aim west\n").contains("Lion (A): door 18, aimed west")
   })
 }
+
+// A long `say` runs over by that many bytes, of spaces and then a command that mustn't be obeyed.
+type Typed = blank | typo | early_again | longest_line | long_say(Excess) | huge_say
+type Excess = Int where 1 <= it <= 600
+type Ending = lf | crlf
+type TypedLines = List<(Typed, Ending, Pauses)> where it.size <= 4
+
+// A client pauses that many bytes from the start of a line, or from its end if it's negative.
+type Pause = Int where -3 <= it <= 600
+type Pauses = List<Pause> where it.size <= 3
+
+fn Typed.line_and_reply(self) -> (Text, Text) {
+  match self {
+    :blank => ("", "")
+    :typo => ("sya", "That isn't a command. `help` shows how each one goes.\n")
+    :early_again => ("again", "This night isn't over yet.\n")
+    :longest_line => ("again".pad_start(256), "This night isn't over yet.\n")
+    :long_say(excess) => ("say".pad_end(252 + excess) + "quit", rule_for_words)
+    :huge_say => ("say".pad_end(70_000) + "quit", rule_for_words)
+  }
+}
+
+fn expect_no_harm_from_pauses(typed: Typed, ending: Ending, pauses: [Pause]) {
+  (words, reply) = typed.line_and_reply()
+  line = words + if ending is :crlf { "\r\n" } else { "\n" }
+  var sent = 0
+  for at in pauses.map(pause => pause.floor_mod(line.size)).sorted() {
+    expect send("lion", line[sent..at]) == ""
+    expect_all_hear("tiger", "say Hello?", "Tiger on the mike: Hello?")
+    sent = at
+  }
+
+  expect send("lion", line[sent..]) == reply
+}
+
+test "wherever a client pauses in its lines, it's sent everything, and each line gets one reply" (
+  lines: TypedLines,
+) with scenarios {
+  set_time_limit(120s)
+  with_three(_ => {
+    for (typed, ending, pauses) in lines { expect_no_harm_from_pauses(typed, ending, pauses) }
+    expect_all_hear("lion", "say Still here", "Lion on the mike: Still here")
+  })
+}
+
+test "a pause just at the limit of a line does no harm" with scenarios {
+  typed = each(Typed.longest_line, :long_say(1), :long_say(4))
+  ending = each(Ending.all)
+  with_three(_ => expect_no_harm_from_pauses(typed, ending, [255, 256, 257, 258, -2, -1]))
+}
