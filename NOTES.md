@@ -16,7 +16,8 @@
 6. Nobody else can give orders to my crew, or see my queue.
 7. The street report names everyone who moved, and gives a reason that's true.
 8. A command that's refused changes nothing.
-9. Nothing that other visitors type can get me disconnected while I have a crew and keep reading.
+9. Nothing that other visitors type can get me disconnected while I have a crew and keep reading,
+   even in mid-line.
 10. A crew that has played a record is never removed before dawn.
 11. If my connection drops in the night after my crew has played, I have two minutes to come back to
     that same night, and nobody can rush a round that I'm not ready for in that time. One limit is
@@ -95,6 +96,7 @@
   joins and the like are announced.
 - A `say` loses only spaces at its ends, so a tab anywhere after the word is refused.
 - A connection is closed after an hour without a line, for a line of over 256 bytes, or when it's
-  64 KB or 256 announcements behind. But a `say` of over 256 bytes is only refused, as too long.
+  64 KB or 256 announcements behind. But a `say` of over 256 bytes is only refused, as too long,
+  when its newline comes. Whatever part of a line someone has sent, they're sent everything at once.
 - The server takes 5,000 connections. When it's full, a newcomer takes the place of a watcher who
   has never typed anything, or else is turned away.

@@ -91,6 +91,8 @@ out, and from round 7 those that are behind cut specials against a leader.
 
 It takes a crew, costs nothing, and works before, during and after the night. The text is 1 to 200
 characters, each a space or printable ASCII. Talk isn't kept, and dancers and residents ignore it.
+Beware that long talk can wrap on a terminal, and the part that wraps can be made to look like
+someone else's line, or the server's.
 
 So that nobody can be flooded off the street, a crew can say up to 100 lines at once, and then about
 one a second. Past that its `say` is refused. Most of that allowance is shared, but 10 lines at once,
@@ -201,6 +203,8 @@ reaches your crew, once and unchanged, is only tested.
 - That a crew that has packed up leaves its name and door free, and that no report refers to it.
 - That other visitors can't flood a player with messages until they're dropped for falling behind.
   How much talk is too much, and that one crew can't use up another's own allowance.
+- That a client that's partway through a line is sent everything at once, and that no part of a
+  long `say` is read as a command.
 - That a seed gives the same crowds, however the nights are played.
 - Reading commands, including the words of a `say`. That a valid command is carried out, and that
   the right key does get your crew back.

@@ -32,6 +32,7 @@ pub fn handle_connection(edit connection: listener.Connection) {
   watch_for_dead_link(connection.socket)
   visit = street.arrive()
   connection.send(views.welcome)
+  var is_in_long_say = false
   loop {
     outbox = street.take_output(visit.id)
     connection.send(outbox.text)
@@ -43,9 +44,20 @@ pub fn handle_connection(edit connection: listener.Connection) {
       street.output_key(visit.id),
       () => street.has_output(visit.id),
     ) catch :too_long {
-      refuse_long_line(edit connection)
+      // Any other long line ends the connection, but a `say` mustn't cost a player their crew.
+      is_in_long_say = is_in_long_say or command.is_say(connection.buffered()[..max_line_size])
+      if not is_in_long_say { fail listener.EndReason.too_long }
+
+      // This drops only what has arrived, since no mail would go out during a wait for the rest.
+      connection.skip(connection.buffered().find_or_end('\n'))
       continue
     } else continue
+
+    if is_in_long_say {
+      is_in_long_say = false
+      connection.send("{command.rule_for_words}\n")
+      continue
+    }
 
     // People make typing mistakes, so a line that isn't a command doesn't close the connection.
     line = bytes.utf8_lossy()
@@ -66,14 +78,6 @@ fn watch_for_dead_link(socket: net.Conn) {
       return Log.line("a dead link may be noticed late, since {option} couldn't be set: {why}")
     }
   }
-}
-
-// A `say` that runs on is refused like any other that's too long, so that it can't cost a player
-// their crew. Any other long line ends the connection.
-fn refuse_long_line(edit connection: listener.Connection) {
-  if not command.is_say(connection.buffered()[..max_line_size]) { fail listener.EndReason.too_long }
-  connection.skip_line()
-  connection.send("{command.rule_for_words}\n")
 }
 
 pub fn send_goodbye(socket: net.Conn, reason: listener.EndReason) {
