@@ -1072,7 +1072,7 @@ test "a player who floods the mike is refused, and silences neither a rival nor 
   with_three(_ => {
     heard = "Lion on the mike: Pull up!\n".repeat(100)
     expect send("lion", "say Pull up!\n".repeat(101))
-      == heard + "That's too much talk at once, so nobody heard that line. Try again in 5s.\n"
+      == heard + "That's too much talk at once, so nobody heard that line. Try again in 1s.\n"
     expect receive("tiger") == heard and receive("watcher") == heard
 
     expect_all_hear("tiger", "say Easy", "Tiger on the mike: Easy")
@@ -1188,6 +1188,38 @@ test "a newcomer needn't wait once a player has said again, or every player has 
     wait_until(10s, since: dawn)
     reply = send("stranger", "join Zz\n")
     expect reply.count("A new night") == 1 and reply.contains("Zz rolls up")
+  })
+}
+
+fn expect_look_says(time: Str) {
+  expect send("tiger", "look\n").ends_with("It plays in {time}, or when all are `ready`.\n")
+}
+
+test "the time until a round allows for a wait that will end first" with scenarios {
+  after_round_1("10m", resume => {
+    dropped = drop("lion")
+    expect_look_says("600s")
+    expect send("tiger", "ready\n").contains("Waiting for Lion (away). It plays in 120s,")
+    expect_look_says("120s")
+
+    wait_until(10s, since: dropped)
+    _ = send("lion", resume)
+    expect_look_says("590s")
+  })
+}
+
+test "the time until a round is the clock's, if that runs out before a wait does" with scenarios {
+  after_round_1("60s", _ => {
+    close("lion")
+    expect send("tiger", "ready\n").contains("Waiting for Lion (away). It plays in 60s,")
+  })
+}
+
+test "talk that's refused is told when a line would next go out" with scenarios {
+  with_three(_ => {
+    expect send("lion", "say x\n".repeat(101)).ends_with("Try again in 1s.\n")
+    wait(1s)
+    expect send("lion", "say x\n") == "Lion on the mike: x\n"
   })
 }
 
