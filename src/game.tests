@@ -280,7 +280,8 @@ fn Model.expect_like(self, game: Game) {
   expect game.night.reports.size == @rounds
   expect game.night.crews.map((_, own) => "{own.name}").sorted()
     == @players.map((who, _) => "{who.name}").sorted()
-  expect game.time_left() == @round_due.map(due => due - @now)
+  expect game.deadline == @round_due.map(due => Clock.monotonic() + (due - @now))
+  expect game.time_left() == @time_until_round()
   expect game.seats.count((_, seat) => seat.is_ready)
     == @players.count((_, player) => player.is_ready)
 }
@@ -336,6 +337,25 @@ test "however players come and go, the street waits for just those that it shoul
   }
 
   for event in events + [Event.pause(13), :one(:cy, :join)] { model.follow(edit game, event) }
+}
+
+// Drawn events seldom leave a round hanging on a wait, so this tries every way for three players.
+test "whoever is ready, lost or gone, a round plays just when the countdown said" {
+  set_time_limit(120s)
+  round_time = each(130s, 10m)
+  gap = each(0s, 10s)
+  var model = Model { round_time }, game = Game.new(1, Settings { round_time, residents: 0 })
+  for deed in [Deed.join, :queue, :ready] {
+    for who in Who.all { model.follow(edit game, :one(who, deed)) }
+  }
+
+  for who in Who.all {
+    deeds: List<Deed> = each([], [:drop], [:quit], [:ready], [:ready, :drop], [:ready, :quit])
+    for deed in deeds { model.follow(edit game, :one(who, deed)) }
+    model.wait_with(edit game, gap)
+  }
+
+  model.follow(edit game, :next_round)
 }
 
 // ## Seeds

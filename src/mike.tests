@@ -26,3 +26,19 @@ test "however much the others say, a crew can say a line every five seconds" {
 
   expect others == 5 * 12 + 60
 }
+
+type Milliseconds = Int where 0 <= it <= 6000
+type Rants = List<(Milliseconds, Letter)> where it.size <= 12
+
+test "whoever has talked, a refusal gives just the time until a line would go out" (rants: Rants) {
+  var now = Clock.monotonic()
+  var mike = Mike.new(now)
+  for (pause, letter) in rants {
+    now = now + 1ms * pause
+    _ = mike.rant(letter, now)
+    _ = mike.after_line(letter, now) catch :too_much_talk(time_left) {
+      expect mike.after_line(letter, now + time_left - 1us) fails :too_much_talk(_)
+      _ = mike.after_line(letter, now + time_left)
+    }
+  }
+}
