@@ -91,9 +91,11 @@
   Past that they still take effect, but only their own player is told.
 - Each of the six places may `say` 10 lines at once, and then one every five seconds, whatever the
   others say. Past that it draws on a spare 90 at once, and then one a second, which they all share.
-  Past both, a `say` is refused with the seconds to wait. A crew takes over what's left of its
-  place's allowance, so joining again or resuming earns nothing. Talk has no effect on how many
-  joins and the like are announced.
+  Past both, a `say` is refused with the seconds until a line would go out if nobody else spoke. A
+  crew takes over what's left of its place's allowance, so joining again or resuming earns nothing.
+  Talk has no effect on how many joins and the like are announced.
+- "It plays in" gives the time until the round would play if nobody did anything more. Every
+  countdown is rounded up, and none says 0s.
 - A `say` loses only spaces at its ends, so a tab anywhere after the word is refused.
 - A connection is closed after an hour without a line, for a line of over 256 bytes, or when it's
   64 KB or 256 announcements behind. But a `say` of over 256 bytes is only refused, as too long,

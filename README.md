@@ -205,6 +205,7 @@ reaches your crew, once and unchanged, is only tested.
   How much talk is too much, and that one crew can't use up another's own allowance.
 - That a client that's partway through a line is sent everything at once, and that no part of a
   long `say` is read as a command.
+- That the countdowns for a round, a wait and talk are right.
 - That a seed gives the same crowds, however the nights are played.
 - Reading commands, including the words of a `say`. That a valid command is carried out, and that
   the right key does get your crew back.

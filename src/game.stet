@@ -45,6 +45,12 @@ data Seat {
 // Whether the player has a say in when a round plays.
 fn Seat.counts(self) -> Bool { @visitor is not none or @awaited_until is not none }
 
+// When they'll stop having a say, if they neither come nor go.
+fn Seat.counts_until(self) -> MonotonicTime {
+  if @visitor is not none { return MonotonicTime.distant_future() }
+  @awaited_until else MonotonicTime.distant_past()
+}
+
 // A connection is `lost` if it ends in any way but `quit`.
 pub type Departure = quit | lost
 
@@ -496,7 +502,16 @@ fn Game.get_ready(edit self, visitor: VisitorId, now: MonotonicTime) fails Refus
   @play_if_all_are_ready(now)
 }
 
-fn Game.time_left(self) -> Duration? { @deadline.map(deadline => deadline - Clock.monotonic()) }
+fn Game.time_left(self) -> Duration? { @play_time().map(at => at - Clock.monotonic()) }
+
+// When the round will play if nobody does anything more. That's before its deadline if the waits
+// for all who aren't ready run out first, and someone who is ready still counts then.
+fn Game.play_time(self) -> MonotonicTime? {
+  deadline = try @deadline
+  held_until = @unready().map(letter => @seats[letter].counts_until()).max() else return deadline
+  is_wanted = @seats.any((_, seat) => seat.is_ready and held_until < seat.counts_until())
+  if is_wanted { min(held_until, deadline) } else { deadline }
+}
 
 fn Game.waiting_text(self) -> Text {
   views.waiting_for(@night, @unready(), @awaited(), @time_left())

@@ -28,7 +28,7 @@ pub fn Mike.new(now: MonotonicTime) -> Mike {
 // What's left once that crew has said one more line.
 pub fn Mike.after_line(self, letter: Letter, now: MonotonicTime) -> Mike fails Refusal {
   var next = copy self
-  :wait(time_left) = next.own[Int(letter)].try_take(own_limit, now) else return next
-  if next.spare.try_take(spare_limit, now) is :wait(_) { fail Refusal.too_much_talk(time_left) }
-  next
+  :wait(own_wait) = next.own[Int(letter)].try_take(own_limit, now) else return next
+  :wait(spare_wait) = next.spare.try_take(spare_limit, now) else return next
+  fail Refusal.too_much_talk(min(own_wait, spare_wait))
 }

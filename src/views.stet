@@ -277,7 +277,8 @@ fn when_it_plays(time_left: Duration?) -> Text {
   "It plays in {in_seconds(left)}, or when all are `ready`."
 }
 
-fn in_seconds(left: Duration) -> Text { "{max(left.ms(), 0).ceil_div(1000)}s" }
+// A time that has just run out is still a moment away, since the game has yet to act on it.
+fn in_seconds(left: Duration) -> Text { "{max(left.round_up(1s), 1s).seconds()}s" }
 
 pub fn purchase(tonight: Night, buyer: Letter, record: Listed) -> Text {
   "{report.name_of(tonight, buyer)} buys {report.quoted(tonight, :listed(record))} from the studio.\n"
