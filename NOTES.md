@@ -38,6 +38,8 @@
 
 ## Other rules
 - Anyone who can reach the server may watch, or take a free place on its one street.
+- A visitor is sent what's announced from their welcome on. A busy server may welcome those who
+  have just connected in any order.
 - Nothing is saved, so stopping the server ends the night.
 - The first round's clock starts when a player says `ready`, and stops if every ready player
   leaves or resumes. After that round it runs until dawn, even if no crew is left.

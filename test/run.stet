@@ -22,9 +22,12 @@ fn main() {
     else panic("the server didn't start")
   if Exec.stream(server, :output)?.next() is none { panic("the server didn't start") }
 
-  // A full street plays ten nights, in front of hundreds who read nothing until it's over.
+  // A busy server welcomes its connections in any order, and each only watches from then on.
   var audience = List<net.Conn>()
   for _ in 0..600 { audience.push(net.connect("127.0.0.1", port)) }
+  for visitor in audience { _ = read_until(visitor, "Or stay and watch.\n") }
+
+  // A full street plays ten nights, in front of hundreds who read nothing more until it's over.
   var player = net.connect("127.0.0.1", port)
   player.add("join Lion\n".bytes)
   greeting = read_until(player, "say `ready`.")
