@@ -49,7 +49,8 @@ A round plays when its time is up, or early once every player is `ready`. A `rea
 than two seconds after the clock played a round is refused, so that it can't cost you the next one.
 
 A stack carries 7 doors each way, or 12 ahead and 2 behind if it's aimed. A dancer scores each
-record that reaches them, and goes to the best one. If none scores 4, they wander.
+record that reaches them, and goes to the best one. If none scores 4, they wander. In a tie they stay
+with their crew, or else take the nearer stack, or else the one that they're facing.
 
 | | Score |
 |-|-|
@@ -94,15 +95,24 @@ characters, each a space or printable ASCII. Talk isn't kept, and dancers and re
 Beware that long talk can wrap on a terminal, and the part that wraps can be made to look like
 someone else's line, or the server's.
 
-So that nobody can be flooded off the street, a crew can say up to 100 lines at once, and then about
-one a second. Past that its `say` is refused. Most of that allowance is shared, but 10 lines at once,
-and then one every five seconds, are kept for each of the six places.
+So that nobody can be flooded off the street, each of the six places may say 10 lines at once, and
+then one every five seconds, whatever the others say. Past that it draws on a spare 90 at once, and
+then one a second, which they all share. Past both, a `say` is refused. A crew takes over what's
+left of its place's allowance, so joining again or resuming earns nothing.
 
 ### Coming and going
-If you lose your connection after your crew has played, the street waits two minutes for you to
-`resume`. The clock still runs, but nobody can play a round early that you aren't ready for, or
-start another night. Nobody waits after `quit`, or for a connection that ends after dawn. A server
-that has all of its 5,000 connections keeps none free for you.
+When you join you're given a key, and `resume KEY` gets your crew back until the next night begins.
+While you're away, your crew plays out its queue.
+
+If you lose your connection after your crew has played, the street waits two minutes for you, and
+lists you as `Lion (away)`. The clock still runs, but nobody can play a round early that you aren't
+ready for, or start another night. If you had said `ready`, that stands for its round, which can
+play early even with nobody connected. When the wait runs out, the round plays at once if everyone
+else is ready, and a rival can then play round after round to dawn.
+
+`resume` ends the wait, and a later drop begins a new one. Nobody waits after `quit`, or for a
+connection that ends after dawn. A server that has all of its 5,000 connections keeps none free for
+you.
 
 A link that goes dead without closing, as when Wi-Fi is lost, counts as a lost connection within 90
 seconds, and the two minutes run from then. So a drop just before dawn may be noticed too late for a
@@ -110,9 +120,10 @@ wait. A 15-second outage ends nothing, and nor does typing nothing for under an 
 takes none of what's sent for 30 seconds may count as dead. These limits are for a server on Linux.
 On a system that lacks the socket options for them, the server logs that and carries on.
 
-A crew that hasn't played a record tonight packs up as soon as its player leaves. One that has keeps
-its place until dawn, so someone determined can still fill the street, by playing one record with
-each of several crews.
+A crew that hasn't played a record tonight packs up as soon as its player leaves, however they leave
+and even after dawn. Its place, name and door are then free, and its key is dead. One that has
+played keeps its place until dawn, so someone determined can still fill the street, by playing one
+record with each of several crews.
 
 After dawn the reports stay until a player says `again` or a newcomer joins. For the first two
 minutes, a newcomer's `join` is refused while any player is connected.
