@@ -19,50 +19,50 @@ fn receive(connection: Str) -> Text { send(connection, "") }
 
 test "a visitor can look through the crates, and a typing mistake does no harm" with scenarios {
   with_server(() => {
-    expect receive("a").starts_with("Welcome to Sound System Street")
-    expect send("a", "crates\n").contains("  heavy       roots and dub\n")
-    expect send("a", "craets\n").starts_with("That isn't a command.")
-    expect send("a", "\n  CRATES Heavy\r\n").contains("Rust Chamber")
+    expect receive("visitor").starts_with("Welcome to Sound System Street")
+    expect send("visitor", "crates\n").contains("  heavy       roots and dub\n")
+    expect send("visitor", "craets\n").starts_with("That isn't a command.")
+    expect send("visitor", "\n  CRATES Heavy\r\n").contains("Rust Chamber")
 
-    reply = write_bytes("a", "quit\n", 1s)
+    reply = write_bytes("visitor", "quit\n", 1s)
     expect reply.bytes() == "Walk good.\n" and reply.is_closed()
   })
 }
 
 test "a player sets up a crew, and orders need one" with scenarios {
   with_server(() => {
-    expect send("a", "aim west\n").ends_with("You need a crew for that. Try `join NAME`.\n")
-    expect send("a", "join Lion\n").starts_with("Lion rolls up as crew ")
-    expect send("a", "join Tiger\n") == "You already have a crew.\n"
-    expect send("a", "crate heavy\nstack 30\naim west\nqueue 10 11\nnext 4\n").ends_with("""
+    expect send("lion", "aim west\n").ends_with("You need a crew for that. Try `join NAME`.\n")
+    expect send("lion", "join Lion\n").starts_with("Lion rolls up as crew ")
+    expect send("lion", "join Tiger\n") == "You already have a crew.\n"
+    expect send("lion", "crate heavy\nstack 30\naim west\nqueue 10 11\nnext 4\n").ends_with("""
       Lion (A): door 30, aimed west, heavy crate, $0.
       Up next: 4 "Bitter Season". Queue: 4 10 11.
 
       """)
-    expect send("a", "queue 1\n") == "You don't have 1 \"Tamarind Jump\". Try `records`.\n"
+    expect send("lion", "queue 1\n") == "You don't have 1 \"Tamarind Jump\". Try `records`.\n"
 
-    _ = send("b", "join Thunder\n")
-    expect send("b", "stack 32\n") == "That's too close to Lion. Stay 3 doors away.\n"
-    expect send("b", "records\n").ends_with("Queue: empty.\n")
+    _ = send("thunder", "join Thunder\n")
+    expect send("thunder", "stack 32\n") == "That's too close to Lion. Stay 3 doors away.\n"
+    expect send("thunder", "records\n").ends_with("Queue: empty.\n")
   })
 }
 
 test "a crew's queue is sent only to its own player" with scenarios {
   with_server(() => {
-    _ = send("a", "join Lion\n") + send("b", "join Thunder\n") + receive("visitor")
-    expect send("a", "queue 14 26\nnext 2\nrecords\nready\n").contains("Queue: 2 14 26.")
-    expect receive(each("b", "visitor"))
+    _ = send("lion", "join Lion\n") + send("thunder", "join Thunder\n") + receive("visitor")
+    expect send("lion", "queue 14 26\nnext 2\nrecords\nready\n").contains("Queue: 2 14 26.")
+    expect receive(each("thunder", "visitor"))
       == "Lion is ready. Waiting for Thunder. It plays in 60s, or when all are `ready`.\n"
   })
 }
 
 test "a crew that leaves before the night begins frees its name" with scenarios {
   with_server(() => {
-    _ = send("a", "join Lion\n")
-    expect send("b", "join lion\n").ends_with("Another crew has that name.\n")
-    close("a")
-    expect receive("b") == "Lion packs up and leaves.\n"
-    expect send("b", "join lion\n").starts_with("lion rolls up")
+    _ = send("lion", "join Lion\n")
+    expect send("newcomer", "join lion\n").ends_with("Another crew has that name.\n")
+    close("lion")
+    expect receive("newcomer") == "Lion packs up and leaves.\n"
+    expect send("newcomer", "join lion\n").starts_with("lion rolls up")
   })
 }
 
@@ -76,12 +76,12 @@ test "of players who ask at once for one name, just one gets it" with scenarios 
 
 test "a round plays when every player is ready, and a visitor sees it too" with scenarios {
   with_server(() => {
-    _ = send("a", "join Lion\n") + send("b", "join Thunder\n") + receive("visitor")
-    expect send("a", "report\n").ends_with("That round hasn't been played yet.\n")
-    expect send("a", "ready\n").contains("Lion is ready. Waiting for Thunder. It plays in 60s")
-    expect send("a", "ready\n")
+    _ = send("lion", "join Lion\n") + send("thunder", "join Thunder\n") + receive("visitor")
+    expect send("lion", "report\n").ends_with("That round hasn't been played yet.\n")
+    expect send("lion", "ready\n").contains("Lion is ready. Waiting for Thunder. It plays in 60s")
+    expect send("lion", "ready\n")
       == "Waiting for Thunder. It plays in 60s, or when all are `ready`.\n"
-    expect send("b", "crate heavy\nnext 10\nready\n")
+    expect send("thunder", "crate heavy\nnext 10\nready\n")
       .contains("Thunder plays \"Rent Day Reckoning\"")
     expect receive("visitor").contains("=== 10:00pm, round 1 of 16 ===")
     expect send("visitor", "report 1\n").contains("street -> Thunder: love roots")
@@ -101,59 +101,60 @@ test "players who are ready at once play just one round" with scenarios {
 
 test "nobody waits for a player who has quit, and their queue plays on" with scenarios {
   with_server(() => {
-    _ = send("a", "join Lion\n") + send("b", "join Thunder\ncrate heavy\nqueue 4 10\nready\n")
-    _ = send("a", "ready\nready\n") + send("b", "quit\n")
-    expect receive("a").contains("Thunder plays \"Rent Day Reckoning\"")
+    _ = send("lion", "join Lion\n")
+      + send("thunder", "join Thunder\ncrate heavy\nqueue 4 10\nready\n")
+    _ = send("lion", "ready\nready\n") + send("thunder", "quit\n")
+    expect receive("lion").contains("Thunder plays \"Rent Day Reckoning\"")
   })
 }
 
 test "dawn ends the night, and the next one has only the players who stayed" with scenarios {
   with_server(() => {
-    _ = send("a", "join Lion\n") + send("b", "join Thunder\nqueue 2\nready\n")
-    _ = send("a", "ready\n") + send("b", "quit\n")
-    expect send("a", "again\n").ends_with("This night isn't over yet.\n")
-    expect send("a", "ready\n".repeat(15)).contains("6:00am. The sun is up.")
-    expect send("a", "ready\naim west\n").count("The night is over.") == 2
-    expect send("a", "report 16\n").contains("5:30am")
+    _ = send("lion", "join Lion\n") + send("thunder", "join Thunder\nqueue 2\nready\n")
+    _ = send("lion", "ready\n") + send("thunder", "quit\n")
+    expect send("lion", "again\n").ends_with("This night isn't over yet.\n")
+    expect send("lion", "ready\n".repeat(15)).contains("6:00am. The sun is up.")
+    expect send("lion", "ready\naim west\n").count("The night is over.") == 2
+    expect send("lion", "report 16\n").contains("5:30am")
     expect send("visitor", "again\n").ends_with("You need a crew for that. Try `join NAME`.\n")
 
-    expect send("a", "again\n").contains("A new night")
-    scores = send("a", "look\n")
+    expect send("lion", "again\n").contains("A new night")
+    scores = send("lion", "look\n")
     expect scores.contains("Lion") and not scores.contains("Thunder")
   })
 }
 
 test "the clock starts at the first ready, and then nobody can hold the night up" with scenarios {
   with_server(() => {
-    _ = send("a", "join Lion\n") + send("b", "join Thunder\n")
+    _ = send("lion", "join Lion\n") + send("thunder", "join Thunder\n")
     wait(10m)
-    expect not send("a", "ready\n").contains("round 1 of 16")
+    expect not send("lion", "ready\n").contains("round 1 of 16")
     wait(58s)
-    expect receive("a") == ""
+    expect receive("lion") == ""
     wait(2s)
-    expect receive("a").contains("round 1 of 16")
+    expect receive("lion").contains("round 1 of 16")
     wait(20m)
-    expect receive("b").count("The sun is up.") == 1
+    expect receive("thunder").count("The sun is up.") == 1
   })
 }
 
 test "the clock stops if the only ready player leaves before the night begins" with scenarios {
   with_server(() => {
-    _ = send("a", "join Lion\n") + send("b", "join Thunder\nready\n")
-    close("b")
+    _ = send("lion", "join Lion\n") + send("thunder", "join Thunder\nready\n")
+    close("thunder")
     wait(10m)
-    expect receive("a").ends_with("Thunder packs up and leaves.\n")
+    expect receive("lion").ends_with("Thunder packs up and leaves.\n")
   })
 }
 
 test "the clock runs on if a ready player is left" with scenarios {
   with_server(() => {
-    _ = send("a", "join Lion\n")
-      + send("b", "join Thunder\nready\n")
-      + send("c", "join Echo\nready\n")
-    close("b")
+    _ = send("lion", "join Lion\n")
+      + send("thunder", "join Thunder\nready\n")
+      + send("echo", "join Echo\nready\n")
+    close("thunder")
     wait(60s)
-    expect receive("a").contains("round 1 of 16")
+    expect receive("lion").contains("round 1 of 16")
   })
 }
 
@@ -161,20 +162,20 @@ test "the clock stops if the only ready player resumes before the night begins, 
     with scenarios {
   does_echo_leave = each(true, false)
   with_server(() => {
-    _ = send("b", "join Thunder\n") + send("c", "join Echo\n")
-    resume = resume_line(send("a", "join Lion\nready\n"))
-    _ = send("a-again", resume)
-    if does_echo_leave { close("c") }
+    _ = send("thunder", "join Thunder\n") + send("echo", "join Echo\n")
+    resume = resume_line(send("lion", "join Lion\nready\n"))
+    _ = send("lion-again", resume)
+    if does_echo_leave { close("echo") }
     wait(10m)
-    expect send("b", "look\n").ends_with("The clock starts when a player says `ready`.\n")
+    expect send("thunder", "look\n").ends_with("The clock starts when a player says `ready`.\n")
   })
 }
 
 test "the night runs to dawn even with no crews, and nobody wins with no points" with scenarios {
   does_lion_leave = each(true, false)
   with_server(() => {
-    _ = send("a", "join Lion\nready\n")
-    if does_lion_leave { close("a") }
+    _ = send("lion", "join Lion\nready\n")
+    if does_lion_leave { close("lion") }
     expect crews_on_street().is_empty() == does_lion_leave
     wait(20m)
     expect send("visitor", "look\n").contains("The sun is up. Nobody danced, so nobody wins.")
@@ -184,50 +185,48 @@ test "the night runs to dawn even with no crews, and nobody wins with no points"
 test "a crew that joins in mid-night starts with nothing, and can't have an absent crew's name"
     with scenarios {
   with_server(() => {
-    _ = begin_night_as_lion("a") + send("a", "quit\n")
-    expect send("b", "join Lion\n").ends_with("Another crew has that name.\n")
-    expect send("b", "join Thunder\n")
+    _ = begin_night_as_lion() + send("lion", "quit\n")
+    expect send("thunder", "join Lion\n").ends_with("Another crew has that name.\n")
+    expect send("thunder", "join Thunder\n")
       .contains("Thunder (B): door 10, aimed wide, sweetheart crate, $0.")
-    expect send("b", "queue 2 3\nclear\n").ends_with("Up next: silence. Queue: empty.\n")
-    expect send("b", "ready\n").contains("Lion plays \"Slip the Trap\"")
+    expect send("thunder", "queue 2 3\nclear\n").ends_with("Up next: silence. Queue: empty.\n")
+    expect send("thunder", "ready\n").contains("Lion plays \"Slip the Trap\"")
   })
 }
 
 test "a round that's played early leaves the whole time for the next" with scenarios {
   with_server(() => {
-    _ = send("a", "join Lion\nready\n")
+    _ = send("lion", "join Lion\nready\n")
     wait(50s)
-    expect send("a", "ready\n").contains("round 2 of 16")
+    expect send("lion", "ready\n").contains("round 2 of 16")
     wait(58s)
-    expect receive("a") == ""
+    expect receive("lion") == ""
     wait(2s)
-    expect receive("a").contains("round 3 of 16")
+    expect receive("lion").contains("round 3 of 16")
   })
 }
 
 test "anyone can look at the crowd, and ask after a dancer" with scenarios {
   with_server(() => {
-    expect send("a", "crowd\n").contains("style       love it  dislike it\n")
-    expect send("a", "dancers\n").lines().size == 61
-    expect send("a", "dancer PEARL\n").starts_with("Pearl is at door ")
-    expect send("a", "dancer nobody\n") == "Nobody here has that name. Try `dancers`.\n"
+    expect send("visitor", "crowd\n").contains("style       love it  dislike it\n")
+    expect send("visitor", "dancers\n").lines().size == 61
+    expect send("visitor", "dancer PEARL\n").starts_with("Pearl is at door ")
+    expect send("visitor", "dancer nobody\n") == "Nobody here has that name. Try `dancers`.\n"
   })
 }
 
 test "of two crews that race for an exclusive, one gets it and the other keeps its money"
     with scenarios {
   with_server(() => {
-    _ = send("player-0", "join Lion\ncrate heavy\nqueue 10 16 11 5 4 35 34 29\n")
-    _ = send("player-1", "join Thunder\ncrate sweetheart\nstack 28\nqueue 26 21 20 15 14 9 8 3\n")
-    for _ in 0..8 {
-      _ = send("player-0", "ready\n") + send("player-1", "ready\n")
-    }
+    _ = send("lion", "join Lion\ncrate heavy\nqueue 10 16 11 5 4 35 34 29\n")
+    _ = send("thunder", "join Thunder\ncrate sweetheart\nstack 28\nqueue 26 21 20 15 14 9 8 3\n")
+    for _ in 0..8 { _ = send("lion", "ready\n") + send("thunder", "ready\n") }
 
-    before = cash_of("player-0") + cash_of("player-1")
+    before = cash_of("lion") + cash_of("thunder")
 
-    replies = simulate(only: [], () => tasks.map_index(2, i => send("player-{i}", "buy 37\n")))
+    replies = simulate(only: [], () => tasks.map(["lion", "thunder"], who => send(who, "buy 37\n")))
     expect replies.count(reply => reply.contains("has the only copy")) == 1
-    expect cash_of("player-0") + cash_of("player-1") == before - 40
+    expect cash_of("lion") + cash_of("thunder") == before - 40
     expect send("visitor", "studio\n").count("sold to") == 1
   })
 }
@@ -240,11 +239,12 @@ fn cash_of(player: Str) -> Int {
 
 test "a player is told of an answer, and playing it takes the rival's dancers" with scenarios {
   with_server(() => {
-    _ = send("a", "join Lion\nqueue 14 26\n") + send("b", "join Thunder\naim east\nready\n")
-    expect not send("a", "ready\n").contains("You can answer")
-    expect receive("b").contains("You can answer with 15 \"Wave from the Pier\": ")
-    _ = send("b", "next 15\nready\n")
-    expect send("a", "ready\n")
+    _ = send("lion", "join Lion\nqueue 14 26\n")
+      + send("thunder", "join Thunder\naim east\nready\n")
+    expect not send("lion", "ready\n").contains("You can answer")
+    expect receive("thunder").contains("You can answer with 15 \"Wave from the Pier\": ")
+    _ = send("thunder", "next 15\nready\n")
+    expect send("lion", "ready\n")
       .contains("Lion -> Thunder: heard Lion's \"Last Boat Home\", then the answer")
   })
 }
@@ -252,36 +252,34 @@ test "a player is told of an answer, and playing it takes the rival's dancers" w
 test "residents give a lone player rivals, and keep their places from night to night"
     with scenarios {
   with_residents("5", () => {
-    _ = send("a", "join Lion\n")
-    expect send("b", "join Thunder\n").contains("There's no room for another crew")
-    expect send("a", "ready\n").contains("Ironwood plays ")
+    _ = send("lion", "join Lion\n")
+    expect send("thunder", "join Thunder\n").contains("There's no room for another crew")
+    expect send("lion", "ready\n").contains("Ironwood plays ")
     wait(20m)
-    expect receive("a").contains("The sun is up.")
-    expect send("a", "again\n").contains("Lion (F): door ")
+    expect receive("lion").contains("The sun is up.")
+    expect send("lion", "again\n").contains("Lion (F): door ")
   })
 }
 
 test "a join that's refused after dawn leaves the night's reports, and one that isn't ends them"
     with scenarios {
   with_residents("5", () => {
-    expect send("a", "join Lion\n" + "ready\n".repeat(16)).contains("The sun is up.")
+    expect send("lion", "join Lion\n" + "ready\n".repeat(16)).contains("The sun is up.")
     wait(2m)
-    _ = receive("b")
-    expect send("b", "join Duchess\n") == "Another crew has that name.\n"
-    expect send("b", "join Thunder\n").starts_with("There's no room for another crew")
-    expect receive("a") == "" and send("a", "report 16\n").contains("5:30am")
+    _ = receive("newcomer")
+    expect send("newcomer", "join Duchess\n") == "Another crew has that name.\n"
+    expect send("newcomer", "join Thunder\n").starts_with("There's no room for another crew")
+    expect receive("lion") == "" and send("lion", "report 16\n").contains("5:30am")
 
     // Lion's place and name are free once its player has gone.
-    close("a")
-    reply = send("b", "join Lion\n")
+    close("lion")
+    reply = send("newcomer", "join Lion\n")
     expect reply.contains("A new night") and reply.contains("Lion (F): door ")
   })
 }
 
 // Joins as Lion, queues two records, plays the first, and returns the line that resumes the crew.
-fn begin_night_as_lion(connection: Str) -> Text {
-  resume_line(send(connection, "join Lion\nqueue 14 26\nready\n"))
-}
+fn begin_night_as_lion() -> Text { resume_line(send("lion", "join Lion\nqueue 14 26\nready\n")) }
 
 fn resume_line(reply: Str) -> Text {
   "{reply.split('`').first_where(part => part.starts_with("resume ")) else panic("no key")}\n"
@@ -290,31 +288,32 @@ fn resume_line(reply: Str) -> Text {
 test "a player who loses their connection gets their crew back with its key" with scenarios {
   with_server(() => {
     _ = receive("visitor")
-    resume = begin_night_as_lion("a")
-    close("a")
+    resume = begin_night_as_lion()
+    close("lion")
     expect not receive("visitor").contains(resume.trim().last_bytes(32))
 
     guess = write_bytes("visitor", "resume {"0".repeat(32)}\nclear\n", 1s)
     expect guess.bytes() == "No crew has that key.\n" and guess.is_closed()
-    expect send("a", resume).ends_with("Queue: 26.\n")
-    expect send("a", "ready\n").contains("Lion plays \"Slip the Trap\"")
+    expect send("lion", resume).ends_with("Queue: 26.\n")
+    expect send("lion", "ready\n").contains("Lion plays \"Slip the Trap\"")
   })
 }
 
 test "a player who resumes has to say ready again" with scenarios {
   with_server(() => {
-    resume = begin_night_as_lion("a")
-    _ = send("b", "join Thunder\n") + send("a", "ready\n") + send("a-again", resume)
-    expect send("b", "ready\n").contains("Thunder is ready. Waiting for Lion.")
-    expect send("a-again", "ready\n").contains("round 2 of 16")
+    resume = begin_night_as_lion()
+    _ = send("thunder", "join Thunder\n") + send("lion", "ready\n") + send("lion-again", resume)
+    expect send("thunder", "ready\n").contains("Thunder is ready. Waiting for Lion.")
+    expect send("lion-again", "ready\n").contains("round 2 of 16")
   })
 }
 
 test "when several connections resume at once, just one ends up with the crew" with scenarios {
   with_server(() => {
-    resume = begin_night_as_lion("player-0")
-    _ = simulate(only: [], () => tasks.map_index(2, i => send("player-{i + 1}", resume)))
-    replies = tasks.map_index(3, i => send("player-{i}", "aim west\n"))
+    resume = begin_night_as_lion()
+    connections = ["lion", "lion-again", "lion-once-more"]
+    _ = simulate(only: [], () => tasks.map(connections[1..], who => send(who, resume)))
+    replies = tasks.map(connections, who => send(who, "aim west\n"))
     expect replies.count(reply => reply.contains("aimed west")) == 1
     expect replies.count(reply => reply.contains("You need a crew for that.")) == 2
     expect replies[0].contains("resumed from another connection")
@@ -365,9 +364,9 @@ test "a crew that joined late keeps its place, name and key once it has played" 
 
 test "after dawn too, only a crew that has played outlasts its player" with scenarios {
   with_server(() => {
-    _ = begin_night_as_lion("a") + send("b", "join Thunder\n")
+    _ = begin_night_as_lion() + send("thunder", "join Thunder\n")
     wait(20m)
-    for connection in ["a", "b"] { close(connection) }
+    for connection in ["lion", "thunder"] { close(connection) }
     expect crews_on_street() == ["Lion"]
     expect send("onlooker", "report 1\n").contains("Lion plays \"Last Boat Home\"")
   })
@@ -493,12 +492,12 @@ test "a wait begins however a connection ends, and again at each drop" with scen
 
 test "the clock plays rounds during a wait" with scenarios {
   with_server(() => {
-    _ = begin_night_as_lion("a") + send("b", "join Thunder\n")
-    close("a")
+    _ = begin_night_as_lion() + send("thunder", "join Thunder\n")
+    close("lion")
     wait(1m)
-    expect receive("b").contains("Lion plays \"Slip the Trap\"")
+    expect receive("thunder").contains("Lion plays \"Slip the Trap\"")
     wait(2s)
-    expect send("b", "ready\n").contains("Waiting for Lion (away).")
+    expect send("thunder", "ready\n").contains("Waiting for Lion (away).")
   })
 }
 
@@ -542,7 +541,7 @@ test "a drop that races with a rival's rush never costs a round" with scenarios 
 
 test "help says how long the street waits, and for whom" with scenarios {
   with_server(() => {
-    expect send("a", "help\n")
+    expect send("visitor", "help\n")
       .contains("the street waits two minutes for a lost connection,\nand not for `quit`.\n")
   })
 }
@@ -550,9 +549,9 @@ test "help says how long the street waits, and for whom" with scenarios {
 test "a visitor who stops reading is dropped, and doesn't hold up the game" with scenarios {
   set_time_limit(120s)
   with_residents("5", () => {
-    _ = receive("visitor") + send("a", "join Lion\n")
+    _ = receive("visitor") + send("lion", "join Lion\n")
     for _ in 0..6 {
-      expect send("a", "ready\n".repeat(16) + "again\n").contains("A new night")
+      expect send("lion", "ready\n".repeat(16) + "again\n").contains("A new night")
     }
 
     reply = write_bytes("visitor", "", 1s)
@@ -563,12 +562,12 @@ test "a visitor who stops reading is dropped, and doesn't hold up the game" with
 test "a stranger can't push a player off the street with a flood of announcements" with scenarios {
   set_time_limit(120s)
   with_server(() => {
-    _ = send("a", "join Lion\n")
+    _ = send("lion", "join Lion\n")
     resume = resume_line(send("stranger", "join Pest\n"))
 
     // Two connections snatch one crew back and forth, while Lion's link stalls for a moment.
     _ = tasks.map_index(2, i => send("stranger-{i}", (resume + "ready\n").repeat(1500)))
-    expect send("a", "aim west\n").contains("Lion (A): door 18, aimed west")
+    expect send("lion", "aim west\n").contains("Lion (A): door 18, aimed west")
   })
 }
 
@@ -576,36 +575,36 @@ test "past sixty at once, comings and goings are announced once a second, but ro
     with scenarios {
   with_server(() => {
     _ = receive("visitor")
-    resume = resume_line(send("a", "join Lion\nqueue 14\n"))
+    resume = resume_line(send("lion", "join Lion\nqueue 14\n"))
     wait(1m)
     _ = receive("visitor")
-    _ = tasks.map_index(70, i => send("a-{i}", resume))
+    _ = tasks.map_index(70, i => send("lion-{i}", resume))
     expect receive("visitor") == "Lion's selector is back.\n".repeat(60)
 
     // Those who aren't announced still get their answers.
     replies = tasks.map_index(5, i => send("player-{i}", "join Crew{i}\nready\n"))
     for i, reply in replies { expect reply.contains("Crew{i} is ready. Waiting for Lion") }
-    expect send("a", resume + "ready\n").contains("round 1 of 16")
+    expect send("lion", resume + "ready\n").contains("round 1 of 16")
     expect receive("visitor").contains("round 1 of 16")
 
     wait(1s)
-    close("a")
+    close("lion")
     expect receive("visitor") == "Lion's selector has stepped away.\n"
   })
 }
 
 test "a line that's too long ends the connection" with scenarios {
   with_server(() => {
-    _ = receive("a")
-    reply = write_bytes("a", "x".repeat(300) + "\n", 1s)
+    _ = receive("visitor")
+    reply = write_bytes("visitor", "x".repeat(300) + "\n", 1s)
     expect reply.bytes() == "That line is too long.\n" and reply.is_closed()
   })
 }
 
 test "a line may have 256 bytes, and no more" with scenarios {
   with_server(() => {
-    expect send("a", "crates".pad_end(256) + "\n").contains("roots and dub")
-    expect send("a", "crates".pad_end(257) + "\n") == "That line is too long.\n"
+    expect send("visitor", "crates".pad_end(256) + "\n").contains("roots and dub")
+    expect send("visitor", "crates".pad_end(257) + "\n") == "That line is too long.\n"
   })
 }
 
@@ -613,7 +612,7 @@ test "an hour without a line ends a connection, whatever it has been sent since"
   with_server(() => {
     _ = receive("visitor")
     wait(50m)
-    _ = send("a", "join Lion\nready\n")
+    _ = send("lion", "join Lion\nready\n")
     wait(9m)
     expect not write_bytes("visitor", "", 1s).is_closed()
     wait(2m)
@@ -625,14 +624,14 @@ test "an hour without a line ends a connection, whatever it has been sent since"
 
 test "a web page's request is cut off before its body can be taken for commands" with scenarios {
   with_server(() => {
-    reply = write_bytes("a", "POST / HTTP/1.1\r\nHost: x\r\n\r\ncrates\n", 1s)
+    reply = write_bytes("visitor", "POST / HTTP/1.1\r\nHost: x\r\n\r\ncrates\n", 1s)
     expect reply.is_closed() and not reply.bytes().contains("heavy")
   })
 }
 
 test "a shutdown doesn't wait for an idle client" with scenarios {
   with_server(() => {
-    _ = receive("a")
+    _ = receive("visitor")
     since = checkpoint()
     send_sigterm()
     expect since.exit_codes() == [0]
@@ -879,7 +878,7 @@ test "a cut that races with the round is paid for once, and isn't played in the 
 
 test "help and the studio teach specials" with scenarios {
   with_server(() => {
-    reply = send("a", each("help\n", "studio\n"))
+    reply = send("visitor", each("help\n", "studio\n"))
     for words in [
       "cut RIDDIM STYLE RIVAL",
       "strength 9",
@@ -1010,17 +1009,17 @@ test "talk changes no score, and is neither reported nor kept for a latecomer" w
       expect report.contains("round {round} of 16") and not report.contains("Pull up!")
     }
 
-    expect receive("fourth") == views.welcome
+    expect receive("latecomer") == views.welcome
   })
 }
 
 test "the mike goes with a crew that's resumed" with scenarios {
   with_three(resume => {
-    _ = send("fourth", resume)
+    _ = send("lion-again", resume)
     catch_up()
-    expect_all_hear("fourth", "say Mi deh yah", "Lion on the mike: Mi deh yah")
+    expect_all_hear("lion-again", "say Mi deh yah", "Lion on the mike: Mi deh yah")
     expect send("lion", "say hello\n") == "You need a crew for that. Try `join NAME`.\n"
-    for who in ["tiger", "watcher", "fourth"] { expect receive(who) == "" }
+    for who in ["tiger", "watcher", "lion-again"] { expect receive(who) == "" }
   })
 }
 
@@ -1076,7 +1075,7 @@ test "a player who floods the mike is refused, and silences neither a rival nor 
     expect receive("tiger") == heard and receive("watcher") == heard
 
     expect_all_hear("tiger", "say Easy", "Tiger on the mike: Easy")
-    _ = send("fourth", "join Echo\n")
+    _ = send("echo", "join Echo\n")
     for who in three { expect receive(who) == "Echo rolls up as crew C.\n" }
 
     wait(5s)
@@ -1086,7 +1085,7 @@ test "a player who floods the mike is refused, and silences neither a rival nor 
 
 test "help mentions the mike" with scenarios {
   with_server(() => {
-    expect send("a", "help\n").contains("say TEXT        talk on the mike")
+    expect send("visitor", "help\n").contains("say TEXT        talk on the mike")
   })
 }
 
