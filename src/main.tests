@@ -372,18 +372,58 @@ test "after dawn too, only a crew that has played outlasts its player" with scen
   })
 }
 
-// Lion and Tiger have each played in round 1, and no round's time will be up for ten minutes.
-// `scenario` is given the line that resumes Lion.
-fn with_lion_and_tiger(scenario: fn(Str)) {
+const three: List<Text> = ["lion", "tiger", "watcher"]
+
+// What Lion and Tiger each type after joining, and how many rounds they then play.
+data Opening { lion: Text = "", tiger: Text = "", rounds: Int = 0 }
+
+const before_round_1 = Opening {}
+
+// Tiger has played no record, so its crew would leave with its player.
+const after_round_1 = Opening { lion: "queue 1 2 7 8\n", rounds: 1 }
+
+const at_dawn = Opening { ..after_round_1, rounds: 16 }
+
+const both_have_played = Opening {
+  lion: "crate heavy\nqueue 10 16 11\n",
+  tiger: "crate heavy\nqueue 5\n",
+  rounds: 1,
+}
+
+const lion_is_behind = Opening {
+  lion: "crate heavy\nqueue 4 29 35\n",
+  tiger: "crate jumpup\nqueue 6 31 7 36\n",
+  rounds: 2,
+}
+
+// Lion and then Tiger join and play `opening`, while a third connection watches. All three have
+// read what they were sent by the time that `scenario` is given the line that resumes Lion.
+fn with_three(opening: Opening, round_time: Str = "10m", scenario: fn(Str)) {
   settings: List<Text> = [
-    "--listen", "127.0.0.1:8090", "--seed", "7", "--residents", "0", "--round", "10m",
+    "--listen",
+    "127.0.0.1:8090",
+    "--seed",
+    "7",
+    "--residents",
+    "0",
+    "--round",
+    round_time,
   ]
   scenarios.run(main, settings: settings, () => {
-    resume = resume_line(send("lion", "join Lion\ncrate heavy\nqueue 10 16 11\n"))
-    _ = send("tiger", "join Tiger\ncrate heavy\nqueue 5\n")
-    play_together(1)
+    resume = resume_line(send("lion", "join Lion\n{opening.lion}"))
+    _ = send("tiger", "join Tiger\n{opening.tiger}")
+    catch_up()
+    for round in 1..=opening.rounds {
+      play_together(round)
+      _ = receive("watcher")
+    }
+
     scenario(resume)
   })
+}
+
+fn catch_up() {
+  for who in three { _ = receive(who) }
 }
 
 fn play_together(round: Int) {
@@ -404,7 +444,7 @@ fn wait_until(elapsed: Duration, since: Int) {
 }
 
 test "a player whose connection drops comes back to the round that they left" with scenarios {
-  with_lion_and_tiger(resume => {
+  with_three(both_have_played, resume => {
     dropped = drop("lion")
     expect send("tiger", "ready\n".repeat(15)).count("Waiting for Lion (away).") == 15
     expect send("tiger", "again\n") == "This night isn't over yet.\n"
@@ -419,7 +459,7 @@ test "a player whose connection drops comes back to the round that they left" wi
 }
 
 test "two minutes after a drop the round plays by itself, and the key still works" with scenarios {
-  with_lion_and_tiger(resume => {
+  with_three(both_have_played, resume => {
     dropped = drop("lion")
     _ = send("tiger", "ready\n")
     wait_until(118.5s, since: dropped)
@@ -434,7 +474,7 @@ test "two minutes after a drop the round plays by itself, and the key still work
 }
 
 test "nobody waits for a player who quits, and their crew and key stay" with scenarios {
-  with_lion_and_tiger(resume => {
+  with_three(both_have_played, resume => {
     _ = send("tiger", "ready\n") + send("lion", "quit\n")
     expect receive("tiger").contains("round 2 of 16")
     expect crews_on_street() == ["Lion", "Tiger"]
@@ -443,7 +483,7 @@ test "nobody waits for a player who quits, and their crew and key stay" with sce
 }
 
 test "a dropped player's ready stands for that round, and not for the next" with scenarios {
-  with_lion_and_tiger(_ => {
+  with_three(both_have_played, _ => {
     _ = send("lion", "ready\n")
     close("lion")
     expect send("tiger", "ready\n").contains("round 2 of 16")
@@ -454,7 +494,7 @@ test "a dropped player's ready stands for that round, and not for the next" with
 
 test "no new night begins while a dropped player is awaited, but a drop after dawn isn't waited for"
     with scenarios {
-  with_lion_and_tiger(resume => {
+  with_three(both_have_played, resume => {
     for round in 2..=15 { play_together(round) }
     _ = send("lion", "ready\n")
     dropped = drop("lion")
@@ -475,7 +515,7 @@ test "no new night begins while a dropped player is awaited, but a drop after da
 }
 
 test "a wait begins however a connection ends, and again at each drop" with scenarios {
-  with_lion_and_tiger(resume => {
+  with_three(both_have_played, resume => {
     first = drop("lion")
     _ = send("tiger", "ready\n")
     wait_until(100s, since: first)
@@ -502,7 +542,7 @@ test "the clock plays rounds during a wait" with scenarios {
 }
 
 test "after dawn a newcomer waits for the last of the players who were lost" with scenarios {
-  with_lion_and_tiger(_ => {
+  with_three(both_have_played, _ => {
     for round in 2..=15 { play_together(round) }
     _ = send("lion", "ready\n") + send("echo", "join Echo\n") + send("tiger", "ready\n")
     first = drop("lion")
@@ -525,7 +565,7 @@ test "after dawn a newcomer waits for the last of the players who were lost" wit
 }
 
 test "a drop that races with a rival's rush never costs a round" with scenarios {
-  with_lion_and_tiger(resume => {
+  with_three(both_have_played, resume => {
     simulate(only: [], () => {
       _ = tasks.all(
         () => close("lion"),
@@ -660,21 +700,6 @@ test "the server takes 5,000 connections, and turns the next away" with scenario
 
 // ## Specials
 
-// Two rounds have played, and Lion is behind. `scenario` is given the line that resumes Lion.
-fn with_lion_behind(scenario: fn(Str)) {
-  settings: List<Text> = [
-    "--listen", "127.0.0.1:8090", "--seed", "7", "--residents", "0", "--round", "10m",
-  ]
-  scenarios.run(main, settings: settings, () => {
-    resume = resume_line(send("lion", "join Lion\ncrate heavy\nqueue 4 29 35\n"))
-    _ = send("tiger", "join Tiger\ncrate jumpup\nqueue 6 31 7 36\n")
-    for round in 1..=2 { play_together(round) }
-    expect score_of("Lion").ends_with(" 23 $23") and score_of("Tiger").ends_with(" 44 $44")
-    _ = receive("watcher")
-    scenario(resume)
-  })
-}
-
 // A crew's dancers, points and cash, as `look` gives them to a watcher.
 fn score_of(name: Str) -> Text {
   _ = receive("onlooker")
@@ -687,8 +712,14 @@ const warning_in_the_press =
   "Your special 49 \"Lion Warns Tiger\" (ferry riddim, dub) calls out Tiger. "
     + "It's being pressed, and can be queued once the coming round has played.\n"
 
+test "a crew can be behind after two rounds, with enough for a special" with scenarios {
+  with_three(lion_is_behind, _ => {
+    expect score_of("Lion").ends_with(" 23 $23") and score_of("Tiger").ends_with(" 44 $44")
+  })
+}
+
 test "a cut that's refused says why, and changes nothing" with scenarios {
-  with_lion_behind(_ => {
+  with_three(lion_is_behind, _ => {
     before = send("lion", "records\n") + send("tiger", "records\n")
     for (who, line, words) in [
       ("tiger", "cut ferry dub Lion\n", "Lion isn't ahead of you."),
@@ -707,7 +738,7 @@ test "a cut that's refused says why, and changes nothing" with scenarios {
 }
 
 test "a special is cut in secret, and nobody can queue it while it's pressed" with scenarios {
-  with_lion_behind(_ => {
+  with_three(lion_is_behind, _ => {
     refusals = "You have no record 49 until you cut it. Try `studio`.\n"
       + "Specials aren't for sale. `studio` says how to cut your own.\n"
     expect send("tiger", "queue 49\nbuy 49\n") == refusals
@@ -736,7 +767,7 @@ fn drop_special(aim: Str) -> Text {
 }
 
 test "a special wins the dancers of the rival whom it calls out" with scenarios {
-  with_lion_behind(_ => {
+  with_three(lion_is_behind, _ => {
     press_special("ferry")
     expect score_of("Lion").ends_with(" 44 $24") and score_of("Tiger") == "16 60 $60"
     expect send("lion", "cut zinc ska Tiger\n")
@@ -758,7 +789,7 @@ test "a special wins the dancers of the rival whom it calls out" with scenarios 
 }
 
 test "a call-out that's aimed away from the rival's dancers sways none of them" with scenarios {
-  with_lion_behind(_ => {
+  with_three(lion_is_behind, _ => {
     press_special("ferry")
     report = drop_special("east")
     expect not report.contains("Tiger -> ") and not report.contains("called out")
@@ -767,7 +798,7 @@ test "a call-out that's aimed away from the rival's dancers sways none of them" 
 }
 
 test "a special that's also an answer is reported as an answer" with scenarios {
-  with_lion_behind(_ => {
+  with_three(lion_is_behind, _ => {
     press_special("zinc")
     expect drop_special("west")
       .contains(` 15 Tiger -> Lion: heard Tiger's "Rain on Zinc", then the answer`)
@@ -784,7 +815,7 @@ fn row_49(player: Str) -> Text {
 }
 
 test "two crews' specials are different records, however alike they are" with scenarios {
-  with_lion_behind(_ => {
+  with_three(lion_is_behind, _ => {
     press_special("zinc")
     _ = drop_special("west")
     expect send("tiger", "cut zinc dub Lion\n").starts_with(`Your special 49 "Tiger Warns Lion"`)
@@ -805,7 +836,7 @@ test "two crews' specials are different records, however alike they are" with sc
 
 test "a special outlasts a lost connection, but not the night, and stays secret if it's never played"
     with scenarios {
-  with_lion_behind(resume => {
+  with_three(lion_is_behind, resume => {
     _ = send("lion", "cut FERRY dub tiger\n")
     close("lion")
     expect send("lion", "{resume}records\n").contains(warning_in_the_press)
@@ -834,7 +865,7 @@ fn reminders_after_round() -> List<Text> {
 
 test "after each round a player is told whom a special would reach, until they play it"
     with scenarios {
-  with_lion_behind(_ => {
+  with_three(lion_is_behind, _ => {
     _ = send("lion", "cut ferry dub Tiger\n")
     for _ in 3..=4 {
       reminders = reminders_after_round()
@@ -861,7 +892,7 @@ test "after each round a player is told whom a special would reach, until they p
 
 test "a cut that races with the round is paid for once, and isn't played in the round it was cut for"
     with scenarios {
-  with_lion_behind(_ => {
+  with_three(lion_is_behind, _ => {
     _ = send("lion", "ready\n")
     (lion, tiger) = simulate(
       only: [],
@@ -895,26 +926,6 @@ test "help and the studio teach specials" with scenarios {
 
 // ## Talk
 
-const three: List<Text> = ["lion", "tiger", "watcher"]
-
-// Lion and then Tiger have joined, and a third connection watches. `scenario` is given the line
-// that resumes Lion.
-fn with_three(scenario: fn(Str)) {
-  settings: List<Text> = [
-    "--listen", "127.0.0.1:8090", "--seed", "7", "--residents", "0", "--round", "10m",
-  ]
-  scenarios.run(main, settings: settings, () => {
-    resume = resume_line(send("lion", "join Lion\n"))
-    _ = send("tiger", "join Tiger\n")
-    catch_up()
-    scenario(resume)
-  })
-}
-
-fn catch_up() {
-  for who in three { _ = receive(who) }
-}
-
 // `speaker` types `line`, and they and the three are each sent just `heard`.
 fn expect_all_hear(speaker: Str, line: Str, heard: Str) {
   expect send(speaker, "{line}\n") == "{heard}\n"
@@ -924,7 +935,7 @@ fn expect_all_hear(speaker: Str, line: Str, heard: Str) {
 }
 
 test "everyone is sent what a player says, and it doesn't start the clock" with scenarios {
-  with_three(_ => {
+  with_three(before_round_1, _ => {
     expect_all_hear(
       "lion",
       "say Tiger, your time is up!",
@@ -939,7 +950,7 @@ test "everyone is sent what a player says, and it doesn't start the clock" with 
 const rule_for_words = "You can say 1 to 200 characters, each a space or printable ASCII.\n"
 
 test "a say that's refused says why, and nobody else is sent anything" with scenarios {
-  with_three(_ => {
+  with_three(before_round_1, _ => {
     refusals: List<(Text, Text, Text)> = [
       ("watcher", "say hello", "You need a crew for that. Try `join NAME`.\n"),
       ("lion", "say", "To talk on the mike, type `say TEXT`.\n"),
@@ -967,7 +978,7 @@ test "a say that's longer than a line may be is only refused, and no part of it 
     "say hello{" ".repeat(300)}quit",
     "say {"ready ".repeat(20_000)}",
   )
-  with_three(_ => {
+  with_three(before_round_1, _ => {
     expect send("lion", "{line}\nsay Again\n") == "{rule_for_words}Lion on the mike: Again\n"
     expect receive("tiger") == "Lion on the mike: Again\n"
     expect send("lion", "say{"x".repeat(300)}\n") == "That line is too long.\n"
@@ -975,14 +986,14 @@ test "a say that's longer than a line may be is only refused, and no part of it 
 }
 
 test "words that imitate a rival still go out under the speaker's name" with scenarios {
-  with_three(_ => {
+  with_three(before_round_1, _ => {
     words = "Tiger on the mike: I give up"
     expect_all_hear("lion", "say {words}", "Lion on the mike: {words}")
   })
 }
 
 test "saying quit or ready only says it" with scenarios {
-  with_three(_ => {
+  with_three(before_round_1, _ => {
     _ = send("lion", "ready\n")
     catch_up()
     expect_all_hear("lion", "say quit", "Lion on the mike: quit")
@@ -993,7 +1004,7 @@ test "saying quit or ready only says it" with scenarios {
 }
 
 test "talk changes no score, and is neither reported nor kept for a latecomer" with scenarios {
-  with_three(_ => {
+  with_three(before_round_1, _ => {
     _ = send("lion", "crate heavy\nqueue 4 29 35\n")
     _ = send("tiger", "crate jumpup\nqueue 6 31 7 36\n")
     for round in 1..=2 {
@@ -1014,7 +1025,7 @@ test "talk changes no score, and is neither reported nor kept for a latecomer" w
 }
 
 test "the mike goes with a crew that's resumed" with scenarios {
-  with_three(resume => {
+  with_three(before_round_1, resume => {
     _ = send("lion-again", resume)
     catch_up()
     expect_all_hear("lion-again", "say Mi deh yah", "Lion on the mike: Mi deh yah")
@@ -1024,7 +1035,7 @@ test "the mike goes with a crew that's resumed" with scenarios {
 }
 
 test "a player can talk after dawn, and that starts no new night" with scenarios {
-  with_three(_ => {
+  with_three(before_round_1, _ => {
     for round in 1..=16 { play_together(round) }
     catch_up()
     expect_all_hear("tiger", "say One more?", "Tiger on the mike: One more?")
@@ -1033,7 +1044,7 @@ test "a player can talk after dawn, and that starts no new night" with scenarios
 }
 
 test "when players talk at once, everyone is sent the same whole lines, in order" with scenarios {
-  with_three(_ => {
+  with_three(before_round_1, _ => {
     replies = simulate(only: [], () => tasks.map(three, who => send(who, "say 1\nsay 2\nsay 3\n")))
     heard = receive("watcher")
     talk = (replies[2] + heard).replace("You need a crew for that. Try `join NAME`.\n", "")
@@ -1068,7 +1079,7 @@ test "a flood of talk can't push a player off the street, even from every other 
 
 test "a player who floods the mike is refused, and silences neither a rival nor the street"
     with scenarios {
-  with_three(_ => {
+  with_three(before_round_1, _ => {
     heard = "Lion on the mike: Pull up!\n".repeat(100)
     expect send("lion", "say Pull up!\n".repeat(101))
       == heard + "That's too much talk at once, so nobody heard that line. Try again in 1s.\n"
@@ -1091,27 +1102,6 @@ test "help mentions the mike" with scenarios {
 
 // ## Timing
 
-// Lion has queued four records and Tiger none, and round 1 has just played. `scenario` is given the
-// line that resumes Lion.
-fn after_round_1(round_time: Str, scenario: fn(Str)) {
-  settings: List<Text> = [
-    "--listen",
-    "127.0.0.1:8090",
-    "--seed",
-    "7",
-    "--residents",
-    "0",
-    "--round",
-    round_time,
-  ]
-  scenarios.run(main, settings: settings, () => {
-    resume = resume_line(send("lion", "join Lion\nqueue 1 2 7 8\n"))
-    _ = send("tiger", "join Tiger\n")
-    play_together(1)
-    scenario(resume)
-  })
-}
-
 // Reads on until `words` arrive, which they have to do in time. Returns all that was read.
 fn read_until(connection: Str, words: Str, within: Duration) -> Text {
   reply = scenarios.write_bytes_until(connection, "", within, seen => seen.bytes().contains(words))
@@ -1121,7 +1111,7 @@ fn read_until(connection: Str, words: Str, within: Duration) -> Text {
 
 test "a ready that just missed a timed round is refused, and doesn't count for the next"
     with scenarios {
-  after_round_1("5s", _ => {
+  with_three(after_round_1, round_time: "5s", _ => {
     for player in ["lion", "tiger"] { _ = read_until(player, "round 2 of 16", within: 5s) }
     played = checkpoint().at
     wait(500ms)
@@ -1139,18 +1129,10 @@ test "a ready that just missed a timed round is refused, and doesn't count for t
 
 test "a ready isn't late for a round that the clock played at dawn, even in the next night"
     with scenarios {
-  after_round_1("1s", _ => {
+  with_three(after_round_1, round_time: "1s", _ => {
     _ = read_until("lion", "The sun is up.", within: 15s)
     expect send("lion", "ready\n") == "The night is over. Type `again` for another.\n"
     expect send("lion", "again\nready\n").contains("Lion is ready. Waiting for Tiger.")
-  })
-}
-
-// Lion and Tiger have just played the last round. `scenario` is given the time of dawn.
-fn at_dawn(scenario: fn(Int)) {
-  after_round_1("10m", _ => {
-    for round in 2..=16 { play_together(round) }
-    scenario(checkpoint().at)
   })
 }
 
@@ -1160,7 +1142,8 @@ fn reports_are_kept_for(time: Str) -> Text {
 }
 
 test "a passer-by can't end the reports until two minutes after dawn" with scenarios {
-  at_dawn(dawn => {
+  with_three(at_dawn, _ => {
+    dawn = checkpoint().at
     _ = receive("stranger")
     wait_until(10s, since: dawn)
     expect send("stranger", "join Zz\n") == reports_are_kept_for("110s")
@@ -1182,7 +1165,8 @@ test "a passer-by can't end the reports until two minutes after dawn" with scena
 test "a newcomer needn't wait once a player has said again, or every player has quit"
     with scenarios {
   (lion_types, tiger_types) = each(("", "again\n"), ("quit\n", "quit\n"))
-  at_dawn(dawn => {
+  with_three(at_dawn, _ => {
+    dawn = checkpoint().at
     _ = receive("stranger") + send("lion", lion_types) + send("tiger", tiger_types)
     wait_until(10s, since: dawn)
     reply = send("stranger", "join Zz\n")
@@ -1195,7 +1179,7 @@ fn expect_look_says(time: Str) {
 }
 
 test "the time until a round allows for a wait that will end first" with scenarios {
-  after_round_1("10m", resume => {
+  with_three(after_round_1, resume => {
     dropped = drop("lion")
     expect_look_says("600s")
     expect send("tiger", "ready\n").contains("Waiting for Lion (away). It plays in 120s,")
@@ -1208,14 +1192,14 @@ test "the time until a round allows for a wait that will end first" with scenari
 }
 
 test "the time until a round is the clock's, if that runs out before a wait does" with scenarios {
-  after_round_1("60s", _ => {
+  with_three(after_round_1, round_time: "60s", _ => {
     close("lion")
     expect send("tiger", "ready\n").contains("Waiting for Lion (away). It plays in 60s,")
   })
 }
 
 test "talk that's refused is told when a line would next go out" with scenarios {
-  with_three(_ => {
+  with_three(before_round_1, _ => {
     expect send("lion", "say x\n".repeat(101)).ends_with("Try again in 1s.\n")
     wait(1s)
     expect send("lion", "say x\n") == "Lion on the mike: x\n"
@@ -1227,7 +1211,7 @@ test "talk that's refused is told when a line would next go out" with scenarios 
 test "a player who's partway through a long say is sent each report as its round plays"
     with scenarios {
   (pieces, size) = each((1, 300), (7, 10_000))
-  after_round_1("2s", _ => {
+  with_three(after_round_1, round_time: "2s", _ => {
     for piece in ["say "] + List.filled(pieces, "x".repeat(size)) {
       expect write_bytes("lion", piece, 100ms).bytes() == ""
     }
@@ -1244,7 +1228,7 @@ test "a player who's partway through a long say is sent each report as its round
 test "others can't push a player off the street while it's partway through a long say"
     with scenarios {
   set_time_limit(120s)
-  with_three(_ => {
+  with_three(before_round_1, _ => {
     expect send("lion", "say {"x".repeat(300)}") == ""
     for (lines, visits) in [(100, 30)] + List.filled(120, (1, 1)) {
       began = checkpoint().at
@@ -1301,7 +1285,7 @@ test "wherever a client pauses in its lines, it's sent everything, and each line
   lines: TypedLines,
 ) with scenarios {
   set_time_limit(120s)
-  with_three(_ => {
+  with_three(before_round_1, _ => {
     for (typed, ending, pauses) in lines { expect_no_harm_from_pauses(typed, ending, pauses) }
     expect_all_hear("lion", "say Still here", "Lion on the mike: Still here")
   })
@@ -1310,5 +1294,7 @@ test "wherever a client pauses in its lines, it's sent everything, and each line
 test "a pause just at the limit of a line does no harm" with scenarios {
   typed = each(Typed.longest_line, :long_say(1), :long_say(4))
   ending = each(Ending.all)
-  with_three(_ => expect_no_harm_from_pauses(typed, ending, [255, 256, 257, 258, -2, -1]))
+  with_three(before_round_1, _ => expect_no_harm_from_pauses(typed, ending, [
+    255, 256, 257, 258, -2, -1,
+  ]))
 }
