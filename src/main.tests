@@ -222,19 +222,13 @@ test "of two crews that race for an exclusive, one gets it and the other keeps i
     _ = send("thunder", "join Thunder\ncrate sweetheart\nstack 28\nqueue 26 21 20 15 14 9 8 3\n")
     for _ in 0..8 { _ = send("lion", "ready\n") + send("thunder", "ready\n") }
 
-    before = cash_of("lion") + cash_of("thunder")
+    before = score_of("Lion").cash + score_of("Thunder").cash
 
     replies = simulate(only: [], () => tasks.map(["lion", "thunder"], who => send(who, "buy 37\n")))
     expect replies.count(reply => reply.contains("has the only copy")) == 1
-    expect cash_of("lion") + cash_of("thunder") == before - 40
+    expect score_of("Lion").cash + score_of("Thunder").cash == before - 40
     expect send("visitor", "studio\n").count("sold to") == 1
   })
-}
-
-fn cash_of(player: Str) -> Int {
-  status = send(player, "records\n")
-  (_, rest) = status.cut_last('$')
-  (rest else panic("no cash")).cut('.').0.to_int() else panic("no cash")
 }
 
 test "a player is told of an answer, and playing it takes the rival's dancers" with scenarios {
@@ -320,12 +314,29 @@ test "when several connections resume at once, just one ends up with the crew" w
   })
 }
 
-// The names in the table of scores that `look` gives a watcher, in alphabetical order.
-fn crews_on_street() -> List<Text> {
+data Score { dancers: Int, points: Int, cash: Int }
+
+// Each crew's name and score, from the table that `look` gives. This has a connection of its own,
+// so that it reads nothing that a test is waiting for.
+fn scoreboard() -> List<(Text, Score)> {
   _ = receive("onlooker")
-  rows = send("onlooker", "look\n").lines().filter(line => line.contains("$"))
-  rows.map(row => "{row.words().get(1) else panic("no name")}").sorted()
+  send("onlooker", "look\n").lines().filter(line => line.contains("$")).map(row => {
+    [_, name, dancers, points, cash] = row.words().list() else panic("not a row of scores")
+    (
+      "{name}",
+      Score { dancers: number_in(dancers), points: number_in(points), cash: number_in(cash) },
+    )
+  })
 }
+
+fn number_in(cell: Str) -> Int { cell.trim_prefix("$").to_int() else panic("not a number") }
+
+fn score_of(name: Str) -> Score {
+  (scoreboard().first_where(row => row.0 == name) else panic("no such crew")).1
+}
+
+// These are in alphabetical order.
+fn crews_on_street() -> List<Text> { scoreboard().map(row => row.0).sorted() }
 
 // Lion and two residents have had round 1, and then three passers-by have come and gone. Returns
 // the line that would resume the last of them.
@@ -700,21 +711,14 @@ test "the server takes 5,000 connections, and turns the next away" with scenario
 
 // ## Specials
 
-// A crew's dancers, points and cash, as `look` gives them to a watcher.
-fn score_of(name: Str) -> Text {
-  _ = receive("onlooker")
-  view = send("onlooker", "look\n")
-  row = view.lines().first_where(line => line.words().get(1) == name) else panic("no such crew")
-  row.words().list()[2..].join(" ")
-}
-
 const warning_in_the_press =
   "Your special 49 \"Lion Warns Tiger\" (ferry riddim, dub) calls out Tiger. "
     + "It's being pressed, and can be queued once the coming round has played.\n"
 
 test "a crew can be behind after two rounds, with enough for a special" with scenarios {
   with_three(lion_is_behind, _ => {
-    expect score_of("Lion").ends_with(" 23 $23") and score_of("Tiger").ends_with(" 44 $44")
+    expect score_of("Lion") is Score { points: 23, cash: 23, .. }
+    expect score_of("Tiger") is Score { points: 44, cash: 44, .. }
   })
 }
 
@@ -744,7 +748,7 @@ test "a special is cut in secret, and nobody can queue it while it's pressed" wi
     expect send("tiger", "queue 49\nbuy 49\n") == refusals
 
     expect send("lion", "cut FERRY dub tiger\n").starts_with(warning_in_the_press)
-    expect score_of("Lion").ends_with(" 23 $3")
+    expect score_of("Lion") is Score { points: 23, cash: 3, .. }
     expect receive("tiger") == "" and receive("watcher") == ""
     expect send("lion", "queue 49\nnext 49\n")
       == "Your 49 is still being pressed. Queue it once the coming round has played.\n".repeat(2)
@@ -769,7 +773,8 @@ fn drop_special(aim: Str) -> Text {
 test "a special wins the dancers of the rival whom it calls out" with scenarios {
   with_three(lion_is_behind, _ => {
     press_special("ferry")
-    expect score_of("Lion").ends_with(" 44 $24") and score_of("Tiger") == "16 60 $60"
+    expect score_of("Lion") is Score { points: 44, cash: 24, .. }
+    expect score_of("Tiger") == Score { dancers: 16, points: 60, cash: 60 }
     expect send("lion", "cut zinc ska Tiger\n")
       == "Your second special costs $40, which is more than you have.\n"
 
@@ -781,10 +786,11 @@ test "a special wins the dancers of the rival whom it calls out" with scenarios 
     expect report.count("called out") == 1
     wanderers = report.lines().filter(line => line.contains(" street -> Lion: "))
     expect wanderers.filter_map(line => line[..3].trim().to_int()).sum() == 2
-    expect score_of("Lion") == "27 71 $51" and score_of("Tiger") == "13 73 $73"
+    expect score_of("Lion") == Score { dancers: 27, points: 71, cash: 51 }
+    expect score_of("Tiger") == Score { dancers: 13, points: 73, cash: 73 }
 
     expect send("lion", "cut zinc ska Tiger\n").starts_with(`Your special 50 "Lion Floors Tiger"`)
-    expect score_of("Lion") == "27 71 $11"
+    expect score_of("Lion") == Score { dancers: 27, points: 71, cash: 11 }
   })
 }
 
@@ -793,7 +799,7 @@ test "a call-out that's aimed away from the rival's dancers sways none of them" 
     press_special("ferry")
     report = drop_special("east")
     expect not report.contains("Tiger -> ") and not report.contains("called out")
-    expect score_of("Lion").starts_with("23 ") and score_of("Tiger").starts_with("24 ")
+    expect score_of("Lion").dancers == 23 and score_of("Tiger").dancers == 24
   })
 }
 
@@ -802,7 +808,8 @@ test "a special that's also an answer is reported as an answer" with scenarios {
     press_special("zinc")
     expect drop_special("west")
       .contains(` 15 Tiger -> Lion: heard Tiger's "Rain on Zinc", then the answer`)
-    expect score_of("Lion") == "38 82 $62" and score_of("Tiger") == "2 62 $62"
+    expect score_of("Lion") == Score { dancers: 38, points: 82, cash: 62 }
+    expect score_of("Tiger") == Score { dancers: 2, points: 62, cash: 62 }
     expect send("lion", "cut zinc ska Tiger\n").starts_with("Tiger isn't ahead of you.")
   })
 }
@@ -819,7 +826,7 @@ test "two crews' specials are different records, however alike they are" with sc
     press_special("zinc")
     _ = drop_special("west")
     expect send("tiger", "cut zinc dub Lion\n").starts_with(`Your special 49 "Tiger Warns Lion"`)
-    expect score_of("Tiger") == "2 62 $42"
+    expect score_of("Tiger") == Score { dancers: 2, points: 62, cash: 42 }
 
     _ = send("lion", "queue 49\n")
     play_together(5)
@@ -852,7 +859,8 @@ test "a special outlasts a lost connection, but not the night, and stays secret 
     expect not send("lion", "records\n").contains("49")
     expect send("lion", "queue 49\n").starts_with("You have no record 49")
     expect send("lion", "cut ferry dub Tiger\n").starts_with("Tiger isn't ahead of you.")
-    expect score_of("Lion") == "0 0 $0" and score_of("Tiger") == "0 0 $0"
+    expect score_of("Lion") == Score { dancers: 0, points: 0, cash: 0 }
+    expect score_of("Tiger") == Score { dancers: 0, points: 0, cash: 0 }
   })
 }
 
@@ -903,7 +911,7 @@ test "a cut that races with the round is paid for once, and isn't played in the 
     )
     expect lion.contains(warning_in_the_press)
     expect tiger.contains("round 3 of 16") and not tiger.contains("Warns")
-    expect score_of("Lion").ends_with(" 44 $24")
+    expect score_of("Lion") is Score { points: 44, cash: 24, .. }
   })
 }
 
@@ -1014,7 +1022,8 @@ test "talk changes no score, and is neither reported nor kept for a latecomer" w
       play_together(round)
     }
 
-    expect score_of("Lion").ends_with(" 23 $23") and score_of("Tiger").ends_with(" 44 $44")
+    expect score_of("Lion") is Score { points: 23, cash: 23, .. }
+    expect score_of("Tiger") is Score { points: 44, cash: 44, .. }
     for round in 1..=2 {
       report = send("lion", "report {round}\n")
       expect report.contains("round {round} of 16") and not report.contains("Pull up!")
