@@ -2,20 +2,18 @@
 import tasks
 import server/scenarios { checkpoint, close, send_sigterm, wait, write_bytes }
 import ./views
-
-fn with_residents(count: Str, scenario: fn()) {
-  settings: List<Text> = ["--listen", "127.0.0.1:8090", "--seed", "1", "--residents", count]
-  scenarios.run(main, settings: settings, scenario)
+import ./scenarios/helpers {
+  Score, after_round_1, at_dawn, before_round_1, begin_night_as_lion, both_have_played, catch_up,
+  crews_on_street, drop, expect_all_hear, lion_is_behind, play_together, read_until, receive,
+  reports_are_kept_for, resume_line, rule_for_words, score_of, send, three, wait_until,
+  with_residents, with_server, with_three,
 }
 
-fn with_server(scenario: fn()) { with_residents("0", scenario) }
-
-// Sends text on the named connection, which stays open, and returns what arrives within a second.
-fn send(connection: Str, text: Str) -> Text {
-  write_bytes(connection, text, 1s).bytes().utf8_lossy()
+// Runs `scenario` against a server that was started with these options.
+pub fn with_options(options: List<Text>, scenario: fn()) {
+  address: List<Text> = ["--listen", "127.0.0.1:8090"]
+  scenarios.run(main, settings: address + options, scenario)
 }
-
-fn receive(connection: Str) -> Text { send(connection, "") }
 
 test "a visitor can look through the crates, and a typing mistake does no harm" with scenarios {
   with_server(() => {
@@ -272,13 +270,6 @@ test "a join that's refused after dawn leaves the night's reports, and one that 
   })
 }
 
-// Joins as Lion, queues two records, plays the first, and returns the line that resumes the crew.
-fn begin_night_as_lion() -> Text { resume_line(send("lion", "join Lion\nqueue 14 26\nready\n")) }
-
-fn resume_line(reply: Str) -> Text {
-  "{reply.split('`').first_where(part => part.starts_with("resume ")) else panic("no key")}\n"
-}
-
 test "a player who loses their connection gets their crew back with its key" with scenarios {
   with_server(() => {
     _ = receive("visitor")
@@ -313,30 +304,6 @@ test "when several connections resume at once, just one ends up with the crew" w
     expect replies[0].contains("resumed from another connection")
   })
 }
-
-data Score { dancers: Int, points: Int, cash: Int }
-
-// Each crew's name and score, from the table that `look` gives. This has a connection of its own,
-// so that it reads nothing that a test is waiting for.
-fn scoreboard() -> List<(Text, Score)> {
-  _ = receive("onlooker")
-  send("onlooker", "look\n").lines().filter(line => line.contains("$")).map(row => {
-    [_, name, dancers, points, cash] = row.words().list() else panic("not a row of scores")
-    (
-      "{name}",
-      Score { dancers: number_in(dancers), points: number_in(points), cash: number_in(cash) },
-    )
-  })
-}
-
-fn number_in(cell: Str) -> Int { cell.trim_prefix("$").to_int() else panic("not a number") }
-
-fn score_of(name: Str) -> Score {
-  (scoreboard().first_where(row => row.0 == name) else panic("no such crew")).1
-}
-
-// These are in alphabetical order.
-fn crews_on_street() -> List<Text> { scoreboard().map(row => row.0).sorted() }
 
 // Lion and two residents have had round 1, and then three passers-by have come and gone. Returns
 // the line that would resume the last of them.
@@ -381,77 +348,6 @@ test "after dawn too, only a crew that has played outlasts its player" with scen
     expect crews_on_street() == ["Lion"]
     expect send("onlooker", "report 1\n").contains("Lion plays \"Last Boat Home\"")
   })
-}
-
-const three: List<Text> = ["lion", "tiger", "watcher"]
-
-// What Lion and Tiger each type after joining, and how many rounds they then play.
-data Opening { lion: Text = "", tiger: Text = "", rounds: Int = 0 }
-
-const before_round_1 = Opening {}
-
-// Tiger has played no record, so its crew would leave with its player.
-const after_round_1 = Opening { lion: "queue 1 2 7 8\n", rounds: 1 }
-
-const at_dawn = Opening { ..after_round_1, rounds: 16 }
-
-const both_have_played = Opening {
-  lion: "crate heavy\nqueue 10 16 11\n",
-  tiger: "crate heavy\nqueue 5\n",
-  rounds: 1,
-}
-
-const lion_is_behind = Opening {
-  lion: "crate heavy\nqueue 4 29 35\n",
-  tiger: "crate jumpup\nqueue 6 31 7 36\n",
-  rounds: 2,
-}
-
-// Lion and then Tiger join and play `opening`, while a third connection watches. All three have
-// read what they were sent by the time that `scenario` is given the line that resumes Lion.
-fn with_three(opening: Opening, round_time: Str = "10m", scenario: fn(Str)) {
-  settings: List<Text> = [
-    "--listen",
-    "127.0.0.1:8090",
-    "--seed",
-    "7",
-    "--residents",
-    "0",
-    "--round",
-    round_time,
-  ]
-  scenarios.run(main, settings: settings, () => {
-    resume = resume_line(send("lion", "join Lion\n{opening.lion}"))
-    _ = send("tiger", "join Tiger\n{opening.tiger}")
-    catch_up()
-    for round in 1..=opening.rounds {
-      play_together(round)
-      _ = receive("watcher")
-    }
-
-    scenario(resume)
-  })
-}
-
-fn catch_up() {
-  for who in three { _ = receive(who) }
-}
-
-fn play_together(round: Int) {
-  _ = send("lion", "ready\n")
-  expect send("tiger", "ready\n").contains("round {round} of 16")
-  _ = receive("lion")
-}
-
-// Closes a connection, and returns when it did so, in milliseconds.
-fn drop(connection: Str) -> Int {
-  at = checkpoint().at
-  close(connection)
-  at
-}
-
-fn wait_until(elapsed: Duration, since: Int) {
-  wait(elapsed - Duration.from_ms(checkpoint().at - since))
 }
 
 test "a player whose connection drops comes back to the round that they left" with scenarios {
@@ -709,8 +605,6 @@ test "the server takes 5,000 connections, and turns the next away" with scenario
   })
 }
 
-// ## Specials
-
 const warning_in_the_press =
   "Your special 49 \"Lion Warns Tiger\" (ferry riddim, dub) calls out Tiger. "
     + "It's being pressed, and can be queued once the coming round has played.\n"
@@ -932,16 +826,6 @@ test "help and the studio teach specials" with scenarios {
   })
 }
 
-// ## Talk
-
-// `speaker` types `line`, and they and the three are each sent just `heard`.
-fn expect_all_hear(speaker: Str, line: Str, heard: Str) {
-  expect send(speaker, "{line}\n") == "{heard}\n"
-  for who in three {
-    if who != speaker { expect receive(who) == "{heard}\n" }
-  }
-}
-
 test "everyone is sent what a player says, and it doesn't start the clock" with scenarios {
   with_three(before_round_1, _ => {
     expect_all_hear(
@@ -954,8 +838,6 @@ test "everyone is sent what a player says, and it doesn't start the clock" with 
     expect send("lion", "look\n").ends_with("The clock starts when a player says `ready`.\n")
   })
 }
-
-const rule_for_words = "You can say 1 to 200 characters, each a space or printable ASCII.\n"
 
 test "a say that's refused says why, and nobody else is sent anything" with scenarios {
   with_three(before_round_1, _ => {
@@ -1109,15 +991,6 @@ test "help mentions the mike" with scenarios {
   })
 }
 
-// ## Timing
-
-// Reads on until `words` arrive, which they have to do in time. Returns all that was read.
-fn read_until(connection: Str, words: Str, within: Duration) -> Text {
-  reply = scenarios.write_bytes_until(connection, "", within, seen => seen.bytes().contains(words))
-  expect reply.bytes().utf8_lossy().contains(words)
-  reply.bytes().utf8_lossy()
-}
-
 test "a ready that just missed a timed round is refused, and doesn't count for the next"
     with scenarios {
   with_three(after_round_1, round_time: "5s", _ => {
@@ -1143,11 +1016,6 @@ test "a ready isn't late for a round that the clock played at dawn, even in the 
     expect send("lion", "ready\n") == "The night is over. Type `again` for another.\n"
     expect send("lion", "again\nready\n").contains("Lion is ready. Waiting for Tiger.")
   })
-}
-
-fn reports_are_kept_for(time: Str) -> Text {
-  "The players are still reading tonight's reports. Try again in {time}, "
-    + "or sooner if a player starts the next night with `again`.\n"
 }
 
 test "a passer-by can't end the reports until two minutes after dawn" with scenarios {
@@ -1214,8 +1082,6 @@ test "talk that's refused is told when a line would next go out" with scenarios 
     expect send("lion", "say x\n") == "Lion on the mike: x\n"
   })
 }
-
-// ## Unfinished lines
 
 test "a player who's partway through a long say is sent each report as its round plays"
     with scenarios {
