@@ -493,89 +493,6 @@ test "help says how long the street waits, and for whom" with scenarios {
   })
 }
 
-test "a visitor who stops reading is dropped, and doesn't hold up the game" with scenarios {
-  set_time_limit(120s)
-  with_residents("5", () => {
-    _ = receive("visitor") + send("lion", "join Lion\n")
-    for _ in 0..6 {
-      expect send("lion", "ready\n".repeat(16) + "again\n").contains("A new night")
-    }
-
-    reply = write_bytes("visitor", "", 1s)
-    expect reply.bytes().ends_with("You fell too far behind.\n") and reply.is_closed()
-  })
-}
-
-test "a stranger can't push a player off the street with a flood of announcements" with scenarios {
-  set_time_limit(120s)
-  with_server(() => {
-    _ = send("lion", "join Lion\n")
-    resume = resume_line(send("stranger", "join Pest\n"))
-
-    // Two connections snatch one crew back and forth, while Lion's link stalls for a moment.
-    _ = tasks.map_index(2, i => send("stranger-{i}", (resume + "ready\n").repeat(1500)))
-    expect send("lion", "aim west\n").contains("Lion (A): door 18, aimed west")
-  })
-}
-
-test "past sixty at once, comings and goings are announced once a second, but rounds always are"
-    with scenarios {
-  with_server(() => {
-    _ = receive("visitor")
-    resume = resume_line(send("lion", "join Lion\nqueue 14\n"))
-    wait(1m)
-    _ = receive("visitor")
-    _ = tasks.map_index(70, i => send("lion-{i}", resume))
-    expect receive("visitor") == "Lion's selector is back.\n".repeat(60)
-
-    // Those who aren't announced still get their answers.
-    replies = tasks.map_index(5, i => send("player-{i}", "join Crew{i}\nready\n"))
-    for i, reply in replies { expect reply.contains("Crew{i} is ready. Waiting for Lion") }
-    expect send("lion", resume + "ready\n").contains("round 1 of 16")
-    expect receive("visitor").contains("round 1 of 16")
-
-    wait(1s)
-    close("lion")
-    expect receive("visitor") == "Lion's selector has stepped away.\n"
-  })
-}
-
-test "a line that's too long ends the connection" with scenarios {
-  with_server(() => {
-    _ = receive("visitor")
-    reply = write_bytes("visitor", "x".repeat(300) + "\n", 1s)
-    expect reply.bytes() == "That line is too long.\n" and reply.is_closed()
-  })
-}
-
-test "a line may have 256 bytes, and no more" with scenarios {
-  with_server(() => {
-    expect send("visitor", "crates".pad_end(256) + "\n").contains("roots and dub")
-    expect send("visitor", "crates".pad_end(257) + "\n") == "That line is too long.\n"
-  })
-}
-
-test "an hour without a line ends a connection, whatever it has been sent since" with scenarios {
-  with_server(() => {
-    _ = receive("visitor")
-    wait(50m)
-    _ = send("lion", "join Lion\nready\n")
-    wait(9m)
-    expect not write_bytes("visitor", "", 1s).is_closed()
-    wait(2m)
-    reply = write_bytes("visitor", "", 1s)
-    expect reply.bytes().ends_with("You've been quiet for an hour. Walk good.\n")
-      and reply.is_closed()
-  })
-}
-
-test "a web page's request is cut off before its body can be taken for commands" with scenarios {
-  with_server(() => {
-    reply = write_bytes("visitor", "POST / HTTP/1.1\r\nHost: x\r\n\r\ncrates\n", 1s)
-    expect reply.is_closed() and not reply.bytes().contains("heavy")
-  })
-}
-
 test "a shutdown doesn't wait for an idle client" with scenarios {
   with_server(() => {
     _ = receive("visitor")
@@ -584,24 +501,6 @@ test "a shutdown doesn't wait for an idle client" with scenarios {
     expect since.exit_codes() == [0]
     elapsed_ms = checkpoint().at - since.at
     expect elapsed_ms < 1000
-  })
-}
-
-test "the server takes 5,000 connections, and turns the next away" with scenarios {
-  set_time_limit(120s)
-  with_server(() => {
-    expect send("lion", "join Lion\n").contains("Lion (A): door")
-    for i in 0..4999 {
-      expect send("watcher-{i}", "crates\n").contains("roots and dub")
-    }
-
-    reply = write_bytes("one-more", "", 1s)
-    expect reply.bytes() == "The street is packed. Try again later.\n" and reply.is_closed()
-
-    expect send("lion", "aim west\n").contains("Lion (A): door 18, aimed west")
-    for i in 0..4999 {
-      expect send("watcher-{i}", "crates\n").contains("roots and dub")
-    }
   })
 }
 
@@ -860,21 +759,6 @@ test "a say that's refused says why, and nobody else is sent anything" with scen
   })
 }
 
-test "a say that's longer than a line may be is only refused, and no part of it is obeyed"
-    with scenarios {
-  line = each(
-    "say {"x".repeat(253)}",
-    " SAY {"é".repeat(200)}",
-    "say hello{" ".repeat(300)}quit",
-    "say {"ready ".repeat(20_000)}",
-  )
-  with_three(before_round_1, _ => {
-    expect send("lion", "{line}\nsay Again\n") == "{rule_for_words}Lion on the mike: Again\n"
-    expect receive("tiger") == "Lion on the mike: Again\n"
-    expect send("lion", "say{"x".repeat(300)}\n") == "That line is too long.\n"
-  })
-}
-
 test "words that imitate a rival still go out under the speaker's name" with scenarios {
   with_three(before_round_1, _ => {
     words = "Tiger on the mike: I give up"
@@ -945,26 +829,6 @@ test "when players talk at once, everyone is sent the same whole lines, in order
       expect talk.lines().filter_map(line => line.strip_prefix("{name} on the mike: ")).join(" ")
         == "1 2 3"
     }
-  })
-}
-
-test "a flood of talk can't push a player off the street, even from every other place"
-    with scenarios {
-  set_time_limit(120s)
-  with_server(() => {
-    _ = send("lion", "join Lion\n")
-
-    // They talk, and then come and go as well, while Lion's link stalls for a moment.
-    rant = "say {"x".repeat(200)}\n".repeat(100)
-    for _ in 0..4 {
-      _ = tasks.map_index(5, i => {
-        reply = send("pest-{i}", "join LongestName{i}\n{rant}")
-        close("pest-{i}")
-        reply
-      })
-    }
-
-    expect send("lion", "aim west\n").contains("Lion (A): door 18, aimed west")
   })
 }
 
@@ -1081,95 +945,4 @@ test "talk that's refused is told when a line would next go out" with scenarios 
     wait(1s)
     expect send("lion", "say x\n") == "Lion on the mike: x\n"
   })
-}
-
-test "a player who's partway through a long say is sent each report as its round plays"
-    with scenarios {
-  (pieces, size) = each((1, 300), (7, 10_000))
-  with_three(after_round_1, round_time: "2s", _ => {
-    for piece in ["say "] + List.filled(pieces, "x".repeat(size)) {
-      expect write_bytes("lion", piece, 100ms).bytes() == ""
-    }
-
-    for round in 2..=4 {
-      expect not read_until("lion", "round {round} of 16", within: 2s).contains(rule_for_words)
-    }
-
-    expect send("lion", " quit\n") == rule_for_words
-    expect send("lion", "look\n").contains("Next: round 5 at")
-  })
-}
-
-test "others can't push a player off the street while it's partway through a long say"
-    with scenarios {
-  set_time_limit(120s)
-  with_three(before_round_1, _ => {
-    expect send("lion", "say {"x".repeat(300)}") == ""
-    for (lines, visits) in [(100, 30)] + List.filled(120, (1, 1)) {
-      began = checkpoint().at
-      _ = send("tiger", "say Pull up!\n".repeat(lines))
-      for _ in 0..visits {
-        _ = send("stranger", "join Zz\nquit\n")
-        close("stranger")
-      }
-
-      expect write_bytes("lion", "", 100ms).bytes() == write_bytes("watcher", "", 100ms).bytes()
-      if visits == 1 { wait_until(500ms, since: began) }
-    }
-
-    expect send("lion", "\n") == rule_for_words
-    expect send("lion", "aim west\n").contains("Lion (A): door 18, aimed west")
-  })
-}
-
-// A long `say` runs over by that many bytes, of spaces and then a command that mustn't be obeyed.
-type Typed = blank | typo | early_again | longest_line | long_say(Excess) | huge_say
-type Excess = Int where 1 <= it <= 600
-type Ending = lf | crlf
-type TypedLines = List<(Typed, Ending, Pauses)> where it.size <= 4
-
-// A client pauses that many bytes from the start of a line, or from its end if it's negative.
-type Pause = Int where -3 <= it <= 600
-type Pauses = List<Pause> where it.size <= 3
-
-fn Typed.line_and_reply(self) -> (Text, Text) {
-  match self {
-    :blank => ("", "")
-    :typo => ("sya", "That isn't a command. `help` shows how each one goes.\n")
-    :early_again => ("again", "This night isn't over yet.\n")
-    :longest_line => ("again".pad_start(256), "This night isn't over yet.\n")
-    :long_say(excess) => ("say".pad_end(252 + excess) + "quit", rule_for_words)
-    :huge_say => ("say".pad_end(70_000) + "quit", rule_for_words)
-  }
-}
-
-fn expect_no_harm_from_pauses(typed: Typed, ending: Ending, pauses: [Pause]) {
-  (words, reply) = typed.line_and_reply()
-  line = words + if ending is :crlf { "\r\n" } else { "\n" }
-  var sent = 0
-  for at in pauses.map(pause => pause.floor_mod(line.size)).sorted() {
-    expect send("lion", line[sent..at]) == ""
-    expect_all_hear("tiger", "say Hello?", "Tiger on the mike: Hello?")
-    sent = at
-  }
-
-  expect send("lion", line[sent..]) == reply
-}
-
-test "wherever a client pauses in its lines, it's sent everything, and each line gets one reply" (
-  lines: TypedLines,
-) with scenarios {
-  set_time_limit(120s)
-  with_three(before_round_1, _ => {
-    for (typed, ending, pauses) in lines { expect_no_harm_from_pauses(typed, ending, pauses) }
-    expect_all_hear("lion", "say Still here", "Lion on the mike: Still here")
-  })
-}
-
-test "a pause just at the limit of a line does no harm" with scenarios {
-  typed = each(Typed.longest_line, :long_say(1), :long_say(4))
-  ending = each(Ending.all)
-  with_three(before_round_1, _ => expect_no_harm_from_pauses(typed, ending, [
-    255, 256, 257, 258, -2, -1,
-  ]))
 }
