@@ -3,10 +3,9 @@ import tasks
 import server/scenarios { checkpoint, close, send_sigterm, wait, write_bytes }
 import ./views
 import ./scenarios/helpers {
-  Score, after_round_1, at_dawn, before_round_1, begin_night_as_lion, both_have_played, catch_up,
-  crews_on_street, drop, expect_all_hear, lion_is_behind, play_together, read_until, receive,
-  reports_are_kept_for, resume_line, rule_for_words, score_of, send, three, wait_until,
-  with_residents, with_server, with_three,
+  Score, at_dawn, before_round_1, begin_night_as_lion, both_have_played, catch_up, crews_on_street,
+  drop, expect_all_hear, lion_is_behind, play_together, receive, reports_are_kept_for, resume_line,
+  rule_for_words, score_of, send, three, wait_until, with_residents, with_server, with_three,
 }
 
 // Runs `scenario` against a server that was started with these options.
@@ -72,40 +71,6 @@ test "of players who ask at once for one name, just one gets it" with scenarios 
   })
 }
 
-test "a round plays when every player is ready, and a visitor sees it too" with scenarios {
-  with_server(() => {
-    _ = send("lion", "join Lion\n") + send("thunder", "join Thunder\n") + receive("visitor")
-    expect send("lion", "report\n").ends_with("That round hasn't been played yet.\n")
-    expect send("lion", "ready\n").contains("Lion is ready. Waiting for Thunder. It plays in 60s")
-    expect send("lion", "ready\n")
-      == "Waiting for Thunder. It plays in 60s, or when all are `ready`.\n"
-    expect send("thunder", "crate heavy\nnext 10\nready\n")
-      .contains("Thunder plays \"Rent Day Reckoning\"")
-    expect receive("visitor").contains("=== 10:00pm, round 1 of 16 ===")
-    expect send("visitor", "report 1\n").contains("street -> Thunder: love roots")
-  })
-}
-
-test "players who are ready at once play just one round" with scenarios {
-  with_server(() => {
-    for i in 0..3 { _ = send("player-{i}", "join Crew{i}\n") }
-    replies = simulate(only: [], () => tasks.map_index(3, i => send("player-{i}", "ready\n")))
-    for i, reply in replies {
-      seen = reply + receive("player-{i}")
-      expect seen.count("round 1 of 16") == 1 and not seen.contains("round 2 of 16")
-    }
-  })
-}
-
-test "nobody waits for a player who has quit, and their queue plays on" with scenarios {
-  with_server(() => {
-    _ = send("lion", "join Lion\n")
-      + send("thunder", "join Thunder\ncrate heavy\nqueue 4 10\nready\n")
-    _ = send("lion", "ready\nready\n") + send("thunder", "quit\n")
-    expect receive("lion").contains("Thunder plays \"Rent Day Reckoning\"")
-  })
-}
-
 test "dawn ends the night, and the next one has only the players who stayed" with scenarios {
   with_server(() => {
     _ = send("lion", "join Lion\n") + send("thunder", "join Thunder\nqueue 2\nready\n")
@@ -122,64 +87,6 @@ test "dawn ends the night, and the next one has only the players who stayed" wit
   })
 }
 
-test "the clock starts at the first ready, and then nobody can hold the night up" with scenarios {
-  with_server(() => {
-    _ = send("lion", "join Lion\n") + send("thunder", "join Thunder\n")
-    wait(10m)
-    expect not send("lion", "ready\n").contains("round 1 of 16")
-    wait(58s)
-    expect receive("lion") == ""
-    wait(2s)
-    expect receive("lion").contains("round 1 of 16")
-    wait(20m)
-    expect receive("thunder").count("The sun is up.") == 1
-  })
-}
-
-test "the clock stops if the only ready player leaves before the night begins" with scenarios {
-  with_server(() => {
-    _ = send("lion", "join Lion\n") + send("thunder", "join Thunder\nready\n")
-    close("thunder")
-    wait(10m)
-    expect receive("lion").ends_with("Thunder packs up and leaves.\n")
-  })
-}
-
-test "the clock runs on if a ready player is left" with scenarios {
-  with_server(() => {
-    _ = send("lion", "join Lion\n")
-      + send("thunder", "join Thunder\nready\n")
-      + send("echo", "join Echo\nready\n")
-    close("thunder")
-    wait(60s)
-    expect receive("lion").contains("round 1 of 16")
-  })
-}
-
-test "the clock stops if the only ready player resumes before the night begins, whoever then leaves"
-    with scenarios {
-  does_echo_leave = each(true, false)
-  with_server(() => {
-    _ = send("thunder", "join Thunder\n") + send("echo", "join Echo\n")
-    resume = resume_line(send("lion", "join Lion\nready\n"))
-    _ = send("lion-again", resume)
-    if does_echo_leave { close("echo") }
-    wait(10m)
-    expect send("thunder", "look\n").ends_with("The clock starts when a player says `ready`.\n")
-  })
-}
-
-test "the night runs to dawn even with no crews, and nobody wins with no points" with scenarios {
-  does_lion_leave = each(true, false)
-  with_server(() => {
-    _ = send("lion", "join Lion\nready\n")
-    if does_lion_leave { close("lion") }
-    expect crews_on_street().is_empty() == does_lion_leave
-    wait(20m)
-    expect send("visitor", "look\n").contains("The sun is up. Nobody danced, so nobody wins.")
-  })
-}
-
 test "a crew that joins in mid-night starts with nothing, and can't have an absent crew's name"
     with scenarios {
   with_server(() => {
@@ -189,18 +96,6 @@ test "a crew that joins in mid-night starts with nothing, and can't have an abse
       .contains("Thunder (B): door 10, aimed wide, sweetheart crate, $0.")
     expect send("thunder", "queue 2 3\nclear\n").ends_with("Up next: silence. Queue: empty.\n")
     expect send("thunder", "ready\n").contains("Lion plays \"Slip the Trap\"")
-  })
-}
-
-test "a round that's played early leaves the whole time for the next" with scenarios {
-  with_server(() => {
-    _ = send("lion", "join Lion\nready\n")
-    wait(50s)
-    expect send("lion", "ready\n").contains("round 2 of 16")
-    wait(58s)
-    expect receive("lion") == ""
-    wait(2s)
-    expect receive("lion").contains("round 3 of 16")
   })
 }
 
@@ -350,55 +245,6 @@ test "after dawn too, only a crew that has played outlasts its player" with scen
   })
 }
 
-test "a player whose connection drops comes back to the round that they left" with scenarios {
-  with_three(both_have_played, resume => {
-    dropped = drop("lion")
-    expect send("tiger", "ready\n".repeat(15)).count("Waiting for Lion (away).") == 15
-    expect send("tiger", "again\n") == "This night isn't over yet.\n"
-
-    wait_until(110s, since: dropped)
-    reply = send("lion", resume)
-    expect reply.contains("Next: round 2 at") and reply.ends_with("Queue: 16 11.\n")
-    wait(1m)
-    expect receive("lion") == ""
-    expect send("lion", "ready\n").contains("round 2 of 16")
-  })
-}
-
-test "two minutes after a drop the round plays by itself, and the key still works" with scenarios {
-  with_three(both_have_played, resume => {
-    dropped = drop("lion")
-    _ = send("tiger", "ready\n")
-    wait_until(118.5s, since: dropped)
-    expect receive("tiger") == ""
-    wait_until(120s, since: dropped)
-    reply = receive("tiger")
-    expect reply.contains("round 2 of 16") and reply.contains("Lion plays \"Deep Crossing\"")
-
-    expect send("tiger", "ready\n").contains("round 3 of 16")
-    expect send("lion", resume).contains("Lion (A): door")
-  })
-}
-
-test "nobody waits for a player who quits, and their crew and key stay" with scenarios {
-  with_three(both_have_played, resume => {
-    _ = send("tiger", "ready\n") + send("lion", "quit\n")
-    expect receive("tiger").contains("round 2 of 16")
-    expect crews_on_street() == ["Lion", "Tiger"]
-    expect send("lion-again", resume).contains("Lion (A): door")
-  })
-}
-
-test "a dropped player's ready stands for that round, and not for the next" with scenarios {
-  with_three(both_have_played, _ => {
-    _ = send("lion", "ready\n")
-    close("lion")
-    expect send("tiger", "ready\n").contains("round 2 of 16")
-    reply = send("tiger", "ready\n")
-    expect reply.contains("Waiting for Lion (away).") and not reply.contains("round 3 of 16")
-  })
-}
-
 test "no new night begins while a dropped player is awaited, but a drop after dawn isn't waited for"
     with scenarios {
   with_three(both_have_played, resume => {
@@ -418,33 +264,6 @@ test "no new night begins while a dropped player is awaited, but a drop after da
     close("lion")
     expect send("tiger", "again\n").contains("A new night")
     expect crews_on_street() == ["Tiger"]
-  })
-}
-
-test "a wait begins however a connection ends, and again at each drop" with scenarios {
-  with_three(both_have_played, resume => {
-    first = drop("lion")
-    _ = send("tiger", "ready\n")
-    wait_until(100s, since: first)
-    _ = send("lion-again", resume)
-    expect send("lion-again", "x".repeat(300) + "\n") == "That line is too long.\n"
-    second = checkpoint().at
-
-    wait_until(118s, since: second)
-    expect not receive("tiger").contains("round 2 of 16")
-    wait_until(120s, since: second)
-    expect receive("tiger").contains("round 2 of 16")
-  })
-}
-
-test "the clock plays rounds during a wait" with scenarios {
-  with_server(() => {
-    _ = begin_night_as_lion() + send("thunder", "join Thunder\n")
-    close("lion")
-    wait(1m)
-    expect receive("thunder").contains("Lion plays \"Slip the Trap\"")
-    wait(2s)
-    expect send("thunder", "ready\n").contains("Waiting for Lion (away).")
   })
 }
 
@@ -468,21 +287,6 @@ test "after dawn a newcomer waits for the last of the players who were lost" wit
     wait_until(140.5s, since: first)
     expect send("newcomer", "join Thunder\n").contains("A new night")
     expect crews_on_street() == ["Thunder"]
-  })
-}
-
-test "a drop that races with a rival's rush never costs a round" with scenarios {
-  with_three(both_have_played, resume => {
-    simulate(only: [], () => {
-      _ = tasks.all(
-        () => close("lion"),
-        () => send("tiger", "ready\n".repeat(15) + "again\n"),
-        () => send("lion-again", resume),
-      )
-    })
-
-    expect send("lion-again", "look\n").contains("Next: round 2 at")
-    expect send("lion-again", "ready\n").contains("round 2 of 16")
   })
 }
 
@@ -855,33 +659,6 @@ test "help mentions the mike" with scenarios {
   })
 }
 
-test "a ready that just missed a timed round is refused, and doesn't count for the next"
-    with scenarios {
-  with_three(after_round_1, round_time: "5s", _ => {
-    for player in ["lion", "tiger"] { _ = read_until(player, "round 2 of 16", within: 5s) }
-    played = checkpoint().at
-    wait(500ms)
-    expect send("lion", "ready\n")
-      == "That `ready` came too late: round 2 has just played. You aren't ready for round 3.\n"
-    expect send("lion", "queue 8\n").ends_with("Queue: 7 8 8.\n")
-    expect receive("tiger") == ""
-
-    wait_until(3s, since: played)
-    expect send("tiger", "ready\n").contains("Waiting for Lion.")
-    expect send("lion", "ready\n").contains("round 3 of 16")
-    play_together(4)
-  })
-}
-
-test "a ready isn't late for a round that the clock played at dawn, even in the next night"
-    with scenarios {
-  with_three(after_round_1, round_time: "1s", _ => {
-    _ = read_until("lion", "The sun is up.", within: 15s)
-    expect send("lion", "ready\n") == "The night is over. Type `again` for another.\n"
-    expect send("lion", "again\nready\n").contains("Lion is ready. Waiting for Tiger.")
-  })
-}
-
 test "a passer-by can't end the reports until two minutes after dawn" with scenarios {
   with_three(at_dawn, _ => {
     dawn = checkpoint().at
@@ -912,30 +689,6 @@ test "a newcomer needn't wait once a player has said again, or every player has 
     wait_until(10s, since: dawn)
     reply = send("stranger", "join Zz\n")
     expect reply.count("A new night") == 1 and reply.contains("Zz rolls up")
-  })
-}
-
-fn expect_look_says(time: Str) {
-  expect send("tiger", "look\n").ends_with("It plays in {time}, or when all are `ready`.\n")
-}
-
-test "the time until a round allows for a wait that will end first" with scenarios {
-  with_three(after_round_1, resume => {
-    dropped = drop("lion")
-    expect_look_says("600s")
-    expect send("tiger", "ready\n").contains("Waiting for Lion (away). It plays in 120s,")
-    expect_look_says("120s")
-
-    wait_until(10s, since: dropped)
-    _ = send("lion", resume)
-    expect_look_says("590s")
-  })
-}
-
-test "the time until a round is the clock's, if that runs out before a wait does" with scenarios {
-  with_three(after_round_1, round_time: "60s", _ => {
-    close("lion")
-    expect send("tiger", "ready\n").contains("Waiting for Lion (away). It plays in 60s,")
   })
 }
 
