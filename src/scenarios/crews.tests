@@ -2,7 +2,8 @@
 import tasks
 import server/scenarios { close, wait, write_bytes }
 import ./helpers {
-  begin_night_as_lion, crews_on_street, receive, resume_line, send, with_residents, with_server,
+  after_round_1, before_round_1, begin_night_as_lion, crews_on_street, receive, resume_line, send,
+  three, with_residents, with_server, with_three,
 }
 
 // ## Joining
@@ -65,6 +66,44 @@ test "a crew's queue is sent only to its own player" with scenarios {
     expect send("lion", "queue 14 26\nnext 2\nrecords\nready\n").contains("Queue: 2 14 26.")
     expect receive(each("thunder", "visitor"))
       == "Lion is ready. Waiting for Thunder. It plays in 60s, or when all are `ready`.\n"
+  })
+}
+
+test "a line that asks for too much gets just its reply, and nobody else is sent anything"
+    with scenarios {
+  with_three(before_round_1, _ => {
+    refusals: List<(Text, Text)> = [
+      ("stack 37", "Doors go by number, from 1 to 36."),
+      ("report 17", "Rounds go by number, from 1 to 16."),
+      ("queue 52", "Records go by number, from 1 to 51."),
+      ("queue{" 1".repeat(17)}", "A queue holds 16 records at most."),
+      ("buy 4", "4 \"Bitter Season\" isn't an exclusive. Try `studio`."),
+      ("buy 37", "37 \"Sour Warning\" costs $40, which is more than you have."),
+    ]
+    for (line, reply) in refusals {
+      expect send("lion", "{line}\n") == "{reply}\n"
+      for who in three { expect receive(who) == "" }
+    }
+  })
+}
+
+test "a crew that has played keeps its crate, and loses a round even if it moves its stack back"
+    with scenarios {
+  with_three(after_round_1, _ => {
+    expect send("lion", "crate heavy\n")
+      == "You've played from your crate, so it's yours till dawn.\n"
+    for door in [30, 18] {
+      expect send("lion", "stack {door}\n")
+        .ends_with("Up next: silence, while you carry the stack. Queue: 2 7 8.\n")
+    }
+
+    expect send("lion", "ready\n").starts_with("Your stack will be silent.\n")
+    for who in ["tiger", "watcher"] { expect not receive(who).contains("silent") }
+
+    report = send("tiger", "ready\n")
+    expect report.contains("round 2 of 16 ===\nEvery stack is silent.\n")
+    expect report.contains("\n  7 Lion -> street: couldn't hear their crew\n")
+    expect receive("lion").ends_with("Queue: 2 7 8.\n")
   })
 }
 

@@ -1,8 +1,28 @@
 // How a night ends, and who may start the next.
 import server/scenarios { checkpoint, close, wait }
 import ./helpers {
-  at_dawn, both_have_played, crews_on_street, drop, play_together, receive, reports_are_kept_for,
-  send, wait_until, with_residents, with_server, with_three,
+  after_round_1, at_dawn, before_round_1, both_have_played, crews_on_street, drop, play_together,
+  receive, reports_are_kept_for, send, wait_until, with_residents, with_server, with_three,
+}
+
+test "just the last four rounds are called for double points, and dawn names the winner"
+    with scenarios {
+  with_three(before_round_1, _ => {
+    expect not send("lion", "queue 1 2 7 8\nlook\n").contains("DOUBLE POINTS")
+    for round in 1..=16 {
+      play_together(round)
+      seen = receive("watcher")
+      expect seen.contains("DOUBLE POINTS") == (13 <= round + 1 <= 16)
+      if round == 11 { expect seen.contains("Next: round 12 at 3:30am.") }
+      if round == 12 {
+        expect seen.contains("Next: round 13 at 4:00am, for DOUBLE POINTS.")
+      }
+
+      if round == 16 {
+        expect seen.contains("=== 6:00am. The sun is up. Lion rules the street! ===")
+      }
+    }
+  })
 }
 
 test "dawn ends the night, and the next one has only the players who stayed" with scenarios {
@@ -70,6 +90,17 @@ test "a newcomer needn't wait once a player has said again, or every player has 
     wait_until(10s, since: dawn)
     reply = send("stranger", "join Zz\n")
     expect reply.count("A new night") == 1 and reply.contains("Zz rolls up")
+  })
+}
+
+test "someone who joins for the last round is a player, and may say again at once" with scenarios {
+  with_three(after_round_1, _ => {
+    for round in 2..=15 { play_together(round) }
+    _ = send("watcher", "join Zz\n") + send("lion", "ready\n") + send("tiger", "ready\n")
+    expect send("watcher", "ready\n").contains("The sun is up.")
+    expect send("watcher", "again\n").contains("A new night")
+    _ = receive("lion")
+    expect send("lion", "report 16\n") == "That round hasn't been played yet.\n"
   })
 }
 

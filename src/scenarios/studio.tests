@@ -2,10 +2,32 @@
 import tasks
 import server/scenarios { close }
 import ./helpers {
-  Score, lion_is_behind, play_together, receive, score_of, send, with_server, with_three,
+  Score, after_round_1, catch_up, lion_is_behind, play_together, receive, score_of, send,
+  with_server, with_three,
 }
 
 // ## Exclusives
+
+test "an exclusive is bought in public, and the report marks it when it plays" with scenarios {
+  with_three(after_round_1, _ => {
+    for round in 2..=4 { play_together(round) }
+    catch_up()
+    expect score_of("Lion").cash == 55
+
+    purchase = "Lion buys \"Sour Warning\" from the studio.\n"
+    expect send("lion", "buy 37\n").starts_with(purchase)
+    expect receive("tiger") == purchase and receive("watcher") == purchase
+    expect score_of("Lion").cash == 15 and send("lion", "records\n").contains(" crate, $15.\n")
+
+    _ = send("lion", "queue 37\nready\n")
+    report = send("tiger", "ready\n")
+    expect report.contains("round 5 of 16")
+    expect report.contains(
+      `Lion drops its EXCLUSIVE "Sour Warning" (tamarind riddim, ska, strength 8)`
+    )
+    expect score_of("Lion") == Score { dancers: 36, points: 91, cash: 51 }
+  })
+}
 
 test "of two crews that race for an exclusive, one gets it and the other keeps its money"
     with scenarios {
