@@ -59,7 +59,8 @@ pub type Residents = Int where 0 <= it <= 5
 
 pub data Settings { round_time: Duration, residents: Residents }
 
-// A crew that has no seat is a resident.
+// A crew that has no seat is a resident. The game never reads the clock, and is given `now`
+// instead.
 pub type Game {
   settings: Settings,
   nights_rng: random.Rng,  // Only for new nights, so that play can't change a seed's crowds.
@@ -99,10 +100,9 @@ pub type Game {
   // Dawn's time is kept until the next night begins.
   claim (@dawn is not none) == @night.is_over()
 
-pub fn Game.new(seed: Int, settings: Settings) -> Game {
+pub fn Game.new(seed: Int, settings: Settings, now: MonotonicTime) -> Game {
   var nights_rng = random.stream(seed, 0)
   night = new_night(edit nights_rng, settings.residents)
-  now = Clock.monotonic()
   residents_rng = random.stream(seed, 1)
   mentions = Bucket.full(mention_limit, now)
   Game { settings, nights_rng, residents_rng, night, mentions, mike: Mike.new(now) }
@@ -130,8 +130,8 @@ fn Game.tell(edit self, visitor: VisitorId, take text: Text) {
 fn Game.announce(edit self, take text: Text) { @messages.push(Message { to: :everyone, text }) }
 
 // Announces something that `visitor` could do over and over. Past the limit, only they are told.
-fn Game.mention(edit self, visitor: VisitorId, take text: Text) {
-  is_allowed = @mentions.try_take(mention_limit, Clock.monotonic()) is :allowed
+fn Game.mention(edit self, visitor: VisitorId, take text: Text, now: MonotonicTime) {
+  is_allowed = @mentions.try_take(mention_limit, now) is :allowed
   if is_allowed { @announce(text) } else { @tell(visitor, text) }
 }
 
@@ -218,7 +218,7 @@ fn Game.run(edit self, visitor: VisitorId, parsed: Command, now: MonotonicTime) 
     :crates => @tell(visitor, views.crates())
     :crate(crate) => @tell(visitor, views.crate(crate))
     :join(name) => @join(visitor, name, now)
-    :resume(key) => @resume(visitor, key)
+    :resume(key) => @resume(visitor, key, now)
     :records => {
       _ = @own_letter(visitor)
       @show_own(visitor, :records)
@@ -236,10 +236,10 @@ fn Game.run(edit self, visitor: VisitorId, parsed: Command, now: MonotonicTime) 
       _ = @own_letter(visitor)
       if not @night.is_over() { fail Refusal.night_is_not_over }
       @check_nobody_is_awaited(now)
-      @start_another_night()
+      @start_another_night(now)
     }
     :say(words) => @say(visitor, words, now)
-    :look => @tell(visitor, @look())
+    :look => @tell(visitor, @look(now))
     :crowd => @tell(visitor, scene.tastes(@night))
     :dancers => @tell(visitor, scene.dancers(@night))
     :dancer(name) => {
@@ -255,13 +255,15 @@ fn Game.run(edit self, visitor: VisitorId, parsed: Command, now: MonotonicTime) 
   }
 }
 
-fn Game.look(self) -> Text { scene.map_key + @overview() + @what_comes_next() }
+fn Game.look(self, now: MonotonicTime) -> Text {
+  scene.map_key + @overview() + @what_comes_next(now)
+}
 
 fn Game.overview(self) -> Text { scene.map(@night) + report.scores(@night) }
 
-fn Game.what_comes_next(self) -> Text {
+fn Game.what_comes_next(self, now: MonotonicTime) -> Text {
   match @night.next_round() {
-    some(round) => views.round_call(round, @time_left())
+    some(round) => views.round_call(round, @time_left(now))
     none => report.dawn(@night)
   }
 }
@@ -283,19 +285,19 @@ fn Game.own_letter(self, visitor: VisitorId) -> Letter fails Refusal {
 
 fn Game.join(edit self, visitor: VisitorId, name: Name, now: MonotonicTime) fails Refusal {
   if @letter_of(visitor) is not none { fail Refusal.already_joined }
-  if not @night.is_over() { return @add_crew(visitor, name) }
+  if not @night.is_over() { return @add_crew(visitor, name, now) }
 
   @check_nobody_is_reading(now)
   @check_nobody_is_awaited(now)
 
   // The next night may have no room, or a crew of that name, and then this one has to stay.
   var next = copy self
-  next.start_another_night()
-  next.add_crew(visitor, name)
+  next.start_another_night(now)
+  next.add_crew(visitor, name, now)
   self = next
 }
 
-fn Game.add_crew(edit self, visitor: VisitorId, name: Name) fails Refusal {
+fn Game.add_crew(edit self, visitor: VisitorId, name: Name, now: MonotonicTime) fails Refusal {
   proved require every _, seat in @seats { seat.visitor != visitor }
 
   claim if fails { identical(self, old self) }
@@ -309,14 +311,14 @@ fn Game.add_crew(edit self, visitor: VisitorId, name: Name) fails Refusal {
   letter = @night.join(name)
   key = codec.hex(Random.bytes(16))
   @seats[letter] = Seat { key, visitor }
-  @mention(visitor, "{name} rolls up as crew {letter.mark()}.\n")
-  @show_seat(visitor)
+  @mention(visitor, "{name} rolls up as crew {letter.mark()}.\n", now)
+  @show_seat(visitor, now)
   @tell(visitor, views.first_steps(key))
 }
 
 // A player may come back before the server has noticed that their old connection is dead, so the
 // key takes the seat from whoever has it.
-fn Game.resume(edit self, visitor: VisitorId, key: Str) fails Refusal {
+fn Game.resume(edit self, visitor: VisitorId, key: Str, now: MonotonicTime) fails Refusal {
   // A seat changes hands only for its own key.
   claim every letter, seat in old @seats { seat.key == key or @seats.get(letter) == seat }
   claim (any _, seat in old @seats { seat.key == key }) or @has_only_spoken(old self)
@@ -336,12 +338,12 @@ fn Game.resume(edit self, visitor: VisitorId, key: Str) fails Refusal {
 
   @seats[letter] = Seat { key: @seats[letter].key, visitor }
   if not @night.has_begun() and not @seats.any((_, seat) => seat.is_ready) { @deadline = none }
-  @mention(visitor, "{@night.crews[letter].name}'s selector is back.\n")
-  @show_seat(visitor)
+  @mention(visitor, "{@night.crews[letter].name}'s selector is back.\n", now)
+  @show_seat(visitor, now)
 }
 
-fn Game.show_seat(edit self, visitor: VisitorId) {
-  @tell(visitor, @look())
+fn Game.show_seat(edit self, visitor: VisitorId, now: MonotonicTime) {
+  @tell(visitor, @look(now))
   @show_status(visitor)
 }
 
@@ -434,13 +436,13 @@ pub fn Game.depart(edit self, visitor: VisitorId, departure: Departure, now: Mon
       @seats[letter].awaited_until = now + grace_period
     }
 
-    @mention(visitor, "{name}'s selector has stepped away.\n")
+    @mention(visitor, "{name}'s selector has stepped away.\n", now)
   } else {
     @seats.retain((each, _) => each != letter)
     @night.withdraw(letter)
     prove every each, seat in @seats { each != letter and (old @seats).get(each) == seat }
     if not @night.has_begun() and not @seats.any((_, seat) => seat.is_ready) { @deadline = none }
-    @mention(visitor, "{name} packs up and leaves.\n")
+    @mention(visitor, "{name} packs up and leaves.\n", now)
   }
 
   @play_if_all_are_ready(now)
@@ -490,19 +492,19 @@ fn Game.get_ready(edit self, visitor: VisitorId, now: MonotonicTime) fails Refus
     fail Refusal.just_played(@night.reports.size)
   }
 
-  if @seats[letter].is_ready { return @tell(visitor, @waiting_text()) }
+  if @seats[letter].is_ready { return @tell(visitor, @waiting_text(now)) }
 
   @seats[letter].is_ready = true
   if @deadline is none { @deadline = now + @settings.round_time }
   @warn_of_silence(visitor)
   if not @unready().is_empty() {
-    @mention(visitor, "{@night.crews[letter].name} is ready. {@waiting_text()}")
+    @mention(visitor, "{@night.crews[letter].name} is ready. {@waiting_text(now)}", now)
   }
 
   @play_if_all_are_ready(now)
 }
 
-fn Game.time_left(self) -> Duration? { @play_time().map(at => at - Clock.monotonic()) }
+fn Game.time_left(self, now: MonotonicTime) -> Duration? { @play_time().map(at => at - now) }
 
 // When the round will play if nobody does anything more. That's before its deadline if the waits
 // for all who aren't ready run out first, and someone who is ready still counts then.
@@ -513,8 +515,8 @@ fn Game.play_time(self) -> MonotonicTime? {
   if is_wanted { min(held_until, deadline) } else { deadline }
 }
 
-fn Game.waiting_text(self) -> Text {
-  views.waiting_for(@night, @unready(), @awaited(), @time_left())
+fn Game.waiting_text(self, now: MonotonicTime) -> Text {
+  views.waiting_for(@night, @unready(), @awaited(), @time_left(now))
 }
 
 // When `keep_time` next has something to do.
@@ -607,11 +609,11 @@ fn Game.play_round(edit self, now: MonotonicTime) {
   for _, edit seat in @seats { seat.is_ready = false }
   @deadline = if @night.is_over() { none } else { now + @settings.round_time }
   @announce(report.brief(@night, @night.reports[@night.reports.size - 1]))
-  @show_street()
+  @show_street(now)
 }
 
-fn Game.show_street(edit self) {
-  @announce(@overview() + @what_comes_next())
+fn Game.show_street(edit self, now: MonotonicTime) {
+  @announce(@overview() + @what_comes_next(now))
   if @night.is_over() { return }
   for _, seat in copy @seats {
     visitor = seat.visitor else continue
@@ -621,7 +623,7 @@ fn Game.show_street(edit self) {
 }
 
 // The players who are still here keep their crews' names, and start afresh with a new crowd.
-fn Game.start_another_night(edit self) {
+fn Game.start_another_night(edit self, now: MonotonicTime) {
   proved require @may_end()
 
   claim not @night.has_begun()
@@ -666,7 +668,7 @@ fn Game.start_another_night(edit self) {
   }
 
   @announce("\n=== A new night, and a new crowd. ===\n")
-  @show_street()
+  @show_street(now)
 }
 
 // ## Terms for the claims

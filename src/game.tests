@@ -26,9 +26,13 @@ const public_views = ["look", "crowd", "dancers", "dancer pearl", "report", "stu
 
 fn id_of(who: Who) -> VisitorId { VisitorId(Int(who)) }
 
+fn new_game(seed: Int, residents: Residents, round_time: Duration = 60s) -> Game {
+  Game.new(seed, Settings { round_time, residents }, Clock.monotonic())
+}
+
 // Ann has joined two residents, and has queued her whole crate.
 fn game_with_ann(seed: Int) -> Game {
-  var game = Game.new(seed, Settings { round_time: 60s, residents: 2 })
+  var game = new_game(seed, residents: 2)
   game.act(:join(:ann))
   game.act(:queue_crate(:ann))
   _ = game.take_messages()
@@ -126,7 +130,7 @@ test "a key is 32 hex digits that the seed doesn't give away" (seed: Int) {
 test "on most nights a resident plays a special, from round 8 on, against a crew that was ahead" {
   var nights_with_one = 0
   for seed in 1..=20 {
-    var game = Game.new(seed, Settings { round_time: 60s, residents: 3 })
+    var game = new_game(seed, residents: 3)
     game.act(:join(:ann))
     for _ in 0..16 {
       before = copy game.night.crews
@@ -281,7 +285,7 @@ fn Model.expect_like(self, game: Game) {
   expect game.night.crews.map((_, own) => "{own.name}").sorted()
     == @players.map((who, _) => "{who.name}").sorted()
   expect game.deadline == @round_due.map(due => Clock.monotonic() + (due - @now))
-  expect game.time_left() == @time_until_round()
+  expect game.time_left(Clock.monotonic()) == @time_until_round()
   expect game.seats.count((_, seat) => seat.is_ready)
     == @players.count((_, player) => player.is_ready)
 }
@@ -324,7 +328,7 @@ test "however players come and go, the street waits for just those that it shoul
 ) {
   set_time_limit(120s)
   var model = Model { round_time: pace.round_time }
-  var game = Game.new(1, Settings { round_time: pace.round_time, residents: 0 })
+  var game = new_game(1, residents: 0, round_time: pace.round_time)
   for deed in [Deed.join, :queue] { model.follow(edit game, :all_but(:cy, deed)) }
   for _ in 0..match stage {
     :dusk => 0
@@ -344,7 +348,7 @@ test "whoever is ready, lost or gone, a round plays just when the countdown said
   set_time_limit(120s)
   round_time = each(130s, 10m)
   gap = each(0s, 10s)
-  var model = Model { round_time }, game = Game.new(1, Settings { round_time, residents: 0 })
+  var model = Model { round_time }, game = new_game(1, residents: 0, round_time: round_time)
   for deed in [Deed.join, :queue, :ready] {
     for who in Who.all { model.follow(edit game, :one(who, deed)) }
   }
@@ -362,7 +366,7 @@ test "whoever is ready, lost or gone, a round plays just when the countdown said
 
 // Ann gives `orders`, plays the night out, and starts another.
 fn second_crowd(orders: [Text]) -> List<Dancer> {
-  var game = Game.new(7, Settings { round_time: 60s, residents: 2 })
+  var game = new_game(7, residents: 2)
   for line in ["join Lion"] + orders + List.filled(16, "ready") + ["again"] {
     game.type_in(id_of(:ann), line)
   }

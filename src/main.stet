@@ -33,7 +33,8 @@ data Options is cli.Cli {
 // The exit code is 2 for a bad option, and 1 for any other failure.
 fn main() {
   Options { listen: address, round, residents, seed } = cli.read<Options>("sound-system-street")
-  first = Game.new(seed else Random.below(1 << 48), Settings { round_time: round, residents })
+  settings = Settings { round_time: round, residents }
+  first = Game.new(seed else Random.below(1 << 48), settings, Clock.monotonic())
   with Shared = street.new(first) {
     has_listened = listener.serve(
       address.host,
