@@ -337,7 +337,7 @@ fn Game.resume(edit self, visitor: VisitorId, key: Str, now: MonotonicTime) fail
   }
 
   @seats[letter] = Seat { key: @seats[letter].key, visitor }
-  if not @night.has_begun() and not @seats.any((_, seat) => seat.is_ready) { @deadline = none }
+  stop_first_clock_if_nobody_is_ready(edit @deadline, @night, @seats)
   @mention(visitor, "{@night.crews[letter].name}'s selector is back.\n", now)
   @show_seat(visitor, now)
 }
@@ -441,7 +441,7 @@ pub fn Game.depart(edit self, visitor: VisitorId, departure: Departure, now: Mon
     @seats.retain((each, _) => each != letter)
     @night.withdraw(letter)
     prove every each, seat in @seats { each != letter and (old @seats).get(each) == seat }
-    if not @night.has_begun() and not @seats.any((_, seat) => seat.is_ready) { @deadline = none }
+    stop_first_clock_if_nobody_is_ready(edit @deadline, @night, @seats)
     @mention(visitor, "{name} packs up and leaves.\n", now)
   }
 
@@ -504,6 +504,16 @@ fn Game.get_ready(edit self, visitor: VisitorId, now: MonotonicTime) fails Refus
   @play_if_all_are_ready(now)
 }
 
+// Only round 1's clock can stop. This takes a game's fields since it's called partway through a
+// change of seats, when the game's claims don't yet hold.
+fn stop_first_clock_if_nobody_is_ready(
+  edit deadline: MonotonicTime?,
+  tonight: Night,
+  seats: Map<Letter, Seat>,
+) {
+  if not tonight.has_begun() and not seats.any((_, seat) => seat.is_ready) { deadline = none }
+}
+
 fn Game.time_left(self, now: MonotonicTime) -> Duration? { @play_time().map(at => at - now) }
 
 // When the round will play if nobody does anything more. That's before its deadline if the waits
@@ -563,8 +573,7 @@ pub fn Game.keep_time(edit self, now: MonotonicTime) {
   }
 
   if @deadline is some(deadline) and deadline <= now {
-    @play_round(now)
-    if not @night.is_over() { @clock_played_at = now }
+    @play_round(:time_is_up, now)
   } else {
     @play_if_all_are_ready(now)
   }
@@ -584,13 +593,17 @@ fn Game.play_if_all_are_ready(edit self, now: MonotonicTime) {
   }
 
   is_wanted = @seats.any((_, seat) => seat.counts() and seat.is_ready)
-  if is_wanted and @unready().is_empty() { @play_round(now) }
+  if is_wanted and @unready().is_empty() { @play_round(:all_are_ready, now) }
 }
 
-fn Game.play_round(edit self, now: MonotonicTime) {
+// Why a round plays.
+type Cue = time_is_up | all_are_ready
+
+fn Game.play_round(edit self, cue: Cue, now: MonotonicTime) {
   claim @rounds_played() == (old self).rounds_played() + 1
   claim @has_noted_dawn(old self, now)
-  claim @clock_played_at is none and every _, seat in @seats { not seat.is_ready }
+  claim @clock_played_at == if cue is :time_is_up and not @night.is_over() { now } else { none }
+  claim every _, seat in @seats { not seat.is_ready }
   claim every letter, _ in old @seats { @has_left_alone(old self, letter) }
   claim @has_kept_every_seat(old self) and @has_kept_played_crews(old self)
 
@@ -604,7 +617,7 @@ fn Game.play_round(edit self, now: MonotonicTime) {
   }
 
   @night.play_round()
-  @clock_played_at = none
+  @clock_played_at = if cue is :time_is_up and not @night.is_over() { now } else { none }
   if @night.is_over() { @dawn = now }
   for _, edit seat in @seats { seat.is_ready = false }
   @deadline = if @night.is_over() { none } else { now + @settings.round_time }
