@@ -136,7 +136,7 @@ fn Game.mention(edit self, visitor: VisitorId, take text: Text, now: MonotonicTi
 }
 
 fn Game.say(edit self, visitor: VisitorId, words: Words, now: MonotonicTime) fails Refusal {
-  claim @has_only_talked(old self)
+  claim @has_only_used_the_mike(old self)
   claim if fails { identical(self, old self) } else { @has_said(old self, visitor, words) }
 
   // A player is refused only for talking too much.
@@ -157,13 +157,13 @@ pub fn Game.handle(edit self, visitor: VisitorId, line: Str, now: MonotonicTime)
     or @has_respected_others(old self, visitor) and @has_kept_played_crews(old self)
 
   // A line that isn't a command, or is refused, changes nothing, and only its sender hears of it.
-  claim command.parse(line) returns _ or @has_only_told(old self, visitor)
-  claim if Game.run failed _ { @has_only_told(old self, visitor) }
+  claim command.parse(line) returns _ or @has_at_most_replied(old self, visitor)
+  claim if Game.run failed _ { @has_at_most_replied(old self, visitor) }
 
   // Talk changes nothing about the night, and goes out only under the speaker's own name.
   claim if command.parse(line) returns :say(words) {
-    @has_only_talked(old self)
-      and (@has_said(old self, visitor, words) or @has_only_told(old self, visitor))
+    @has_only_used_the_mike(old self)
+      and (@has_said(old self, visitor, words) or @has_at_most_replied(old self, visitor))
   }
 
   parsed = command.parse(line) catch e { return @tell(visitor, "{e.advice}\n") }
@@ -205,7 +205,7 @@ fn Game.run(edit self, visitor: VisitorId, parsed: Command, now: MonotonicTime) 
 
   // Talk adds its one line, and changes nothing about the night.
   claim if parsed is :say(words) {
-    @has_only_talked(old self) and (fails or @has_said(old self, visitor, words))
+    @has_only_used_the_mike(old self) and (fails or @has_said(old self, visitor, words))
   }
 
   // Whenever a player talks, they're refused only for talking too much.
@@ -321,7 +321,7 @@ fn Game.add_crew(edit self, visitor: VisitorId, name: Name, now: MonotonicTime) 
 fn Game.resume(edit self, visitor: VisitorId, key: Str, now: MonotonicTime) fails Refusal {
   // A seat changes hands only for its own key.
   claim every letter, seat in old @seats { seat.key == key or @seats.get(letter) == seat }
-  claim (any _, seat in old @seats { seat.key == key }) or @has_only_spoken(old self)
+  claim (any _, seat in old @seats { seat.key == key }) or @is_same_but_for_messages(old self)
   claim identical(@night, old @night) and @has_respected_others(old self, visitor)
   claim if fails { identical(self, old self) }
 
@@ -352,7 +352,7 @@ fn Game.show_seat(edit self, visitor: VisitorId, now: MonotonicTime) {
 fn Game.show_status(edit self, visitor: VisitorId) {
   claim before Crew.queued(own) { (old self).is_run_by(own, visitor) }
   claim before Crew.next_record(own) { (old self).is_run_by(own, visitor) }
-  claim @has_only_told(old self, visitor)
+  claim @has_at_most_replied(old self, visitor)
 
   letter = @letter_of(visitor) else panic("only a player has a status")
   @tell(visitor, views.status(@night, letter))
@@ -360,7 +360,7 @@ fn Game.show_status(edit self, visitor: VisitorId) {
 
 fn Game.warn_of_silence(edit self, visitor: VisitorId) {
   claim before Crew.next_record(own) { (old self).is_run_by(own, visitor) }
-  claim @has_only_told(old self, visitor)
+  claim @has_at_most_replied(old self, visitor)
 
   letter = @letter_of(visitor) else panic("only a player has a stack")
   if @night.crews[letter].next_record() is none { @tell(visitor, "Your stack will be silent.\n") }
@@ -372,7 +372,7 @@ type OwnView = records | newest_special | hints
 fn Game.show_own(edit self, visitor: VisitorId, view: OwnView) {
   claim before Crew.records(own) { (old self).is_run_by(own, visitor) }
   claim before Crew.own_specials(own) { (old self).is_run_by(own, visitor) }
-  claim @has_only_told(old self, visitor)
+  claim @has_at_most_replied(old self, visitor)
 
   letter = @letter_of(visitor) else panic("only a player has records")
   @tell(visitor, match view {
@@ -711,28 +711,28 @@ spec fn Game.is_held_up(self) -> Bool {
 spec fn Game.has_kept_played_crews(self, before: Game) -> Bool {
   every letter, was in before.night.crews {
     not was.has_played
-      or @night.crews.get(letter) is some(now) and now.has_played and now.name == was.name
+      or @night.crews.get(letter) is some(own) and own.has_played and own.name == was.name
   }
 }
 
 // Whether a crew is just as it was `before`, or has played one round as it was set up then.
 spec fn Game.has_left_alone(self, before: Game, letter: Letter) -> Bool {
   before.night.crews.get(letter) is some(was)
-    and @night.crews.get(letter) is some(now)
+    and @night.crews.get(letter) is some(own)
     and if @rounds_played() == before.rounds_played() {
-      now == was
+      own == was
     } else {
-      @rounds_played() == before.rounds_played() + 1 and now.has_played_on_from(was)
+      @rounds_played() == before.rounds_played() + 1 and own.has_played_on_from(was)
     }
 }
 
 // Whether a seat has the same key, the same holder and the same wait as `before`.
 spec fn Game.has_kept_seat(self, before: Game, letter: Letter) -> Bool {
   before.seats.get(letter) is some(was)
-    and @seats.get(letter) is some(now)
-    and now.key == was.key
-    and now.visitor == was.visitor
-    and now.awaited_until == was.awaited_until
+    and @seats.get(letter) is some(seat)
+    and seat.key == was.key
+    and seat.visitor == was.visitor
+    and seat.awaited_until == was.awaited_until
 }
 
 spec fn Game.has_kept_every_seat(self, before: Game) -> Bool {
@@ -745,9 +745,9 @@ spec fn Game.has_kept_every_seat(self, before: Game) -> Bool {
 // had a say.
 spec fn Game.has_waited_for(self, before: Game, letter: Letter) -> Bool {
   before.seats.get(letter) is some(was)
-    and @seats.get(letter) is some(now)
+    and @seats.get(letter) is some(seat)
     and (was.is_ready
-      or not now.is_ready and (@rounds_played() == before.rounds_played() or not was.has_a_say()))
+      or not seat.is_ready and (@rounds_played() == before.rounds_played() or not was.has_a_say()))
 }
 
 // Whether the clock, if it ran `before` and runs still for the same round, has the same deadline.
@@ -778,13 +778,13 @@ spec fn Game.has_respected_others(self, before: Game, visitor: VisitorId) -> Boo
 }
 
 // Whether nothing but the messages has changed.
-spec fn Game.has_only_spoken(self, before: Game) -> Bool {
+spec fn Game.is_same_but_for_messages(self, before: Game) -> Bool {
   identical(self, Game { ..before, messages: @messages })
 }
 
 // Whether the only change, if any, is one more message, which is for `visitor` alone.
-spec fn Game.has_only_told(self, before: Game, visitor: VisitorId) -> Bool {
-  @has_only_spoken(before)
+spec fn Game.has_at_most_replied(self, before: Game, visitor: VisitorId) -> Bool {
+  @is_same_but_for_messages(before)
     and (@messages == before.messages
       or @messages.last() is some(last)
         and last.to == :only(visitor)
@@ -792,7 +792,7 @@ spec fn Game.has_only_told(self, before: Game, visitor: VisitorId) -> Bool {
 }
 
 // Whether nothing has changed but the messages, and how much more may be said.
-spec fn Game.has_only_talked(self, before: Game) -> Bool {
+spec fn Game.has_only_used_the_mike(self, before: Game) -> Bool {
   identical(self, Game { ..before, messages: @messages, mike: @mike })
 }
 
