@@ -16,8 +16,7 @@ import ./scene
 import ./sound { Letter }
 import ./views
 
-// More than six players need, and far too few to put anyone behind with their mail.
-const mention_limit = BucketLimit { n: 1, per: 1s, burst: 60 }
+part game/messages, game/terms
 
 // How long the street waits for a player who has lost their connection.
 const grace_period = 2m
@@ -27,11 +26,6 @@ const late_ready_period = 2s
 
 // How long after dawn the players have with the night's reports, before a newcomer can end them.
 const reading_period = 2m
-
-pub type Audience = everyone | only(VisitorId)
-
-// If `is_last` is set, the connection ends after the message.
-pub data Message { to: Audience, text: Text, is_last: Bool = false }
 
 // A player's hold on a crew. `visitor` is none while the player is away, and `key` lets them back
 // in.
@@ -118,21 +112,6 @@ fn new_night(edit rng: random.Rng, residents: Residents) -> Night {
   }
 
   night
-}
-
-pub fn Game.take_messages(edit self) -> List<Message> { replace(edit @messages, []) }
-
-fn Game.tell(edit self, visitor: VisitorId, take text: Text) {
-  @messages.push(Message { to: :only(visitor), text })
-}
-
-// This is for what can happen only so often, such as a round, a purchase or a line on the mike.
-fn Game.announce(edit self, take text: Text) { @messages.push(Message { to: :everyone, text }) }
-
-// Announces something that `visitor` could do over and over. Past the limit, only they are told.
-fn Game.mention(edit self, visitor: VisitorId, take text: Text, now: MonotonicTime) {
-  is_allowed = @mentions.try_take(mention_limit, now) is :allowed
-  if is_allowed { @announce(text) } else { @tell(visitor, text) }
 }
 
 fn Game.say(edit self, visitor: VisitorId, words: Words, now: MonotonicTime) fails Refusal {
@@ -255,21 +234,6 @@ fn Game.run(edit self, visitor: VisitorId, parsed: Command, now: MonotonicTime) 
   }
 }
 
-fn Game.look(self, now: MonotonicTime) -> Text {
-  scene.map_key + @overview() + @what_comes_next(now)
-}
-
-fn Game.overview(self) -> Text { scene.map(@night) + report.scores(@night) }
-
-fn Game.what_comes_next(self, now: MonotonicTime) -> Text {
-  match @night.next_round() {
-    some(round) => views.round_call(round, @time_left(now))
-    none => report.dawn(@night)
-  }
-}
-
-// ## Seats
-
 fn Game.letter_of(self, visitor: VisitorId) -> Letter? {
   claim match result {
     some(letter) => @seats.get(letter) is some(seat) and seat.visitor == visitor
@@ -340,46 +304,6 @@ fn Game.resume(edit self, visitor: VisitorId, key: Str, now: MonotonicTime) fail
   stop_first_clock_if_nobody_is_ready(edit @deadline, @night, @seats)
   @mention(visitor, "{@night.crews[letter].name}'s selector is back.\n", now)
   @show_seat(visitor, now)
-}
-
-fn Game.show_seat(edit self, visitor: VisitorId, now: MonotonicTime) {
-  @tell(visitor, @look(now))
-  @show_status(visitor)
-}
-
-// This and `warn_of_silence` are the only ways to tell anyone about a queue. Each reads just the
-// visitor's own, and returns nothing, so that what it read can't end up in another message.
-fn Game.show_status(edit self, visitor: VisitorId) {
-  claim before Crew.queued(own) { (old self).is_run_by(own, visitor) }
-  claim before Crew.next_record(own) { (old self).is_run_by(own, visitor) }
-  claim @has_at_most_replied(old self, visitor)
-
-  letter = @letter_of(visitor) else panic("only a player has a status")
-  @tell(visitor, views.status(@night, letter))
-}
-
-fn Game.warn_of_silence(edit self, visitor: VisitorId) {
-  claim before Crew.next_record(own) { (old self).is_run_by(own, visitor) }
-  claim @has_at_most_replied(old self, visitor)
-
-  letter = @letter_of(visitor) else panic("only a player has a stack")
-  if @night.crews[letter].next_record() is none { @tell(visitor, "Your stack will be silent.\n") }
-}
-
-type OwnView = records | newest_special | hints
-
-// In the same way, this is the only view of a crew's specials, apart from its next record.
-fn Game.show_own(edit self, visitor: VisitorId, view: OwnView) {
-  claim before Crew.records(own) { (old self).is_run_by(own, visitor) }
-  claim before Crew.own_specials(own) { (old self).is_run_by(own, visitor) }
-  claim @has_at_most_replied(old self, visitor)
-
-  letter = @letter_of(visitor) else panic("only a player has records")
-  @tell(visitor, match view {
-    :records => views.own_records(@night, letter)
-    :newest_special => views.newest_special(@night, letter)
-    :hints => views.answers(@night, letter) + views.call_outs(@night, letter)
-  })
 }
 
 // Returns the crew that took the order.
@@ -475,8 +399,6 @@ fn Game.wait_ends(self) -> List<MonotonicTime> {
   @seats.filter_map((_, seat) => seat.awaited_until)
 }
 
-// ## Rounds
-
 fn Game.get_ready(edit self, visitor: VisitorId, now: MonotonicTime) fails Refusal {
   claim @has_respected_others(old self, visitor)
   claim @has_kept_every_seat(old self) and @has_kept_played_crews(old self)
@@ -523,10 +445,6 @@ fn Game.play_time(self) -> MonotonicTime? {
   held_until = @unready().map(letter => @seats[letter].counts_until()).max() else return deadline
   is_wanted = @seats.any((_, seat) => seat.is_ready and held_until < seat.counts_until())
   if is_wanted { min(held_until, deadline) } else { deadline }
-}
-
-fn Game.waiting_text(self, now: MonotonicTime) -> Text {
-  views.waiting_for(@night, @unready(), @awaited(), @time_left(now))
 }
 
 // When `keep_time` next has something to do.
@@ -625,16 +543,6 @@ fn Game.play_round(edit self, cue: Cue, now: MonotonicTime) {
   @show_street(now)
 }
 
-fn Game.show_street(edit self, now: MonotonicTime) {
-  @announce(@overview() + @what_comes_next(now))
-  if @night.is_over() { return }
-  for _, seat in copy @seats {
-    visitor = seat.visitor else continue
-    @show_status(visitor)
-    @show_own(visitor, :hints)
-  }
-}
-
 // The players who are still here keep their crews' names, and start afresh with a new crowd.
 fn Game.start_another_night(edit self, now: MonotonicTime) {
   proved require @may_end()
@@ -682,137 +590,4 @@ fn Game.start_another_night(edit self, now: MonotonicTime) {
 
   @announce("\n=== A new night, and a new crowd. ===\n")
   @show_street(now)
-}
-
-// ## Terms for the claims
-
-spec fn Game.rounds_played(self) -> Int { @night.reports.size }
-
-// This is kept apart from `Seat.counts`, so that a slip there shows.
-spec fn Seat.has_a_say(self) -> Bool { not (@visitor is none and @awaited_until is none) }
-
-// Whether the sun is up, and nobody is awaited.
-spec fn Game.may_end(self) -> Bool {
-  @night.is_over() and every _, seat in @seats { seat.awaited_until is none }
-}
-
-// Whether the sun has been up for less than two minutes, and a player is connected.
-spec fn Game.is_being_read(self, now: MonotonicTime) -> Bool {
-  @dawn is some(dawn) and now < dawn + 2m and any _, seat in @seats { seat.visitor is not none }
-}
-
-// Whether a ready player is kept waiting, though everyone who has a say is ready.
-spec fn Game.is_held_up(self) -> Bool {
-  (any _, seat in @seats { seat.has_a_say() and seat.is_ready })
-    and every _, seat in @seats { seat.is_ready or not seat.has_a_say() }
-}
-
-// Whether each crew that had played `before`, resident or not, is still on the street.
-spec fn Game.has_kept_played_crews(self, before: Game) -> Bool {
-  every letter, was in before.night.crews {
-    not was.has_played
-      or @night.crews.get(letter) is some(own) and own.has_played and own.name == was.name
-  }
-}
-
-// Whether a crew is just as it was `before`, or has played one round as it was set up then.
-spec fn Game.has_left_alone(self, before: Game, letter: Letter) -> Bool {
-  before.night.crews.get(letter) is some(was)
-    and @night.crews.get(letter) is some(own)
-    and if @rounds_played() == before.rounds_played() {
-      own == was
-    } else {
-      @rounds_played() == before.rounds_played() + 1 and own.has_played_on_from(was)
-    }
-}
-
-// Whether a seat has the same key, the same holder and the same wait as `before`.
-spec fn Game.has_kept_seat(self, before: Game, letter: Letter) -> Bool {
-  before.seats.get(letter) is some(was)
-    and @seats.get(letter) is some(seat)
-    and seat.key == was.key
-    and seat.visitor == was.visitor
-    and seat.awaited_until == was.awaited_until
-}
-
-spec fn Game.has_kept_every_seat(self, before: Game) -> Bool {
-  every letter: Letter {
-    if before.seats.has(letter) { @has_kept_seat(before, letter) } else { not @seats.has(letter) }
-  }
-}
-
-// Whether a player who wasn't ready `before` still isn't, and has had no round played while they
-// had a say.
-spec fn Game.has_waited_for(self, before: Game, letter: Letter) -> Bool {
-  before.seats.get(letter) is some(was)
-    and @seats.get(letter) is some(seat)
-    and (was.is_ready
-      or not seat.is_ready and (@rounds_played() == before.rounds_played() or not was.has_a_say()))
-}
-
-// Whether the clock, if it ran `before` and runs still for the same round, has the same deadline.
-spec fn Game.has_kept_the_deadline(self, before: Game) -> Bool {
-  @rounds_played() != before.rounds_played()
-    or before.deadline is none
-    or @deadline is none
-    or @deadline == before.deadline
-}
-
-// Whether the record of when the clock played is as it was `before`, or a round has played early.
-spec fn Game.has_played_no_timed_round(self, before: Game) -> Bool {
-  @clock_played_at
-    == if @rounds_played() == before.rounds_played() { before.clock_played_at } else { none }
-}
-
-// Whether dawn is put at `now` if it has come since `before`, and otherwise hasn't been moved.
-spec fn Game.has_noted_dawn(self, before: Game, now: MonotonicTime) -> Bool {
-  not @night.is_over() or @dawn == (before.dawn else now)
-}
-
-// Whether what `visitor` did has left every other player's crew alone, and hasn't hurried any
-// of them or held them up.
-spec fn Game.has_respected_others(self, before: Game, visitor: VisitorId) -> Bool {
-  @has_kept_the_deadline(before) and every letter, seat in before.seats {
-    seat.visitor == visitor or @has_left_alone(before, letter) and @has_waited_for(before, letter)
-  }
-}
-
-// Whether nothing but the messages has changed.
-spec fn Game.is_same_but_for_messages(self, before: Game) -> Bool {
-  identical(self, Game { ..before, messages: @messages })
-}
-
-// Whether the only change, if any, is one more message, which is for `visitor` alone.
-spec fn Game.has_at_most_replied(self, before: Game, visitor: VisitorId) -> Bool {
-  @is_same_but_for_messages(before)
-    and (@messages == before.messages
-      or @messages.last() is some(last)
-        and last.to == :only(visitor)
-        and @messages == before.messages + [last])
-}
-
-// Whether nothing has changed but the messages, and how much more may be said.
-spec fn Game.has_only_used_the_mike(self, before: Game) -> Bool {
-  identical(self, Game { ..before, messages: @messages, mike: @mike })
-}
-
-// Whether there's just one more message, which gives everyone `words` under the name of the crew
-// whose seat `visitor` holds.
-spec fn Game.has_said(self, before: Game, visitor: VisitorId, words: Words) -> Bool {
-  @messages.last() is some(sent)
-    and @messages == before.messages + [sent]
-    and sent.to is :everyone
-    and not sent.is_last
-    and any letter, seat in before.seats {
-      seat.visitor == visitor
-        and sent.text == "{before.night.crews[letter].name} on the mike: {words}\n"
-    }
-}
-
-spec fn is_one_plain_line(bytes: [u8]) -> Bool {
-  bytes.last() == '\n' and every at in 0..bytes.size - 1 { ' ' <= bytes[at] <= '~' }
-}
-
-spec fn Game.is_run_by(self, own: Crew, visitor: VisitorId) -> Bool {
-  any letter, seat in @seats { seat.visitor == visitor and @night.crews.get(letter) == own }
 }
