@@ -16,16 +16,10 @@ import ./scene
 import ./sound { Letter }
 import ./views
 
-part game/messages, game/terms
+part game/rounds, game/nights, game/messages, game/terms
 
 // How long the street waits for a player who has lost their connection.
 const grace_period = 2m
-
-// A `ready` that comes this soon after the clock played a round was meant for that round.
-const late_ready_period = 2s
-
-// How long after dawn the players have with the night's reports, before a newcomer can end them.
-const reading_period = 2m
 
 // A player's hold on a crew. `visitor` is none while the player is away, and `key` lets them back
 // in.
@@ -34,15 +28,6 @@ data Seat {
   visitor: VisitorId?,
   is_ready: Bool = false,
   awaited_until: MonotonicTime? = none,  // Set while the street waits for them to come back.
-}
-
-// Whether the player has a say in when a round plays.
-fn Seat.counts(self) -> Bool { @visitor is not none or @awaited_until is not none }
-
-// When they'll stop having a say, if they neither come nor go.
-fn Seat.counts_until(self) -> MonotonicTime {
-  if @visitor is not none { return MonotonicTime.distant_future() }
-  @awaited_until else MonotonicTime.distant_past()
 }
 
 // A connection is `lost` if it ends in any way but `quit`.
@@ -100,18 +85,6 @@ pub fn Game.new(seed: Int, settings: Settings, now: MonotonicTime) -> Game {
   residents_rng = random.stream(seed, 1)
   mentions = Bucket.full(mention_limit, now)
   Game { settings, nights_rng, residents_rng, night, mentions, mike: Mike.new(now) }
-}
-
-fn new_night(edit rng: random.Rng, residents: Residents) -> Night {
-  var night = Night.new(crowd.gather(rng.below(1 << 48)))
-  for name in resident.names[..residents] {
-    letter = night.join(name) catch _ { panic("the residents fit on an empty street") }
-    night.obey(letter, :crate(Crate.all[rng.below(Crate.all.size)])) catch _ {
-      panic("a new crew may choose any crate")
-    }
-  }
-
-  night
 }
 
 fn Game.say(edit self, visitor: VisitorId, words: Words, now: MonotonicTime) fails Refusal {
@@ -372,222 +345,10 @@ pub fn Game.depart(edit self, visitor: VisitorId, departure: Departure, now: Mon
   @play_if_all_are_ready(now)
 }
 
-// Another night would end the reports, which a player may not have had time to read.
-fn Game.check_nobody_is_reading(self, now: MonotonicTime) fails Refusal {
-  claim fails == @is_being_read(now)
-
-  end = (@dawn else return) + reading_period
-  if now < end and @seats.any((_, seat) => seat.visitor is not none) {
-    fail Refusal.still_reading(end - now)
-  }
-}
-
-// Another night would end the crew of a player who may still come back to this one.
-fn Game.check_nobody_is_awaited(self, now: MonotonicTime) fails Refusal {
-  claim succeeds == every _, seat in @seats { seat.awaited_until is none }
-
-  last_end = @wait_ends().max() else return
-  names = @awaited().map(letter => @night.crews[letter].name)
-  fail Refusal.awaiting(names, last_end - now)
-}
-
 fn Game.awaited(self) -> List<Letter> {
   @seats.keys().filter(letter => @seats[letter].awaited_until is not none)
 }
 
 fn Game.wait_ends(self) -> List<MonotonicTime> {
   @seats.filter_map((_, seat) => seat.awaited_until)
-}
-
-fn Game.get_ready(edit self, visitor: VisitorId, now: MonotonicTime) fails Refusal {
-  claim @has_respected_others(old self, visitor)
-  claim @has_kept_every_seat(old self) and @has_kept_played_crews(old self)
-  claim @has_played_no_timed_round(old self) and @has_noted_dawn(old self, now)
-
-  spec is_late = old @clock_played_at is some(played) and now < played + 2s
-  claim fails == ((old @night).is_over() or (old self).letter_of(visitor) is none or is_late)
-  claim if fails { identical(self, old self) }
-
-  letter = @own_letter(visitor)
-  if @night.is_over() { fail Refusal.night_is_over }
-  if @clock_played_at is some(played) and now < played + late_ready_period {
-    fail Refusal.just_played(@night.reports.size)
-  }
-
-  if @seats[letter].is_ready { return @tell(visitor, @waiting_text(now)) }
-
-  @seats[letter].is_ready = true
-  if @deadline is none { @deadline = now + @settings.round_time }
-  @warn_of_silence(visitor)
-  if not @unready().is_empty() {
-    @mention(visitor, "{@night.crews[letter].name} is ready. {@waiting_text(now)}", now)
-  }
-
-  @play_if_all_are_ready(now)
-}
-
-// Only round 1's clock can stop. This takes a game's fields since it's called partway through a
-// change of seats, when the game's claims don't yet hold.
-fn stop_first_clock_if_nobody_is_ready(
-  edit deadline: MonotonicTime?,
-  tonight: Night,
-  seats: Map<Letter, Seat>,
-) {
-  if not tonight.has_begun() and not seats.any((_, seat) => seat.is_ready) { deadline = none }
-}
-
-fn Game.time_left(self, now: MonotonicTime) -> Duration? { @play_time().map(at => at - now) }
-
-// When the round will play if nobody does anything more. That's before its deadline if the waits
-// for all who aren't ready run out first, and someone who is ready still counts then.
-fn Game.play_time(self) -> MonotonicTime? {
-  deadline = try @deadline
-  held_until = @unready().map(letter => @seats[letter].counts_until()).max() else return deadline
-  is_wanted = @seats.any((_, seat) => seat.is_ready and held_until < seat.counts_until())
-  if is_wanted { min(held_until, deadline) } else { deadline }
-}
-
-// When `keep_time` next has something to do.
-pub fn Game.next_alarm(self) -> MonotonicTime? {
-  claim if @deadline is some(deadline) { result is some(alarm) and alarm <= deadline }
-  claim every _, seat in @seats {
-    if seat.awaited_until is some(end) { result is some(alarm) and alarm <= end }
-  }
-
-  var times = @wait_ends()
-  if @deadline is some(deadline) { times.push(deadline) }
-  times.min()
-}
-
-// Ends each wait whose time is up, and plays the round if it's now due.
-pub fn Game.keep_time(edit self, now: MonotonicTime) {
-  claim every letter, _ in old @seats { @has_left_alone(old self, letter) }
-  claim @has_kept_played_crews(old self)
-  claim not @is_held_up()
-  claim @has_noted_dawn(old self, now)
-
-  // A wait ends just when its time is up, and no seat changes hands.
-  claim every letter: Letter { @seats.has(letter) == (old @seats).has(letter) }
-  claim every letter, was in old @seats {
-    @seats.get(letter) is some(seat)
-      and seat.key == was.key
-      and seat.visitor == was.visitor
-      and seat.awaited_until
-        == if was.awaited_until is some(end) and now < end { end } else { none }
-  }
-
-  // A round plays if its time is up, and otherwise never before a player who counts is ready.
-  claim if old @deadline is some(deadline) and deadline <= now {
-    @rounds_played() == (old self).rounds_played() + 1
-      and (@night.is_over() or @clock_played_at == now)
-  } else {
-    @has_kept_the_deadline(old self)
-      and @has_played_no_timed_round(old self)
-      and every letter, seat in @seats { not seat.has_a_say() or @has_waited_for(old self, letter) }
-  }
-
-  for _, edit seat in @seats {
-    if seat.awaited_until is some(end) and end <= now { seat.awaited_until = none }
-  }
-
-  if @deadline is some(deadline) and deadline <= now {
-    @play_round(:time_is_up, now)
-  } else {
-    @play_if_all_are_ready(now)
-  }
-}
-
-fn Game.unready(self) -> List<Letter> {
-  @seats.keys().filter(letter => @seats[letter].counts() and not @seats[letter].is_ready)
-}
-
-fn Game.play_if_all_are_ready(edit self, now: MonotonicTime) {
-  claim @has_kept_every_seat(old self) and @has_kept_played_crews(old self)
-  claim not @is_held_up()
-  claim @rounds_played() != (old self).rounds_played() or @deadline == old @deadline
-  claim @has_played_no_timed_round(old self) and @has_noted_dawn(old self, now)
-  claim every letter, _ in old @seats {
-    @has_left_alone(old self, letter) and @has_waited_for(old self, letter)
-  }
-
-  is_wanted = @seats.any((_, seat) => seat.counts() and seat.is_ready)
-  if is_wanted and @unready().is_empty() { @play_round(:all_are_ready, now) }
-}
-
-// Why a round plays.
-type Cue = time_is_up | all_are_ready
-
-fn Game.play_round(edit self, cue: Cue, now: MonotonicTime) {
-  claim @rounds_played() == (old self).rounds_played() + 1
-  claim @has_noted_dawn(old self, now)
-  claim @clock_played_at == if cue is :time_is_up and not @night.is_over() { now } else { none }
-  claim every _, seat in @seats { not seat.is_ready }
-  claim every letter, _ in old @seats { @has_left_alone(old self, letter) }
-  claim @has_kept_every_seat(old self) and @has_kept_played_crews(old self)
-
-  for letter in @night.crews.keys() {
-    invariant @has_kept_played_crews(old self)
-
-    // The residents' orders leave each player's crew as it was set up.
-    invariant every each, _ in @seats { @night.crews.get(each) == (old @night).crews.get(each) }
-
-    if not @seats.has(letter) { resident.prepare(edit @night, letter, edit @residents_rng) }
-  }
-
-  @night.play_round()
-  @clock_played_at = if cue is :time_is_up and not @night.is_over() { now } else { none }
-  if @night.is_over() { @dawn = now }
-  for _, edit seat in @seats { seat.is_ready = false }
-  @deadline = if @night.is_over() { none } else { now + @settings.round_time }
-  @announce(report.brief(@night, @night.reports[@night.reports.size - 1]))
-  @show_street(now)
-}
-
-// The players who are still here keep their crews' names, and start afresh with a new crowd.
-fn Game.start_another_night(edit self, now: MonotonicTime) {
-  proved require @may_end()
-
-  claim not @night.has_begun()
-
-  // Nobody gains a seat, and no player who's still here loses theirs, or its key or its name.
-  claim every _, seat in @seats {
-    any _, was in old @seats { was == seat }
-  }
-
-  claim every letter, was in old @seats {
-    was.visitor is none or any new_letter, seat in @seats {
-      seat == was and @night.crews[new_letter].name == (old @night).crews[letter].name
-    }
-  }
-
-  last_night = replace(edit @night, new_night(edit @nights_rng, @settings.residents))
-  last_seats = replace(edit @seats, Map())
-  @dawn = none
-  for letter, seat in last_seats {
-    invariant every each, _ in @seats { @night.crews.has(each) }
-    invariant every _, kept in @seats {
-      kept.visitor is not none
-        and any each, was in last_seats { not _rest.has(each) and was == kept }
-    }
-
-    invariant every each, kept in @seats {
-      every other, rival in @seats { other == each or rival.visitor != kept.visitor }
-    }
-
-    invariant every each, was in last_seats {
-      _rest.has(each) or was.visitor is none or any new_letter, kept in @seats {
-        kept == was and @night.crews[new_letter].name == last_night.crews[each].name
-      }
-    }
-
-    if seat.visitor is none { continue }
-    new_letter = @night.join(last_night.crews[letter].name) catch _ {
-      panic("crews that shared one night can share the next")
-    }
-
-    @seats[new_letter] = seat
-  }
-
-  @announce("\n=== A new night, and a new crowd. ===\n")
-  @show_street(now)
 }
