@@ -9,7 +9,7 @@ import ./game { Game, Residents, Settings }
 import ./night { Night }
 import ./resident
 import ./street { Shared }
-import ./talk
+import ./session
 
 // Outside its crew, a queue is read only to tell that crew's player, or to play the round. So no
 // view, refusal or resident can look at one.
@@ -39,10 +39,10 @@ fn main() {
     has_listened = listener.serve(
       address.host,
       address.port,
-      talk.options,
+      session.options,
       port => Console.line("listening on {address.line_with_port(port)}"),
-      connection => talk.handle_connection(edit connection),
-      talk.send_goodbye,
+      connection => session.handle_connection(edit connection),
+      session.send_goodbye,
       background: street.keep_time,
     )
     if not has_listened { tasks.quit(1) }
