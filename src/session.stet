@@ -4,6 +4,7 @@ import sockets { OptionValue, SocketOption, Sockets }
 import tasks
 import server/listener
 import ./command
+import ./mail { VisitorId }
 import ./street
 import ./views
 
@@ -28,47 +29,64 @@ const link_checks: List<(SocketOption, OptionValue)> = [
   (:user_timeout, :time(40s)),
 ]
 
+// What a visitor typed. A `long_say` is one that's too long for a line, and isn't kept.
+type Input = line(Text) | long_say
+
 pub fn handle_connection(edit connection: listener.Connection) {
   watch_for_dead_link(connection.socket)
   visit = street.arrive()
   connection.send(views.welcome)
-  var is_in_long_say = false
+  while read_input(edit connection, visit.id) is some(input) {
+    match input {
+      :long_say => connection.send("{command.rule_for_words}\n")
+      :line(line) if line.is_blank() => {}
+      :line(line) if command.is_quit(line) => {
+        street.play(game => game.depart(visit.id, :quit, Clock.monotonic()))
+        return connection.send("Walk good.\n")
+      }
+      // People make typing mistakes, so a line that isn't a command doesn't close the connection.
+      :line(line) => street.play(game => game.handle(visit.id, line, Clock.monotonic()))
+    }
+  }
+}
+
+// This and the next two return none if the visitor's mail ends the connection first.
+fn read_input(edit connection: listener.Connection, visitor: VisitorId) -> Input? {
+  bytes = send_mail_until_line(edit connection, visitor) catch :too_long {
+    // Any other long line ends the connection, but a `say` mustn't cost a player their crew.
+    if not command.is_say(connection.buffered()[..max_line_size]) {
+      fail listener.EndReason.too_long
+    }
+
+    return skip_long_say(edit connection, visitor)
+  }
+
+  Input.line((try bytes).utf8_lossy())
+}
+
+// This drops only what has arrived each time, since no mail would go out during `skip_line`.
+fn skip_long_say(edit connection: listener.Connection, visitor: VisitorId) -> Input? {
   loop {
-    outbox = street.take_output(visit.id)
+    connection.skip(connection.buffered().find_or_end('\n'))
+    rest = send_mail_until_line(edit connection, visitor) catch :too_long { continue }
+    return rest.map(_ => Input.long_say)
+  }
+}
+
+// Sends the visitor's mail as it comes, until a whole line has arrived, and returns that line.
+fn send_mail_until_line(edit connection: listener.Connection, visitor: VisitorId) -> List<u8>? {
+  loop {
+    outbox = street.take_output(visitor)
     connection.send(outbox.text)
-    if outbox.is_last { return }
+    if outbox.is_last { return none }
 
     connection.mark_idle()
-    bytes = connection.read_line_or(
+    line = connection.read_line_or(
       max_line_size,
-      street.output_key(visit.id),
-      () => street.has_output(visit.id),
-    ) catch :too_long {
-      // Any other long line ends the connection, but a `say` mustn't cost a player their crew.
-      is_in_long_say = is_in_long_say or command.is_say(connection.buffered()[..max_line_size])
-      if not is_in_long_say { fail listener.EndReason.too_long }
-
-      // This drops only what has arrived, since no mail would go out during a wait for the rest.
-      connection.skip(connection.buffered().find_or_end('\n'))
-      continue
-    } else continue
-
-    if is_in_long_say {
-      is_in_long_say = false
-      connection.send("{command.rule_for_words}\n")
-      continue
-    }
-
-    // People make typing mistakes, so a line that isn't a command doesn't close the connection.
-    line = bytes.utf8_lossy()
-    if command.is_quit(line) {
-      street.play(game => game.depart(visit.id, :quit, Clock.monotonic()))
-      return connection.send("Walk good.\n")
-    }
-
-    if not line.is_blank() {
-      street.play(game => game.handle(visit.id, line, Clock.monotonic()))
-    }
+      street.output_key(visitor),
+      () => street.has_output(visitor),
+    )
+    if line is not none { return line }
   }
 }
 
