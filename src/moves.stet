@@ -92,11 +92,11 @@ pub fn move_of(person: Dancer, plays: [Play]) -> Move? {
   // A call-out gives way only to an answer, and an answer is never put down to a lost sound.
   claim if result is some(move)
       and person.choose(sound.audible_at(person.door, plays)) is some(new) {
-    is_answer = any original in person.memory { new.answers(original) }
+    heard_original = any original in person.memory { new.answers(original) }
     if calls_out(new, person) {
-      if is_answer { move.reason is :answered(_) } else { move.reason is :called_out(_) }
+      if heard_original { move.reason is :answered(_) } else { move.reason is :called_out(_) }
     } else {
-      not (is_answer and move.reason is :lost_the_sound)
+      not (heard_original and move.reason is :lost_the_sound)
     }
   }
 
@@ -105,31 +105,46 @@ pub fn move_of(person: Dancer, plays: [Play]) -> Move? {
   if chosen?.crew == person.crew { return none }
 
   former = heard.first_where(play => person.crew == play.crew)
-  reason: Reason = match (former, chosen) {
-    (_, some(new))
-      if person.crew is some(own)
-        and person.pull_of(new).excitement.call_out > 0 => if person.pull_of(new).excitement.answer
-            > 0 {
-              answered(person, new)
-            } else {
-              :called_out(own)
-            }
-    (some(left), some(new)) => why_switch(person, person.pull_of(left), person.pull_of(new))
-    (some(left), none) => why_leave(person.pull_of(left))
-    (none, some(new)) if person.crew is none => why_join(person, person.pull_of(new))
-    (none, some(new)) if person.pull_of(new).excitement.answer > 0 => answered(person, new)
+  reason = why_move(
+    person,
+    former.map(play => person.pull_of(play)),
+    chosen.map(play => person.pull_of(play)),
+  )
+  Move { name: person.name, from: person.crew, to: chosen?.crew, reason }
+}
+
+// An answer comes first, then a call-out, and then the rest. `former` is none if they heard nothing
+// from a crew of their own, and `chosen` is none if they wander off.
+fn why_move(person: Dancer, former: Pull?, chosen: Pull?) -> Reason {
+  match (former, chosen) {
+    (_, some(new)) if is_won_by_answer(former, new) => answered(person, new.play)
+    (_, some(new)) if is_call_out(new) and person.crew is some(own) => :called_out(own)
+    (some(left), some(new)) => why_switch(left, new)
+    (some(left), none) => why_leave(left)
+    (none, some(new)) if person.crew is none => why_join(new)
     (none, _) => :lost_the_sound
   }
+}
 
-  Move { name: person.name, from: person.crew, to: chosen?.crew, reason }
+// An answer doesn't explain leaving another answer, unless it also calls their crew out.
+fn is_won_by_answer(former: Pull?, new: Pull) -> Bool {
+  is_leaving_answer = former is some(left) and is_answer(left)
+  is_answer(new) and (is_call_out(new) or not is_leaving_answer)
+}
+
+fn is_answer(pull: Pull) -> Bool { pull.excitement.answer > 0 }
+
+fn is_call_out(pull: Pull) -> Bool { pull.excitement.call_out > 0 }
+
+fn answered(person: Dancer, play: Play) -> Reason {
+  :answered(appeal.original_of(person.memory, play) else panic("an answer has an original"))
 }
 
 // Each of these names the first thing that told in favour of the move, starting with the
 // weightiest.
 
-fn why_switch(person: Dancer, left: Pull, new: Pull) -> Reason {
+fn why_switch(left: Pull, new: Pull) -> Reason {
   (was, now) = (left.excitement, new.excitement)
-  if now.answer > was.answer { return answered(person, new.play) }
   if was.staleness > now.staleness { return :heard_before(left.play.record) }
   if now.love > was.love { return :loves_style(new.play.record) }
   if was.dislike > now.dislike { return :dislikes_style(left.play.record) }
@@ -145,13 +160,8 @@ fn why_leave(left: Pull) -> Reason {
   if left.loyalty < 0 { :restless } else { :too_far }
 }
 
-fn why_join(person: Dancer, new: Pull) -> Reason {
-  if new.excitement.answer > 0 { return answered(person, new.play) }
+fn why_join(new: Pull) -> Reason {
   if new.excitement.love > 0 { return :loves_style(new.play.record) }
   if new.excitement.riddim > 0 { return :loves_riddim(new.play.record) }
   :good_tune(new.play.record)
-}
-
-fn answered(person: Dancer, play: Play) -> Reason {
-  :answered(appeal.original_of(person.memory, play) else panic("an answer has an original"))
 }
