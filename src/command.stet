@@ -1,5 +1,5 @@
 // Turns a player's line into a command.
-import ./crew { Name }
+import ./crew_name { Name }
 import ./mike { Words }
 import ./night { Order }
 import ./records { Crate, Cut, Listed, Riddim, Selection, Style }
@@ -66,12 +66,12 @@ pub fn parse(line: Str) -> Command fails BadCommand {
 }
 
 fn parse_name(word: Str) -> Name {
-  if word.equals_no_case_ascii(crew.no_crew_name) {
+  if word.equals_no_case_ascii(crew_name.no_crew_name) {
     fail BadCommand { advice: "Reports use that name for the wanderers. Pick another." }
   }
 
   Name.of(word)
-    else fail BadCommand { advice: "A name is 2 to {crew.max_name_size} letters or digits." }
+    else fail BadCommand { advice: "A name is 2 to {crew_name.max_name_size} letters or digits." }
 }
 
 pub const rule_for_words =

@@ -4,7 +4,8 @@ import random
 import rate_limit { Bucket, BucketLimit }
 import sha256
 import ./command { Command }
-import ./crew { Crew, Name, Refusal }
+import ./crew { Crew, Refusal }
+import ./crew_name { Name }
 import ./crowd
 import ./mail { VisitorId }
 import ./mike { Mike, Words }

@@ -1,5 +1,6 @@
 // One night on the street: the crews, the crowd and the rounds that have been played.
-import ./crew { Crew, Name, Refusal }
+import ./crew { Crew, Refusal }
+import ./crew_name { Name }
 import ./dancer { Dancer }
 import ./moves { Move }
 import ./records { Crate, Listed, Record, Riddim, Selection, Special, Style }

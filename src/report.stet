@@ -1,6 +1,6 @@
 // The street report: what was played in a round, who moved and why.
 import unicode
-import ./crew { no_crew_name }
+import ./crew_name { no_crew_name }
 import ./moves { Move, Reason }
 import ./night { Night, Report }
 import ./records { Record }

@@ -1,7 +1,8 @@
 // The crews that the server runs, so that a lone player has rivals. They give the same orders as a
 // player, and never look at another crew's queue or specials.
 import random
-import ./crew { Crew, Name }
+import ./crew { Crew }
+import ./crew_name { Name }
 import ./night { Night, Order }
 import ./prospects { Prospect }
 import ./records { Listed, Riddim, Style }
