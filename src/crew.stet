@@ -1,39 +1,10 @@
 // One crew: its stack, its records and what it has earned.
 import ./crew_name { Name }
 import ./records { Crate, Cut, Listed, Record, Selection, Special }
+import ./refusals { Refusal }
 import ./sound { Aim, Door, Stack }
 
 pub const max_queue_size = sound.last_round
-
-// Why a player can't have what they asked for.
-pub type Refusal =
-  | no_crew
-  | already_joined
-  | street_full
-  | name_taken
-  | too_close(neighbour: Name)
-  | crate_is_open
-  | not_yours(Listed)
-  | queue_full
-  | not_for_sale(Listed)
-  | sold(Listed, owner: Name)
-  | too_dear(Listed)
-  | too_late_to_cut
-  | no_cuts_left
-  | no_such_crew
-  | own_crew
-  | not_ahead(rival: Name)
-  | cut_too_dear(Cut)
-  | not_cut(Cut)
-  | being_pressed(Cut)
-  | no_such_dancer
-  | not_played_yet
-  | just_played(round: Int)
-  | night_is_over
-  | night_is_not_over
-  | still_reading(time_left: Duration)
-  | awaiting(names: List<Name>, time_left: Duration)
-  | too_much_talk(time_left: Duration)
 
 pub type Crew {
   pub readonly name: Name,

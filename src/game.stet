@@ -4,13 +4,14 @@ import random
 import rate_limit { Bucket, BucketLimit }
 import sha256
 import ./command { Command }
-import ./crew { Crew, Refusal }
+import ./crew { Crew }
 import ./crew_name { Name }
 import ./crowd
 import ./mail { VisitorId }
 import ./mike { Mike, Words }
 import ./night { Night, Order }
 import ./records { Crate }
+import ./refusals { Refusal }
 import ./report
 import ./resident
 import ./scene

@@ -1,6 +1,6 @@
 // What a crew may say on the mike, and how often.
 import rate_limit { Bucket, BucketLimit }
-import ./crew { Refusal }
+import ./refusals { Refusal }
 import ./sound { Letter }
 
 pub const max_words_size = 200

@@ -1,9 +1,10 @@
 // One night on the street: the crews, the crowd and the rounds that have been played.
-import ./crew { Crew, Refusal }
+import ./crew { Crew }
 import ./crew_name { Name }
 import ./dancer { Dancer }
 import ./moves { Move }
 import ./records { Crate, Listed, Record, Riddim, Selection, Special, Style }
+import ./refusals { Refusal }
 import ./sound { Aim, Door, Letter, Play, Round, last_door, last_round }
 
 pub const least_gap = 3            // Stacks stand at least this many doors apart.

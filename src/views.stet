@@ -1,10 +1,11 @@
 // The text that players get when they ask about something. Each view ends with a newline.
 import unicode
 import ./command
-import ./crew { Refusal }
+import ./crew
 import ./night { Night }
 import ./prospects
 import ./records { Crate, Cut, Listed, Record, Special }
+import ./refusals { Refusal }
 import ./report
 import ./sound { Aim, Letter, Round, Stack }
 
