@@ -22,11 +22,12 @@ type Action =
 type Rounds = Int where 1 <= it <= 16
 type Actions = List<Action> where it.size <= 24
 
+const usual_round_time = 60s
 const public_views = ["look", "crowd", "dancers", "dancer pearl", "report", "studio", "records"]
 
 fn id_of(who: Who) -> VisitorId { VisitorId(Int(who)) }
 
-fn new_game(seed: Int, residents: Residents, round_time: Duration = 60s) -> Game {
+fn new_game(seed: Int, residents: Residents, round_time: Duration = usual_round_time) -> Game {
   Game.new(seed, Settings { round_time, residents }, Clock.monotonic())
 }
 
@@ -59,13 +60,37 @@ fn Game.act(edit self, action: Action) {
     :say(who, text) => @type_in(id_of(who), "say {text}")
     :look_around(who) => for view in public_views { @type_in(id_of(who), view) }
     :type_in(who, line) => @type_in(id_of(who), line)
-    :time_passes(rounds) => for _ in 0..rounds {
-      _ = tasks.sleep(60s)
-      @keep_time(Clock.monotonic())
-      _ = tasks.sleep(late_ready_period)
-    }
+    :time_passes(rounds) => for _ in 0..rounds { pass_a_round(due => @wake_at(due)) }
   }
 }
+
+// ## Passing time
+// The games in a test share one simulated clock, and each notices the time only when it's woken.
+
+fn sleep_until(time: MonotonicTime) { _ = tasks.sleep(time - Clock.monotonic()) }
+
+fn Game.wake_at(edit self, time: MonotonicTime) {
+  sleep_until(time)
+  @keep_time(time)
+}
+
+// As on the server, the game is woken only when it has asked to be.
+fn Game.let_pass(edit self, time: Duration) {
+  end = Clock.monotonic() + time
+  while @next_alarm() is some(alarm) and alarm <= end { @wake_at(alarm) }
+  sleep_until(end)
+}
+
+// Has the games woken once, a round's time from now, so that a running clock plays just one round.
+fn pass_a_round(wake_games_at: fn(MonotonicTime)) {
+  due = Clock.monotonic() + usual_round_time
+  wake_games_at(due)
+
+  // Without this, a test's next `ready` would be refused as too late for that round.
+  sleep_until(due + late_ready_period)
+}
+
+// ## Any night
 
 test "whatever visitors do, the street stays in order" (seed: Int, actions: Actions) {
   set_time_limit(120s)
@@ -254,17 +279,6 @@ fn Model.time_until_round(self) -> Duration? {
   var later = copy self
   while later.rounds == @rounds { later.pass_half_a_second() }
   later.now - @now
-}
-
-// As on the server, the game is woken only when it has asked to be.
-fn Game.let_pass(edit self, time: Duration) {
-  end = Clock.monotonic() + time
-  while @next_alarm() is some(alarm) and alarm <= end {
-    _ = tasks.sleep(alarm - Clock.monotonic())
-    @keep_time(Clock.monotonic())
-  }
-
-  _ = tasks.sleep(end - Clock.monotonic())
 }
 
 fn Game.do_deed(edit self, who: Who, deed: Deed) {
@@ -574,11 +588,7 @@ fn Worlds.in_both(edit self, change: fn(edit Game)) {
 
 fn Worlds.act(edit self, action: Action) {
   :time_passes(rounds) = action else return @in_both(game => game.act(action))
-  for _ in 0..rounds {
-    _ = tasks.sleep(60s)
-    @in_both(game => game.keep_time(Clock.monotonic()))
-    _ = tasks.sleep(late_ready_period)
-  }
+  for _ in 0..rounds { pass_a_round(due => @in_both(game => game.wake_at(due))) }
 }
 
 fn Worlds.take_step(edit self, step: Step) {
@@ -718,9 +728,12 @@ test "a resident's special changes nothing that's sent, or that any resident doe
   set_time_limit(120s)
   var worlds = Worlds.with_secrets(seed, :a, one_secret, another_secret)
   while not worlds.first.night.is_over() {
-    _ = tasks.sleep(60s)
-    worlds.first.keep_time(Clock.monotonic())
-    worlds.second.keep_time(Clock.monotonic())
+    // This secret isn't Ann's, so the comparison that `Worlds.act` makes wouldn't fit.
+    pass_a_round(due => {
+      worlds.first.wake_at(due)
+      worlds.second.wake_at(due)
+    })
+
     (first, second) = (worlds.first.latest_plays(), worlds.second.latest_plays())
     expect first[1..] == second[1..]
     if [first[0], second[0]].any(play => play.record.number() == 49) { return }
