@@ -51,21 +51,26 @@ test "the last four rounds count double, and dawn comes after the sixteenth" {
   expect night.next_round() is none
 }
 
-// Lion and Thunder have each taken $40 in the first round.
-fn night_with_takings() -> Night {
-  var night = Night.new(List.filled(40, pearl_at(18)) + List.filled(40, pearl_at(10)))
-  for name in ["Lion", "Thunder"] {
+// After `rounds`, Lion, Thunder and then Echo each have that many dollars, and as many points. Only
+// those that `takings` has a number for are on the street.
+fn night_with_takings(takings: [Int], rounds: Round = 1) -> Night {
+  (names, doors) = (["Lion", "Thunder", "Echo"], [18, 10, 26])
+  var dancers = List<Dancer>()
+  for at, dollars in takings { dancers.grow_by(dollars, pearl_at(doors[at])) }
+
+  var night = Night.new(dancers)
+  for name in names[..takings.size] {
     letter = night.join("{name}")
     night.obey(letter, :crate(:heavy))
     night.obey(letter, :next(:listed(:rent_day)))
   }
 
-  night.play_round()
+  for _ in 0..rounds { night.play_round() }
   night
 }
 
 test "an exclusive is sold once, and only its buyer can play it" {
-  var night = night_with_takings()
+  var night = night_with_takings([40, 40])
   expect night.obey(:a, :next(:listed(:oil_run_out))) fails :not_yours(:oil_run_out)
   night.obey(:a, :buy(:oil_run_out))
   expect night.crews[:a].cash == 0 and night.crews[:a].points == 40
@@ -79,32 +84,14 @@ test "an exclusive is sold once, and only its buyer can play it" {
 }
 
 test "the studio gives no credit, and sells only exclusives" {
-  var night = night_with_takings()
+  var night = night_with_takings([40, 40])
   expect night.obey(:a, :buy(:overboard)) fails :too_dear(:overboard)
   expect night.obey(:a, :buy(:last_boat)) fails :not_for_sale(:last_boat)
   expect night.crews[:a].cash == 40
 }
 
-// After `rounds`, Lion and Thunder each have `cash` dollars and as many points, and Echo has one
-// more.
-fn night_led_by_echo(cash: Size, rounds: Round) -> Night {
-  var night = Night.new(
-    List.filled(cash, pearl_at(18))
-      + List.filled(cash, pearl_at(10))
-      + List.filled(cash + 1, pearl_at(26))
-  )
-  for name in ["Lion", "Thunder", "Echo"] {
-    letter = night.join("{name}")
-    night.obey(letter, :crate(:heavy))
-    night.obey(letter, :next(:listed(:rent_day)))
-  }
-
-  for _ in 0..rounds { night.play_round() }
-  night
-}
-
 test "a crew cuts three specials after round 14 and no more, and after round 15 it's too late" {
-  var night = night_led_by_echo(200, 14)
+  var night = night_with_takings([200, 200, 201], rounds: 14)
   for cash in [180, 140, 80] {
     night.obey(:a, :cut(:ferry, :dub, "Echo"))
     expect night.crews[:a].cash == cash and night.crews[:a].points == 200
@@ -123,7 +110,7 @@ test "a crew cuts three specials after round 14 and no more, and after round 15 
 }
 
 test "a special names another crew with more points, and the studio gives no credit for one" {
-  var night = night_led_by_echo(20, 1), poorer = night_led_by_echo(19, 1)
+  var night = night_with_takings([20, 20, 21]), poorer = night_with_takings([19, 19, 20])
   expect night.obey(:a, :cut(:ferry, :dub, "Nobody")) fails :no_such_crew
   expect night.obey(:a, :cut(:ferry, :dub, "Lion")) fails :own_crew
   expect night.obey(:a, :cut(:ferry, :dub, "Thunder")) fails :not_ahead("Thunder")
@@ -134,7 +121,7 @@ test "a special names another crew with more points, and the studio gives no cre
 }
 
 test "each special takes its own round to press, and only its crew can play it" {
-  var night = night_led_by_echo(60, 1)
+  var night = night_with_takings([60, 60, 61])
   night.obey(:a, :cut(:ferry, :dub, "Echo"))
   night.play_round()
   night.obey(:a, :cut(:zinc, :ska, "Echo"))
