@@ -52,7 +52,6 @@ SPEC.md and README.md give the rest.
 - With rounds of two seconds or less, every `ready` is too late once the clock has played a round.
 - A countdown gives the time until the round would play, the last wait would end or a refused `say`
   would go out, if nobody did anything more. It's rounded up, and never says 0s.
-- Spending takings costs no points. Crews that tie on points share the win.
 - When `again` or a `join` is refused because of a wait, the refusal names everyone who's waited
   for. For a `join`, rule 17's refusal comes first.
 - The next night has a new crowd and a full studio. Players who are still connected keep only their

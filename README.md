@@ -1,56 +1,100 @@
 # Sound System Street
 
-An all-night contest inspired by Kingston's sound systems. Up to six crews set up speaker stacks
-along one street, and win a wandering crowd of sixty by answering each other's records. It's a TCP
-server, and any line-by-line client will do to play it.
+Sound System Street is a game inspired by Kingston's sound systems. Up to six crews set up speaker
+stacks along one street, and play records all night to win a wandering crowd of sixty dancers. Many
+records share a *riddim*, or backing track, and you can take a rival's dancers by answering their
+record with a stronger one on the same riddim.
+
+The program is a TCP server, and any line-by-line client will do to play it. You can play with
+friends, or alone against the *residents*, which are crews that the server runs itself.
+
+## Your first round
+Build the server and start it, from this folder:
 
     stet build
-    tmp/main --listen 127.0.0.1:7000
+    tmp/main --listen 127.0.0.1:7000 --seed 7
 
-| Option | Default | |
-|-|-|-|
-| `--round 30s` | 60s | How long players have to prepare each round |
-| `--residents 0` | 2 | How many crews the server runs itself, up to 5 |
-| `--seed 7` | random | Gives the same crowds on every run |
-
-## Playing
-Connect with `nc 127.0.0.1 7000` or telnet. `help` lists the commands. A first round might go:
+In another terminal, connect with `nc 127.0.0.1 7000` or `telnet 127.0.0.1 7000`, and type these
+lines:
 
     join Lion
-    crowd
     crate heavy
     aim west
-    records
     queue 10 16 11 5
     ready
 
-After each round everyone gets the street report. This is part of one:
+That brings a crew called Lion, picks a crate of twelve records, points the speakers west and queues
+four of the records by number. You're the only player, so `ready` plays round 1 at once, and you get
+the street report:
 
-    === 11:30pm, round 4 of 16 ===
-    Ironwood plays "Power Cut Kiss" (lantern riddim, lovers, strength 7)
-      ...an ANSWER to Duchess's "Too Bright fi Dem"!
-    Duchess plays "Hard fi Crack" (almond riddim, dancehall, strength 6)
-    Lion plays "Seed and Shell" (tamarind riddim, dub, strength 6)
+    === 10:00pm, round 1 of 16 ===
+    Ironwood plays "Last Boat Home" (ferry riddim, rocksteady, strength 5)
+    Duchess plays "Switch Dem" (tamarind riddim, dancehall, strength 7)
+    Lion plays "Rent Day Reckoning" (zinc riddim, roots, strength 6)
     Who moved, and why:
-      9 Duchess -> Ironwood: heard Duchess's "Too Bright fi Dem", then the answer
-          Cedric, Everton, Fay and 6 more
-                                      a
-                                      aaaa          . cc  c.
-                      b b         a a aaaa          cccc  ccc   .
-                    bbbbbbb.b   a aaaaaaaaaaaa      cccccccccc  ..
-    ____________________B>>____________<A>____________<<C_______________________
+      9 street -> Duchess: liked the sound of "Switch Dem"
+          Byron, Cedric, Claudette and 6 more
+      6 street -> Ironwood: liked the sound of "Last Boat Home"
+          Alton, Gladstone, Lorna and 3 more
+      6 street -> Duchess: love dancehall
+          Dudley, Everton, Fay and 3 more
+      6 street -> Duchess: love the tamarind riddim
+          Egbert, Fitzroy, Joyce and 3 more
+      5 street -> Ironwood: love rocksteady
+          Beres, Beverley, Hortense and 2 more
+      5 street -> Lion: liked the sound of "Rent Day Reckoning"
+          Clive, Junior, Leroy and 2 more
+      5 more moved. `report` names everyone.
+                    b                                 c.
+                    bbbb  b bb        a a   aa      c cc    .         .     ..
+      .           b.bbbbbbbbbbbb    a aaaa  aa      ccccc c ...   .   ..... ..
+    ___________________<B>______________A>>___________<<C_______________________
       1     4       8       12      16      20      24      28      32      36
+       crew         dancers  points  cash
+    B  Duchess           21      21   $21
+    A  Ironwood          11      11   $11
+    C  Lion              10      10   $10
+       (wandering)       18
+    Next: round 2 at 10:30pm. It plays in 60s, or when all are `ready`.
+    Lion (C): door 26, aimed west, heavy crate, $10.
+    Up next: 16 "Deep Crossing". Queue: 16 11 5.
+    You can answer with 16 "Deep Crossing": 22 in earshot heard the original.
 
-A night has 16 rounds, in which every crew plays one record at once. Each dancer earns their crew a
-dollar and a point a round, or two points in the last four, and the most points at dawn wins.
-Dollars buy the `studio`'s exclusives, which are stronger than anything in a crate.
+On the map, the numbers are the street's 36 doors. `<<C` is your stack, aimed west, each `c` is one
+of your dancers, and each `.` is a wanderer. Record 16 is next in your queue, so type `ready` again
+to answer Ironwood.
 
+`help` lists all the commands. `crowd` shows what tonight's dancers like, `records` shows what you
+can play, and `quit` leaves.
+
+## Starting a server
+| Option | Default | What it sets |
+|-|-|-|
+| `--listen 127.0.0.1:7000` | required | Where players connect |
+| `--round 30s` | 60s | How long players have to prepare each round, which is a second or more |
+| `--residents 0` | 2 | How many crews the server runs itself, up to 5 |
+| `--seed 7` | random | The crowds, which are the same on every run with that seed |
+
+The server exits with 2 for a bad option, and with 1 if it can't listen. On SIGTERM it tells
+everyone that the street is closing, and exits with 0.
+
+Connections aren't encrypted, so someone who can watch the network could take over a crew.
+
+## The rules of play
+A night has 16 rounds. In each, every crew plays the first record in its queue at once, and a crew
+whose queue is empty is silent. Each dancer earns their crew a dollar and a point a round, or two
+points in the last four. The crew with the most points at dawn wins, and crews that tie share the
+win, unless nobody has scored. Dollars buy the `studio`'s exclusives, which are stronger than
+anything in a crate, and spending them costs no points.
+
+The clock starts when a player first says `ready`, and once round 1 has played, it runs until dawn.
 A round plays when its time is up, or early once every player is `ready`. A `ready` that comes less
 than two seconds after the clock played a round is refused, so that it can't cost you the next one.
 
+### Winning dancers
 A stack carries 7 doors each way, or 12 ahead and 2 behind if it's aimed. A dancer scores each
-record that reaches them, and goes to the best one. If none scores 4, they wander. In a tie they stay
-with their crew, or else take the nearer stack, or else the one that they're facing.
+record that reaches them, and goes to the best one. If none scores 4, they wander. In a tie they
+stay with their crew, or else take the nearer stack, or else the one that they're facing.
 
 | | Score |
 |-|-|
@@ -129,103 +173,60 @@ After dawn the reports stay until a player says `again` or a newcomer joins. For
 minutes, a newcomer's `join` is refused while any player is connected.
 
 ## What's proved
-**The dancers**
-- A dancer counts only for a crew whose speakers reached where they stood, and remembers just what
-  reached them. Music out of earshot changes nothing about them.
-- A dancer scores each record by the table above, goes to one that scores highest, and wanders only
-  if none scores 4. In a tie they stay with their crew, or else take the nearer stack.
-- An answer's bonus goes to just those dancers who heard the original.
-- A call-out's bonus goes to just those dancers who were with the named rival and hadn't heard that
-  special.
-- Each earlier hearing makes a record less exciting, and hearing other records never does.
-- Each dancer counts for at most one crew, and a crew is paid for just its own dancers.
+`stet prove` shows that the game's rules do the following, for every input.
 
-**The night**
-- In each round a crew plays the first record in its queue, and is silent only if the queue is
-  empty or it's carrying its stack. The winners are the crews with the most points, if any scored.
-- No exclusive belongs to two crews, and only its owner plays it. Before dawn a crew can buy one
-  exactly when it's unsold and they can afford it, and they pay just its price. No order or round
-  takes it away.
+**The dancers**
+- A dancer reacts to and remembers just the music that reaches where they stand.
+- A dancer adds up each record's score as the table says, goes to one that scores highest, and
+  wanders only if none scores 4. In a tie they stay with their crew, or else take the nearer stack.
+- Each dancer counts for at most one crew, and a crew is paid for just its own dancers.
+- A round records a move for just those who changed crews, with a reason that's true of each. When a
+  call-out wins a dancer, that's the reason, unless they also heard it as an answer.
+
+**The records**
+- Each crew plays the first record in its queue, unless it has none or is carrying its stack.
+- Before dawn, a crew can buy an exclusive exactly when it's unsold and they can afford it. They pay
+  just its price, and no other crew owns or plays it that night.
 - A crew can cut a special exactly when round 15 hasn't played, it has fewer than three, the rival
   has more points and it can afford it. It gets the one that it asked for, and pays just its price.
   Only that crew plays it, and not in the round that it was cut for.
-- A round's report has a move for each dancer who changed crews and for nobody else, and each
-  move's reason is true of that dancer. Putting the report into words is only tested.
-- When a call-out wins a dancer over, the report gives that as the reason, unless they also heard the
-  special as an answer. Then it gives the answer. A move to an answer is never put down to "couldn't
-  hear their crew".
 
 **The players**
-
-A player is *awaited* while the street waits for them to `resume`.
-- Until dawn, nothing that a visitor types changes another player's crew, and nor does their
-  leaving, or the clock. The most that each can do is have it play one round as its player set it
-  up. That holds while its player is away too, but once the street has stopped waiting for them, a
-  rival can play round after round to dawn.
-- No visitor can make a round play early while another player who's connected or awaited isn't
-  ready, or shorten or stretch the time on a running clock.
-- Before the first round, the clock runs just while a player is ready. Then it runs until dawn,
-  whoever is away.
+- Until dawn, nobody can take over a player's crew without its key, or change it, except by having
+  it play a round as it was set up. No connection runs two crews.
+- Nobody can make a round play early while a player who's connected or waited for isn't ready. Once
+  round 1 has played, nobody can stop the clock or move a round's deadline.
 - Before dawn, a player's `ready` is refused exactly when the clock played the latest round less
   than two seconds ago.
-- A player is awaited exactly when they lose their connection before dawn with a crew that has
-  played. The wait lasts two minutes, and only their key can end it sooner. When it runs out, the
-  round plays if everyone else is ready.
+- The street waits for just those who lose their connection before dawn with a crew that has played.
+  The wait lasts two minutes, and only their key ends it sooner.
 - A crew that has played is never removed before dawn, and one that hasn't leaves with its player.
-- `resume` takes over a crew only with its key, and no connection runs two crews.
-- Only after dawn, and with nobody awaited, can a join or a player's `again` start another night.
-  Each connected player then keeps their name and key.
-- For two minutes after dawn, while a player is connected, nothing that a visitor with no crew types
-  changes the night or its reports.
-- A command that's refused or mistyped changes nothing in the game, and only its sender hears of it.
-  This leaves out a wrong key and a line of over 256 bytes. Those end the connection, unless the
-  long line is a `say`, which is only refused.
-- Only a player with a crew can talk. A `say` that goes out is one printable line for everyone, with
-  that crew's name and then the words.
-- A player's valid `say` is refused only as too much talk. How much is too much is only tested, so
-  it isn't proved that any line gets through.
-- A `say` changes nothing but how much more may be said: no crew, dancer, score, report, `ready` or
-  clock.
-- A crew's queue and unplayed specials are looked up only to run that crew, or to tell its own
-  player. That's just part of keeping them secret, and the rest is only tested. The proof wouldn't
-  notice a `queue` or `cut` command being repeated to others, a view that showed how many specials a
-  crew has, a leak from the crew's own code (src/crew.stet), a guess made by trying orders on a copy
-  of a crew, or a resident giving its own special away.
-
-**Where the proofs stop.** They take as given who sent each line, what it was read as, how each
-visitor left and what time it is. They end when a message is addressed, before it's delivered. The
-rules for buying and cutting are proved of an order that has reached the crew. That what you type
-reaches your crew, once and unchanged, is only tested.
+- Another night starts only after dawn, when nobody is waited for. For two minutes after dawn, while
+  a player is connected, a visitor with no crew can't change the night or its reports.
+- A command that the game refuses or can't read changes nothing, and only its sender is answered.
+- Only a player can talk. What goes out is one printable line, under their own crew's name, and it
+  changes nothing but how much more may be said.
 
 ## What's only tested
-- That nothing sent to others depends on a queue or a key. Two games that differ only in those are
-  played side by side, and what everyone else is sent, and what the residents choose, must match.
-- That nothing sent to others, and nothing that a resident does, depends on another crew's unplayed
-  special. That's tested in the same way, for a player's special and for a resident's.
-- That a special's two crews are still on the street when its title is printed, that it can be queued
-  once it's pressed, and that it ends with the night. What its player is told about it.
-- The words of a report. Tests read them as a player would, and check each against what happened.
-- That a line is credited to the connection that sent it, and a message reaches just its addressee.
-- That the server tells `quit` from a lost connection, and wakes the game when a round or a wait is
-  due. That a dropped player's `ready` stands, and that `again` and `join` work once a wait is over.
-  Drawn comings and goings are also checked against a plain model of who is waited for.
-- That a dead link is noticed in time, and that a short outage ends nothing. That takes real sockets,
-  so test/dead_link.py tries two cases, and slow/links.py, which is run by hand, tries 120.
-- That a crew that has packed up leaves its name and door free, and that no report refers to it.
-- That other visitors can't flood a player with messages until they're dropped for falling behind.
-  How much talk is too much, and that one crew can't use up another's own allowance.
-- That a client that's partway through a line is sent everything at once, and that no part of a
-  long `say` is read as a command.
-- That the countdowns for a round, a wait and talk are right.
-- That a seed gives the same crowds, however the nights are played.
-- Reading commands, including the words of a `say`. That a valid command is carried out, and that
-  the right key does get your crew back.
-- The records' strengths, how dancers walk, the last tie-break, the gap between stacks and the cost
-  of moving one, the map and the other views, that each round gets its whole time, how the
-  residents play, players who act at once or stop reading, and the limit of 5,000 connections.
+`stet test --scripts` tries the rest on written and generated cases.
 
-The rules for a name and for what can be said, and the ranges of doors and rounds, are checked as
-each command is read. It isn't proved that the server never panics. A panic in a command would end
-that connection, and one in a timed round the server.
+- **Getting to and from the game.** The proofs take as given who sent a line, what it was read as,
+  how a visitor left and what time it is. Tests check that a valid command is carried out once, that
+  the right key gets a crew back, that the game is woken on time and that messages reach the right
+  people.
+- **Secrets.** Tests play two games that differ only in a queue, the keys or an unplayed special, and
+  check that everyone else is sent the same text and that the residents choose alike. The claims in
+  src/main.stet limit which code may look up a queue or a special, but don't rule out every leak.
+- **The words.** Tests check the reports against what happened, and check the map, the other views,
+  the countdowns and the announcement of the winner.
+- **The rest of play.** Tests cover the records' strengths, how dancers walk, the last tie-break,
+  placing and moving a stack, what packing up frees, queuing a pressed special and losing it with the
+  night. They also cover the residents, seeds, the time that each round gets, a dropped player's
+  `ready`, starting the next night and players who act at once.
+- **The limits.** Tests cover how much talk gets through, floods, long and unfinished lines, wrong
+  keys, clients that stop reading and the 5,000 connections.
+- **Dead links.** These need real sockets, so test/dead_link.py tries two. slow/links.py, which is
+  run by hand, tries 120 dead links and short outages.
 
-Connections aren't encrypted, so someone who can watch the network could take a crew's key.
+It isn't proved that the server never panics, and the proofs say nothing of a call that does. A
+panic in a command would end that connection, and one in a timed round would end the server.

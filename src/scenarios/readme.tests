@@ -1,0 +1,22 @@
+// The example in README.md.
+import server/scenarios
+import ../main { with_options }
+import ./helpers { send }
+
+const readme: [u8] = embed "../../README.md"
+
+fn as_block(text: Str) -> Text {
+  "\n\n{text.trim().lines().map(line => "    {line}").join("\n")}\n\n"
+}
+
+test "the first round goes just as README.md shows it" with scenarios {
+  expect readme.contains("tmp/main --listen 127.0.0.1:7000 --seed 7\n")
+  with_options(["--seed", "7"], () => {
+    orders = "join Lion\ncrate heavy\naim west\nqueue 10 16 11 5\n"
+    expect readme.contains(as_block("{orders}ready\n"))
+    _ = send("lion", orders)
+    expect readme.contains(as_block(send("lion", "ready\n")))
+    expect send("lion", "ready\n")
+      .contains("Ironwood -> Lion: heard Ironwood's \"Last Boat Home\", then the answer")
+  })
+}
