@@ -80,12 +80,11 @@ everyone that the street is closing, and exits with 0.
 
 Connections aren't encrypted, so someone who can watch the network could take over a crew.
 
-## The rules of play
-A night has 16 rounds. In each, every crew plays the first record in its queue at once, and a crew
-whose queue is empty is silent. Each dancer earns their crew a dollar and a point a round, or two
-points in the last four. The crew with the most points at dawn wins, and crews that tie share the
-win, unless nobody has scored. Dollars buy the `studio`'s exclusives, which are stronger than
-anything in a crate, and spending them costs no points.
+## The rules of play A night has 16 rounds. In each, all the crews play at the same time. A crew
+plays the first record in its queue, or is silent if the queue is empty. Each dancer earns their
+crew a dollar and a point a round, or two points in the last four. The crew with the most points at
+dawn wins, and crews that tie share the win, unless nobody has scored. Dollars buy the `studio`'s
+exclusives, which are stronger than anything in a crate, and spending them costs no points.
 
 The clock starts when a player first says `ready`, and once round 1 has played, it runs until dawn.
 A round plays when its time is up, or early once every player is `ready`. A `ready` that comes less
@@ -109,9 +108,9 @@ stay with their crew, or else take the nearer stack, or else the one that they'r
 
 So open with a weak version to bait an answer that you can top, and save something for the end.
 
-### Specials
-A crew that's behind can fight back with a special: a one-off record of strength 9, cut in secret,
-that names a rival with more points. `cut ferry dub Tiger` gives the riddim, the style and the rival.
+### Specials A crew that's behind can fight back with a special: a one-off record of strength 9, cut
+in secret, that names a rival with more points. `cut ferry dub Tiger` gives the riddim, the style
+and the rival.
 
 | Your record | Title | Price |
 |-|-|-|
@@ -192,10 +191,10 @@ minutes, a newcomer's `join` is refused while any player is connected.
   Only that crew plays it, and not in the round that it was cut for.
 
 **The players**
-- Until dawn, nobody can take over a player's crew without its key, or change it, except by having
-  it play a round as it was set up. No connection runs two crews.
-- Nobody can make a round play early while a player who's connected or waited for isn't ready. Once
-  round 1 has played, nobody can stop the clock or move a round's deadline.
+- Until dawn, nobody can take over another player's crew without its key, or change it, except by
+  having it play a round as it was set up. No connection runs two crews.
+- Nobody can make a round play early while another player who's connected or waited for isn't ready.
+  Once round 1 has played, nobody can stop the clock or move a round's deadline.
 - Before dawn, a player's `ready` is refused exactly when the clock played the latest round less
   than two seconds ago.
 - The street waits for just those who lose their connection before dawn with a crew that has played.
@@ -203,7 +202,8 @@ minutes, a newcomer's `join` is refused while any player is connected.
 - A crew that has played is never removed before dawn, and one that hasn't leaves with its player.
 - Another night starts only after dawn, when nobody is waited for. For two minutes after dawn, while
   a player is connected, a visitor with no crew can't change the night or its reports.
-- A command that the game refuses or can't read changes nothing, and only its sender is answered.
+- A command that the game refuses or can't read changes nothing in it, and only its sender is
+  answered.
 - Only a player can talk. What goes out is one printable line, under their own crew's name, and it
   changes nothing but how much more may be said.
 
@@ -211,17 +211,17 @@ minutes, a newcomer's `join` is refused while any player is connected.
 `stet test --scripts` tries the rest on written and generated cases.
 
 - **Getting to and from the game.** The proofs take as given who sent a line, what it was read as,
-  how a visitor left and what time it is. Tests check that a valid command is carried out once, that
-  the right key gets a crew back, that the game is woken on time and that messages reach the right
-  people.
-- **Secrets.** Tests play two games that differ only in a queue, the keys or an unplayed special, and
-  check that everyone else is sent the same text and that the residents choose alike. The claims in
-  src/main.stet limit which code may look up a queue or a special, but don't rule out every leak.
+  how a visitor left and what time it is. Tests check that a valid command is carried out, that an
+  order such as `buy` or `cut` reaches its crew once and unchanged, that the right key gets a crew
+  back, that the game is woken on time and that messages reach the right people.
+- **Secrets.** Tests play two games that differ only in a queue, the keys or an unplayed special,
+  and check that everyone else is sent the same text and that the residents choose alike. The claims
+  in src/main.stet limit which code may look up a queue or a special, but don't rule out every leak.
 - **The words.** Tests check the reports against what happened, and check the map, the other views,
   the countdowns and the announcement of the winner.
 - **The rest of play.** Tests cover the records' strengths, how dancers walk, the last tie-break,
-  placing and moving a stack, what packing up frees, queuing a pressed special and losing it with the
-  night. They also cover the residents, seeds, the time that each round gets, a dropped player's
+  placing and moving a stack, what packing up frees, queuing a pressed special and losing it with
+  the night. They also cover the residents, seeds, the time that each round gets, a dropped player's
   `ready`, starting the next night and players who act at once.
 - **The limits.** Tests cover how much talk gets through, floods, long and unfinished lines, wrong
   keys, clients that stop reading and the 5,000 connections.
