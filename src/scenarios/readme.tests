@@ -1,4 +1,4 @@
-// The example in README.md.
+// The example and the headings in README.md.
 import server/scenarios
 import ../main { with_options }
 import ./helpers { send }
@@ -8,6 +8,8 @@ const readme: [u8] = embed "../../README.md"
 fn as_block(text: Str) -> Text {
   "\n\n{text.trim().lines().map(line => "    {line}").join("\n")}\n\n"
 }
+
+fn is_heading(line: Str) -> Bool { line.starts_with("#") }
 
 test "the first round goes just as README.md shows it" with scenarios {
   expect readme.contains("tmp/main --listen 127.0.0.1:7000 --seed 7\n")
@@ -19,4 +21,27 @@ test "the first round goes just as README.md shows it" with scenarios {
     expect send("lion", "ready\n")
       .contains("Ironwood -> Lion: heard Ironwood's \"Last Boat Home\", then the answer")
   })
+}
+
+test "README.md has these headings, in this order" {
+  expect readme.utf8_lossy().lines().filter(is_heading) == [
+    "# Sound System Street",
+    "## Your first round",
+    "## Starting a server",
+    "## The rules of play",
+    "### Winning dancers",
+    "### Specials",
+    "### On the mike",
+    "### Coming and going",
+    "## What's proved",
+    "## What's only tested",
+  ]
+}
+
+test "the rules of play begin under their heading" {
+  expect readme.contains("\n## The rules of play\nA night has 16 rounds.")
+}
+
+test "the rules for specials begin under their heading" {
+  expect readme.contains("\n### Specials\nA crew that's behind can fight back with a special")
 }
