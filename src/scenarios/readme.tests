@@ -1,9 +1,11 @@
-// The example and the headings in README.md.
+// The example in README.md, and the headings there and in the pages beside it.
 import server/scenarios
 import ../main { with_options }
 import ./helpers { send }
 
 const readme: [u8] = embed "../../README.md"
+const notes: [u8] = embed "../../NOTES.md"
+const agents: [u8] = embed "../../AGENTS.md"
 
 fn as_block(text: Str) -> Text {
   "\n\n{text.trim().lines().map(line => "    {line}").join("\n")}\n\n"
@@ -44,4 +46,15 @@ test "the rules of play begin under their heading" {
 
 test "the rules for specials begin under their heading" {
   expect readme.contains("\n### Specials\nA crew that's behind can fight back with a special")
+}
+
+// Refilling a paragraph can take its heading in with it. The heading then starts in mid-line, fills
+// the line or has a sentence's punctuation.
+fn is_just_a_title(line: Str) -> Bool {
+  is_heading(line) and line.size <= 50 and not line.bytes.any(byte => ".:!?".bytes.has(byte))
+}
+
+test "every heading is just a title, on a line of its own" {
+  lines = each(readme, notes, agents).utf8_lossy().lines()
+  expect lines.filter(line => line.contains("# ") and not is_just_a_title(line)) == []
 }
