@@ -80,11 +80,12 @@ everyone that the street is closing, and exits with 0.
 
 Connections aren't encrypted, so someone who can watch the network could take over a crew.
 
-## The rules of play A night has 16 rounds. In each, all the crews play at the same time. A crew
-plays the first record in its queue, or is silent if the queue is empty. Each dancer earns their
-crew a dollar and a point a round, or two points in the last four. The crew with the most points at
-dawn wins, and crews that tie share the win, unless nobody has scored. Dollars buy the `studio`'s
-exclusives, which are stronger than anything in a crate, and spending them costs no points.
+## The rules of play
+A night has 16 rounds. In each, all the crews play at the same time. A crew plays the first record
+in its queue, or is silent if the queue is empty. Each dancer earns their crew a dollar and a point
+a round, or two points in the last four. The crew with the most points at dawn wins, and crews that
+tie share the win, unless nobody has scored. Dollars buy the `studio`'s exclusives, which are
+stronger than anything in a crate, and spending them costs no points.
 
 The clock starts when a player first says `ready`, and once round 1 has played, it runs until dawn.
 A round plays when its time is up, or early once every player is `ready`. A `ready` that comes less
@@ -108,9 +109,10 @@ stay with their crew, or else take the nearer stack, or else the one that they'r
 
 So open with a weak version to bait an answer that you can top, and save something for the end.
 
-### Specials A crew that's behind can fight back with a special: a one-off record of strength 9, cut
-in secret, that names a rival with more points. `cut ferry dub Tiger` gives the riddim, the style
-and the rival.
+### Specials
+A crew that's behind can fight back with a special: a one-off record of strength 9, cut in secret,
+that names a rival with more points. `cut ferry dub Tiger` gives the riddim, the style and the
+rival.
 
 | Your record | Title | Price |
 |-|-|-|
